@@ -1,0 +1,15 @@
+// Every shot, newest first.
+import ../../src/shots
+import ./layout { Shell }
+
+view ShotsScreen() at "/" in Shell {
+  live listed = await Server.shots.list()
+
+  <title>"Shots"</title>
+  <main class="flow">
+    <h1>"Shots"</h1>
+    <ul class="list">
+      for shot in @listed { <li>{shot.plan.title}</li> }
+    </ul>
+  </main>
+}
