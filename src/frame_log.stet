@@ -1,0 +1,95 @@
+// A shot's log is a list of entries that only ever grows. Which frames are in the film, and which
+// were abandoned, is worked out from it, so the two can never disagree.
+
+pub type Kind = frame | rewind | pause
+
+// The sample shoot's crew have no accounts, so its entries hold their names.
+pub type Author = member(id: Text) | made_up(name: Text)
+
+// `count` is how many frames the film has once this entry is made. For a frame that's its number,
+// and for a rewind it's the number of the last good frame.
+pub data Entry { kind: Kind, count: Size, author: Author, at: Moment }
+
+// Whether this entry may come next, when the film has `count` frames.
+pub fn Entry.follows(self, count: Size) -> Bool {
+  match @kind {
+    :frame => @count - 1 == count
+    :rewind => @count < count
+    :pause => @count == count
+  }
+}
+
+pub fn frame_count(log: [Entry]) -> Size { log.last()?.count else 0 }
+
+// `State.rules` only saves an entry that follows the one before it, so every saved log is in order.
+pub spec fn is_in_order(log: [Entry]) -> Bool {
+  every at in 0..log.size {
+    log[at].follows(if at == 0 { 0 } else { log[at - 1].count })
+  }
+}
+
+// A frame is kept unless a later rewind went back to before it.
+pub spec fn is_kept(log: [Entry], at: Int) -> Bool {
+  0 <= at < log.size and log[at].kind is :frame and every later in at + 1..log.size {
+    if log[later].kind is :rewind { log[later].count >= log[at].count }
+  }
+}
+
+// Returns where each of the film's frames is in the log, starting with frame 1.
+pub fn film(log: [Entry]) -> List<Size> {
+  // There's a kept frame for each number up to the count.
+  claim if is_in_order(log) { result.size == frame_count(log) }
+  claim if is_in_order(log) {
+    every n in 0..result.size { is_kept(log, result[n]) and log[result[n]].count == n + 1 }
+  }
+
+  // No kept frame is left out, so no two of them share a number.
+  claim if is_in_order(log) {
+    every at in 0..log.size {
+      if is_kept(log, at) { result.get(log[at].count - 1) == at }
+    }
+  }
+
+  var positions = List<Size>()
+  for position, entry in log {
+    match entry.kind {
+      :frame => positions.push(position)
+      :rewind => positions.truncate(entry.count)
+      :pause => {}
+    }
+  }
+
+  positions
+}
+
+// A press of the button, with what that phone was showing. A rewind frees numbers to be used again,
+// so the number alone wouldn't say which frame was meant.
+pub data Tap { number: Int, rewinds_seen: Int }
+
+pub fn rewind_count(log: [Entry]) -> Size { log.count(entry => entry.kind is :rewind) }
+
+pub fn next_tap(log: [Entry]) -> Tap {
+  Tap { number: frame_count(log) + 1, rewinds_seen: rewind_count(log) }
+}
+
+// Why a tap makes no frame. `taken` has the position of the frame that got there first.
+pub type Clash = taken(position: Size) | rewound | out_of_turn
+
+pub fn clash(log: [Entry], tap: Tap) -> Clash? {
+  // Just the next number is accepted, and only from a phone that has seen every rewind.
+  claim if is_in_order(log) {
+    (result is none)
+      == (tap.number == frame_count(log) + 1
+        and tap.rewinds_seen == log.count(entry => entry.kind is :rewind))
+  }
+
+  // Whoever is second is pointed to the film's frame of that number, and never an abandoned one.
+  claim if is_in_order(log) and 1 <= tap.number <= frame_count(log) {
+    result is some(:taken(first)) and is_kept(log, first) and log[first].count == tap.number
+  }
+
+  if tap.number >= 1 and film(log).get(tap.number - 1) is some(position) { return :taken(position) }
+  if tap.rewinds_seen != rewind_count(log) { return :rewound }
+  if tap.number != frame_count(log) + 1 { return :out_of_turn }
+  none
+}
