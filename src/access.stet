@@ -36,7 +36,12 @@ fn admit(id: Str, rank: Int) -> Crew {
 // This is all that someone may see while they wait to be let in.
 pub fn State.own_name(self, user: User) -> Text { @names.get(user.id) else "" }
 
-pub fn State.name_of(self, _crew: Crew, id: Str) -> Text { @names.get(id) else "" }
+pub fn State.name_of(self, _crew: Crew, author: Author) -> Text {
+  match author {
+    :member(id) => @names.get(id) else "Someone"
+    :made_up(name) => name
+  }
+}
 
 // `Staff` is what the accounts library calls a director.
 pub fn State.name_for_staff(self, _staff: Staff, id: Str) -> Text { @names.get(id) else "" }
@@ -61,3 +66,20 @@ pub fn State.save_shot(edit self, _director: Director, id: Str, take shot: Shot)
 }
 
 pub fn State.put_on_set(edit self, _director: Director, id: Str) { @on_set = Text(id) }
+
+// ## Logs
+
+pub fn State.log(self, _crew: Crew, id: Str) -> List<Entry> { @entries.all().under(id).values() }
+
+pub fn State.frame_count(self, _crew: Crew, id: Str) -> Size {
+  @count_before(id, @entries.count_under(id))
+}
+
+pub fn State.add_frame(edit self, crew: Crew, id: Str, at: Moment) {
+  count = @frame_count(crew, id) + 1
+  @append(id, Entry { kind: :frame, count, author: :member(crew.id), at })
+}
+
+fn State.append(edit self, id: Str, take entry: Entry) {
+  @entries.insert((id, @entries.count_under(id)), entry)
+}

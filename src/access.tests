@@ -2,8 +2,10 @@ import server/access_test { Customer }
 import server/scenarios { anonymous }
 import server/two_worlds
 import ./account { joined, signed_in }
+import ./frame_log { Tap }
 import ./main { play }
 import ./people { crew_member, invited }
+import ./shooting
 import ./shots { heron }
 
 // The whole crew works on the same shots, so this tests the roles. It finds each export by itself.
@@ -27,16 +29,21 @@ test "only a director can tell what someone's email address is" with scenarios {
   })
 }
 
+// Sign-ins are left out. A new shot's id uses up some of the simulation's random numbers, so the
+// next session's random cookie differs, though nothing has leaked.
 test "nobody outside the crew can tell that there's a shot" with scenarios {
   set_time_limit(5m)
-  two_worlds.run(play, worlds => {
-    (director, stranger) = (signed_in("director"), joined("mal"))
-    _ = worlds.secretly(
-      owner: director,
-      outsiders: [stranger, anonymous()],
-      () => director.post_call(Server.shots.start(heron())),
-    )
-  })
+  two_worlds.run(
+    play,
+    worlds => {
+      (director, stranger) = (signed_in("director"), joined("mal"))
+      _ = worlds.secretly(owner: director, outsiders: [stranger, anonymous()], () => {
+        id = director.send(Server.shots.start(heron()))
+        director.post_call(Server.shooting.log_frame(id, Tap { number: 1, rewinds_seen: 0 }))
+      })
+    },
+    except: ["POST /_calls/account/sign_in"],
+  )
 }
 
 // What a role may use is listed after `except`, so that a route that's added later is refused too.
@@ -44,7 +51,10 @@ const closed_to_newcomers = """
   /_calls/* except /_calls/account/* /_calls/reset/* /_calls/session /_calls/sign_out
   """
 
-const closed_to_crew = "{closed_to_newcomers} /_calls/shots/list"
+const closed_to_crew = """
+  {closed_to_newcomers} /_calls/shots/list /_calls/log_lines/all
+  /_calls/shooting/log_frame
+  """
 
 // This is called for each of two names, on one server.
 fn set_up_users(name: Str) -> Customer {
@@ -53,7 +63,8 @@ fn set_up_users(name: Str) -> Customer {
   expect signed_out.post("/_calls/sign_out", "").status() == 204
   (leaver, leaver_id) = invited("left-{name}", :director)
   director.send(Server.people.set_disabled(leaver_id, true))
-  _ = director.send(Server.shots.start(heron()))
+  id = director.send(Server.shots.start(heron()))
+  animator.send(Server.shooting.log_frame(id, Tap { number: 1, rewinds_seen: 0 }))
   Customer {
     people: [copy animator],
     staff: [director],

@@ -9,7 +9,7 @@ import ./roles { Role }
 // Returns someone whom the director has invited, and their account's id.
 pub fn invited(name: Str, role: Role = :crew) -> (TestClient, Text) {
   (director, since) = (signed_in("director"), checkpoint())
-  director.send(Server.people.invite(name, "{name}@example.com", role))
+  director.send(Server.people.invite(name, "{name.lower_ascii()}@example.com", role))
   anonymous().send(Server.reset.set_password(mailed_code(name, since), "a-password"))
   (signed_in(name), id_of(director, name))
 }

@@ -7,6 +7,7 @@ import server/backend { Staff, Tx, User }
 import server/members
 import server/saved_state
 import server/store
+import ./frame_log { Author, Entry }
 import ./plan { Plan }
 import ./roles
 import ./roles { Role }
@@ -21,6 +22,9 @@ pub type State {
   names: store.Table<Text, UserName> = store.Table(),
   shots: store.Table<Text, Shot> = store.Table(),  // by id
   on_set: Text? = none,                            // the id of the shot that's being animated
+
+  // Each shot's log, by the shot's id and the entry's position, which counts from 0.
+  entries: store.Table<(Text, Int), Entry> = store.Table(),
 }
 
 pub State is store.Tables
@@ -44,7 +48,7 @@ pub State is saved_state.Stored {
   // This runs after every change, and nothing is saved if a rule is broken. Each `proved require`
   // has `stet prove` show that no mutation can break that rule.
   fn rules(before: State, after: State, edit tx: saved_state.Tx) {
-    State { names, shots, on_set } = after
+    State { names, shots, on_set, entries } = after
     is_director = roles.is_director(tx.role)
 
     only_own_name = names.all_changes(before.names, (id, _, _) => id == tx.user_id)
@@ -53,5 +57,33 @@ pub State is saved_state.Stored {
     same_plans = shots.all_changes(before.shots, (_, _, _) => false) and on_set == before.on_set
     kept_plans = tx.keeps_rule("only a director plans or changes a shot", same_plans or is_director)
     proved require kept_plans
+
+    is_only_added_to = entries.all_old_rows(before.entries, _ => false)
+    kept_history = tx.keeps_rule("nothing in a log is changed or removed", is_only_added_to)
+    proved require kept_history
+
+    is_in_order = entries.all_changes(before.entries, ((id, position), _, entry) => {
+      0 <= position < entries.count_under(id)
+        and entry?.follows(after.count_before(id, position)) == true
+    })
+
+    kept_order = tx.keeps_rule("each entry follows the one before it", is_in_order)
+    proved require kept_order
+
+    is_signed = entries.all_new_values(
+      before.entries,
+      entry => (entry.author, entry.at),
+      ((author, at)) => roles.is_crew(tx.role) and author == :member(tx.user_id) and at == tx.now,
+    )
+    kept_authors = tx.keeps_rule("the crew log in their own names, at the server's time", is_signed)
+    proved require kept_authors
   }
+}
+
+// How many frames a shot's film had before the entry at this position.
+fn State.count_before(self, id: Str, position: Size) -> Size {
+  // The rules and the code both call this, so only this claim would notice a mistake in it.
+  claim result == (@entries.row((id, position - 1))?.count else 0)
+
+  @entries.get((id, position - 1))?.count else 0
 }

@@ -1,5 +1,6 @@
 // These tests break each rule in `State.rules` on purpose. The mutations never do, so nothing else
 // would notice if a rule were weakened or removed.
+import ./frame_log { Kind }
 
 const noon = Moment.epoch() + 12h
 
@@ -7,10 +8,15 @@ fn shot_of(target: Int) -> Shot {
   Shot { plan: Plan { title: "Heron", target, cutoff: noon + 6h } }
 }
 
-// Returns whether the rules let Ann make this edit at noon, if she has this role.
+fn anns(kind: Kind, count: Size) -> Entry {
+  Entry { kind, count, author: :member("ann"), at: noon }
+}
+
+// Returns whether the rules let Ann make this edit at noon, to a shot that has two frames.
 fn is_allowed(role: Role, make_edit: fn(edit State)) -> Bool {
   var before = State {}
   before.shots.insert("heron", shot_of(24))
+  for number in 1..=2 { before.append("heron", anns(:frame, number)) }
   var after = copy before, tx = saved_state.fake_tx("ann", noon, role.rank())
   make_edit(edit after)
   saved_state.run_rules(before, after, edit tx)
@@ -28,4 +34,30 @@ test "only a director plans or changes a shot" (role: Role) {
   expect is_allowed(role, db => db.shots.put("heron", shot_of(12))) == is_director
   expect is_allowed(role, db => db.shots.put("crab", shot_of(12))) == is_director
   expect is_allowed(role, db => { db.on_set = "heron" }) == is_director
+}
+
+test "nothing in a log is changed or removed" {
+  expect not is_allowed(:director, db => db.entries.remove(("heron", 1)))
+  expect not is_allowed(:director, db => db.entries.put(("heron", 1), anns(:pause, 1)))
+}
+
+test "each entry follows the one before it" {
+  count = each(0..5)
+  expect is_allowed(:director, db => db.append("heron", anns(:frame, count))) == (count == 3)
+  expect is_allowed(:director, db => db.append("heron", anns(:pause, count))) == (count == 2)
+  expect is_allowed(:director, db => db.append("heron", anns(:rewind, count))) == (count < 2)
+  expect not is_allowed(
+    :director,
+    db => db.entries.put(("heron", each(-1, 3)), anns(:frame, count)),
+  )
+}
+
+test "the crew log in their own names, at the server's time" {
+  next = anns(:frame, 3)
+  expect is_allowed(:crew, db => db.append("heron", next))
+  expect not is_allowed(:waiting, db => db.append("heron", next))
+  expect not is_allowed(:director, db => db.append("heron", Entry { ..next, at: noon - 1s }))
+
+  author = each(Author.member("bo"), Author.made_up("Bo"))
+  expect not is_allowed(:director, db => db.append("heron", Entry { ..next, author }))
 }

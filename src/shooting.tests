@@ -1,0 +1,106 @@
+// These scenes call the server directly, as anyone could.
+import calls { ExportCall }
+import tasks
+import server/scenarios { TestClient, anonymous, kill, start, wait }
+import ./account { joined, signed_in }
+import ./log_lines
+import ./main { play }
+import ./people { crew_member }
+import ./plan { Plan }
+import ./shots { heron }
+
+with scenarios
+
+pub data Beach { director: TestClient, ann: TestClient, bo: TestClient, id: Text }
+
+// A crew of three, with a shot on set.
+pub fn beach(plan: Plan? = none) -> Beach {
+  (director, ann, bo) = (signed_in("director"), crew_member("Ann"), crew_member("Bo"))
+  id = director.send(Server.shots.start(plan else heron()))
+  Beach { director, ann, bo, id }
+}
+
+pub fn Beach.tap(self, number: Int, rewinds_seen: Int = 0) -> ExportCall<()> {
+  Server.shooting.log_frame(@id, Tap { number, rewinds_seen })
+}
+
+// The oldest line comes first.
+pub fn Beach.log(self) -> List<Text> {
+  lines = @director.send(Server.log_lines.all(@id))
+  lines.reversed().map(line => "{line.status.name} {line.number} {line.author}")
+}
+
+test "the second person to log a frame is told who got there first" {
+  play(() => {
+    shoot = beach()
+    shoot.ann.send(shoot.tap(1))
+    shoot.director.send(shoot.tap(2))
+    expect shoot.bo.send(shoot.tap(1)) fails e
+      and e.message == "Ann got there first, so frame 1 is logged once."
+    expect shoot.ann.send(shoot.tap(1)) fails e and e.message == "You've already logged frame 1."
+    expect shoot.log() == ["kept 1 Ann", "kept 2 Director"]
+  })
+}
+
+test "three people tap at once and make one frame, and two are told whose it is" {
+  play(() => {
+    shoot = beach()
+    crew = [copy shoot.ann, copy shoot.bo, copy shoot.director]
+    replies = simulate(only: [], () => tasks.map_index(3, i => crew[i].post_call(shoot.tap(1))))
+    winner = ["Ann", "Bo", "Director"][replies.find_where(it => it.status() == 200) else never]
+    expect shoot.log() == ["kept 1 {winner}"]
+    expect replies.count(reply => reply.contains("{winner} got there first")) == 2
+  })
+}
+
+test "a frame can't be logged out of turn" {
+  play(() => {
+    shoot = beach()
+    for number in [Int.min_value(), 0, 2, Int.max_value()] {
+      expect shoot.ann.send(shoot.tap(number)) fails e and e.message.contains("isn't the next one")
+    }
+
+    expect shoot.log().is_empty()
+  })
+}
+
+test "a stranger can't log a frame or read the log" {
+  play(() => {
+    (shoot, stranger) = (beach(), joined("mal"))
+    expect stranger.send(shoot.tap(1)) fails e and e.kind is :forbidden
+    expect stranger.send(Server.log_lines.all(shoot.id)) fails e and e.kind is :forbidden
+    expect anonymous().send(shoot.tap(1)) fails e and e.kind is :signed_out
+  })
+}
+
+test "a shot that's no longer on set takes no frames, and the next one starts from 1" {
+  play(() => {
+    shoot = beach()
+    shoot.ann.send(shoot.tap(1))
+    next = Beach { ..shoot, id: shoot.director.send(Server.shots.start(heron())) }
+    expect shoot.ann.send(shoot.tap(2)) fails e and e.message.contains("is no longer on set")
+    next.bo.send(next.tap(1))
+    expect shoot.log() == ["kept 1 Ann"] and next.log() == ["kept 1 Bo"]
+  })
+}
+
+test "the crew may shoot on past the target and the cutoff" {
+  play(() => {
+    shoot = beach(heron(target: 1))
+    wait(2h)
+    for number in 1..=2 { shoot.ann.send(shoot.tap(number)) }
+    expect shoot.log() == ["kept 1 Ann", "kept 2 Ann"]
+  })
+}
+
+test "a frame is saved once, even if the server crashes or its disk fails" {
+  play(() => {
+    shoot = beach()
+    same_call = shoot.ann.with_header("idempotency-key", "first-frame")
+    _ = simulate(() => same_call.post_call(shoot.tap(1)))
+    same_call.send(shoot.tap(1))
+    kill()
+    start([])
+    expect shoot.log() == ["kept 1 Ann"]
+  })
+}
