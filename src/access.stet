@@ -80,6 +80,23 @@ pub fn State.add_frame(edit self, crew: Crew, id: Str, at: Moment) {
   @append(id, Entry { kind: :frame, count, author: :member(crew.id), at })
 }
 
+pub fn State.add_rewind(edit self, director: Director, id: Str, last_good: Int, at: Moment) {
+  claim succeeds == (0 <= last_good < (old self).frame_count(director.crew, id))
+  claim if succeeds { @frame_count(director.crew, id) == last_good }
+
+  count = @frame_count(director.crew, id)
+  if count == 0 { fail calls.invalid("There are no frames to rewind.") }
+  if not (0 <= last_good < count) {
+    fail calls.invalid("Choose a frame from 0 to {count - 1}.", field: "last_good")
+  }
+
+  @append(id, Entry { kind: :rewind, count: last_good, author: :member(director.crew.id), at })
+}
+
+pub fn State.add_pause(edit self, crew: Crew, id: Str, at: Moment) {
+  @append(id, Entry { kind: :pause, count: @frame_count(crew, id), author: :member(crew.id), at })
+}
+
 fn State.append(edit self, id: Str, take entry: Entry) {
   @entries.insert((id, @entries.count_under(id)), entry)
 }

@@ -53,7 +53,7 @@ const closed_to_newcomers = """
 
 const closed_to_crew = """
   {closed_to_newcomers} /_calls/shots/list /_calls/log_lines/all
-  /_calls/shooting/log_frame
+  /_calls/shooting/log_frame /_calls/shooting/call_break
   """
 
 // This is called for each of two names, on one server.

@@ -1,6 +1,7 @@
 // A shot's log is a list of entries that only ever grows. Which frames are in the film, and which
 // were abandoned, is worked out from it, so the two can never disagree.
 
+// A `pause` is the start of a break.
 pub type Kind = frame | rewind | pause
 
 // The sample shoot's crew have no accounts, so its entries hold their names.
@@ -20,6 +21,11 @@ pub fn Entry.follows(self, count: Size) -> Bool {
 }
 
 pub fn frame_count(log: [Entry]) -> Size { log.last()?.count else 0 }
+
+// Whether a frame has been taken, with no break since.
+pub fn is_rolling(log: [Entry]) -> Bool {
+  log.last_where(entry => entry.kind is not :rewind)?.kind == :frame
+}
 
 // `State.rules` only saves an entry that follows the one before it, so every saved log is in order.
 pub spec fn is_in_order(log: [Entry]) -> Bool {

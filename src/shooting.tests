@@ -24,6 +24,10 @@ pub fn Beach.tap(self, number: Int, rewinds_seen: Int = 0) -> ExportCall<()> {
   Server.shooting.log_frame(@id, Tap { number, rewinds_seen })
 }
 
+pub fn Beach.rewind_to(self, last_good: Int, rewinds_seen: Int = 0) -> ExportCall<()> {
+  Server.shooting.rewind(@id, last_good, rewinds_seen)
+}
+
 // The oldest line comes first.
 pub fn Beach.log(self) -> List<Text> {
   lines = @director.send(Server.log_lines.all(@id))
@@ -102,5 +106,80 @@ test "a frame is saved once, even if the server crashes or its disk fails" {
     kill()
     start([])
     expect shoot.log() == ["kept 1 Ann"]
+  })
+}
+
+// ## Rewinds and breaks
+
+test "a rewind returns the count to the last good frame, and keeps the rest in the log" {
+  play(() => {
+    shoot = beach()
+    for number in 1..=3 { shoot.ann.send(shoot.tap(number)) }
+    shoot.director.send(shoot.rewind_to(1))
+    shoot.bo.send(shoot.tap(2, rewinds_seen: 1))
+    expect shoot.log()
+      == ["kept 1 Ann", "abandoned 2 Ann", "abandoned 3 Ann", "rewind 1 Director", "kept 2 Bo"]
+    expect shoot.ann.send(shoot.tap(2, rewinds_seen: 1)) fails e
+      and e.message.starts_with("Bo got there first")
+  })
+}
+
+test "only the director rewinds, and only to an earlier frame" {
+  play(() => {
+    shoot = beach()
+    expect shoot.director.send(shoot.rewind_to(0)) fails e
+      and e.message == "There are no frames to rewind."
+    for number in 1..=2 { shoot.ann.send(shoot.tap(number)) }
+    expect shoot.ann.send(shoot.rewind_to(1)) fails e
+      and e.message == "Only the director can rewind."
+    for last_good in [-1, 2, 3] {
+      expect shoot.director.send(shoot.rewind_to(last_good)) fails e
+        and e.message == "Choose a frame from 0 to 1."
+    }
+
+    expect shoot.log() == ["kept 1 Ann", "kept 2 Ann"]
+  })
+}
+
+test "a tap from before a rewind doesn't bring the spoiled frame back" {
+  play(() => {
+    shoot = beach()
+    shoot.ann.send(shoot.tap(1))
+    shoot.director.send(shoot.rewind_to(0))
+    expect shoot.bo.send(shoot.tap(1)) fails e and e.message.contains("the director rewound")
+    expect shoot.log() == ["abandoned 1 Ann", "rewind 0 Director"]
+  })
+}
+
+test "a rewind from a screen that's behind doesn't abandon the frames that were shot again" {
+  play(() => {
+    shoot = beach()
+    shoot.ann.send(shoot.tap(1))
+    shoot.director.send(shoot.rewind_to(0))
+    shoot.bo.send(shoot.tap(1, rewinds_seen: 1))
+    expect shoot.director.send(shoot.rewind_to(0)) fails e
+      and e.message.contains("has been rewound")
+    expect shoot.log() == ["abandoned 1 Ann", "rewind 0 Director", "kept 1 Bo"]
+  })
+}
+
+test "if a tap and a rewind race, the film ends at the last good frame either way" {
+  play(() => {
+    shoot = beach()
+    for number in 1..=2 { shoot.ann.send(shoot.tap(number)) }
+    racers = [(copy shoot.bo, shoot.tap(3)), (copy shoot.director, shoot.rewind_to(1))]
+    _ = simulate(only: [], () => tasks.map_index(2, i => racers[i].0.post_call(racers[i].1)))
+    expect shoot.log().filter(line => line.starts_with("kept")) == ["kept 1 Ann"]
+  })
+}
+
+test "two people who call a break make one, and there's none before the first frame" {
+  play(() => {
+    shoot = beach()
+    shoot.bo.send(Server.shooting.call_break(shoot.id))
+    shoot.ann.send(shoot.tap(1))
+    shoot.bo.send(Server.shooting.call_break(shoot.id))
+    shoot.ann.send(Server.shooting.call_break(shoot.id))
+    expect shoot.log() == ["kept 1 Ann", "pause 1 Bo"]
   })
 }

@@ -58,6 +58,14 @@ pub State is saved_state.Stored {
     kept_plans = tx.keeps_rule("only a director plans or changes a shot", same_plans or is_director)
     proved require kept_plans
 
+    is_allowed_kind = entries.all_new_values(
+      before.entries,
+      entry => entry.kind,
+      kind => kind is not :rewind or is_director,
+    )
+    kept_rewinds = tx.keeps_rule("only a director rewinds", is_allowed_kind)
+    proved require kept_rewinds
+
     is_only_added_to = entries.all_old_rows(before.entries, _ => false)
     kept_history = tx.keeps_rule("nothing in a log is changed or removed", is_only_added_to)
     proved require kept_history

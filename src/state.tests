@@ -36,6 +36,10 @@ test "only a director plans or changes a shot" (role: Role) {
   expect is_allowed(role, db => { db.on_set = "heron" }) == is_director
 }
 
+test "only a director rewinds" (role: Role) {
+  expect is_allowed(role, db => db.append("heron", anns(:rewind, 1))) == (role is :director)
+}
+
 test "nothing in a log is changed or removed" {
   expect not is_allowed(:director, db => db.entries.remove(("heron", 1)))
   expect not is_allowed(:director, db => db.entries.put(("heron", 1), anns(:pause, 1)))
