@@ -82,7 +82,11 @@ pub fn State.add_frame(edit self, crew: Crew, id: Str, at: Moment) {
 
 pub fn State.add_rewind(edit self, director: Director, id: Str, last_good: Int, at: Moment) {
   claim succeeds == (0 <= last_good < (old self).frame_count(director.crew, id))
-  claim if succeeds { @frame_count(director.crew, id) == last_good }
+  claim if succeeds {
+    @entries.row((id, (old @entries).count_under(id))) is some(added)
+      and added.kind is :rewind
+      and added.count == last_good
+  }
 
   count = @frame_count(director.crew, id)
   if count == 0 { fail calls.invalid("There are no frames to rewind.") }

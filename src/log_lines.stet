@@ -1,6 +1,8 @@
 // A shot's log, as the crew read it.
+import time
 import server/backend { User }
 import ./frame_log
+import ./pace
 import ./state { Crew, State, as_viewer }
 
 pub type Status = kept | abandoned | rewind | pause
@@ -13,6 +15,7 @@ pub data Line {
   author: Text,
   is_mine: Bool,
   at: Moment,
+  took: time.Milliseconds?,
 }
 
 export query all(user: User, db: State, id: Text) -> List<Line> {
@@ -38,6 +41,7 @@ pub fn newest(db: State, crew: Crew, log: [frame_log.Entry], count: Size) -> Lis
       author: db.name_of(crew, entry.author),
       is_mine: entry.author == :member(crew.id),
       at: entry.at,
+      took: pace.time_taken(log, position),
     })
   }
 
