@@ -101,6 +101,18 @@ pub fn State.add_pause(edit self, crew: Crew, id: Str, at: Moment) {
   @append(id, Entry { kind: :pause, count: @frame_count(crew, id), author: :member(crew.id), at })
 }
 
+pub fn State.add_sample(edit self, _director: Director, id: Str, take plan: Plan, log: [Entry]) {
+  @shots.insert(id, Shot { plan, is_sample: true })
+  for entry in log {
+    if entry.author is :member(_)
+        or not entry.follows(@count_before(id, @entries.count_under(id))) {
+      panic("the sample's log is made up, and in order")
+    }
+
+    @append(id, entry)
+  }
+}
+
 fn State.append(edit self, id: Str, take entry: Entry) {
   @entries.insert((id, @entries.count_under(id)), entry)
 }

@@ -15,6 +15,7 @@ const lines_shown = 20
 pub data Board {
   id: Text,
   plan: Plan,
+  is_sample: Bool,
   is_on_set: Bool,
   is_rolling: Bool,
   may_direct: Bool,
@@ -31,6 +32,7 @@ export query show(user: User, db: State, now: Now, shot_id: Text?) -> Board? {
   Board {
     id,
     plan: shot.plan,
+    is_sample: shot.is_sample,
     is_on_set: db.shot_on_set(crew) == id,
     is_rolling: frame_log.is_rolling(log),
     may_direct: crew.is_director,

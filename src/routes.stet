@@ -7,6 +7,7 @@ import ./board
 import ./log_lines
 import ./people
 import ./reset
+import ./sample
 import ./shooting
 import ./shots
 import ./state { database }
@@ -25,6 +26,7 @@ pub fn add(edit router: backend.Router) {
   log_lines.add_routes(edit router)
   people.add_routes(edit router)
   reset.add_routes(edit router)
+  sample.add_routes(edit router)
   shooting.add_routes(edit router)
   shots.add_routes(edit router)
   backend.add_sign_out(edit router, database)

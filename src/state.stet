@@ -7,6 +7,7 @@ import server/backend { Staff, Tx, User }
 import server/members
 import server/saved_state
 import server/store
+import ./frame_log
 import ./frame_log { Author, Entry }
 import ./plan { Plan }
 import ./roles
@@ -15,7 +16,7 @@ import ./roles { Role }
 pub type UserName = Text
   where not it.is_blank() and it.char_count() <= 100, "Enter a name of up to 100 characters."
 
-pub data Shot { plan: Plan }
+pub data Shot { plan: Plan, is_sample: Bool = false }
 
 pub type State {
   // By user id. These are shown to the crew in place of email addresses.
@@ -78,11 +79,12 @@ pub State is saved_state.Stored {
     kept_order = tx.keeps_rule("each entry follows the one before it", is_in_order)
     proved require kept_order
 
-    is_signed = entries.all_new_values(
-      before.entries,
-      entry => (entry.author, entry.at),
-      ((author, at)) => roles.is_crew(tx.role) and author == :member(tx.user_id) and at == tx.now,
-    )
+    is_signed = entries.all_changes(before.entries, ((id, _), _, entry) => match entry?.author {
+      some(:member(author)) =>
+        roles.is_crew(tx.role) and author == tx.user_id and entry?.at == tx.now
+      else => is_director and shots.get(id)?.is_sample == true
+    })
+
     kept_authors = tx.keeps_rule("the crew log in their own names, at the server's time", is_signed)
     proved require kept_authors
   }

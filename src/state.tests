@@ -16,6 +16,7 @@ fn anns(kind: Kind, count: Size) -> Entry {
 fn is_allowed(role: Role, make_edit: fn(edit State)) -> Bool {
   var before = State {}
   before.shots.insert("heron", shot_of(24))
+  before.shots.insert("sample", Shot { ..shot_of(24), is_sample: true })
   for number in 1..=2 { before.append("heron", anns(:frame, number)) }
   var after = copy before, tx = saved_state.fake_tx("ann", noon, role.rank())
   make_edit(edit after)
@@ -64,4 +65,9 @@ test "the crew log in their own names, at the server's time" {
 
   author = each(Author.member("bo"), Author.made_up("Bo"))
   expect not is_allowed(:director, db => db.append("heron", Entry { ..next, author }))
+}
+
+test "only a director adds made-up entries, and only to a sample" (role: Role) {
+  made_up = Entry { kind: :frame, count: 1, author: :made_up("Isla"), at: noon - 1h }
+  expect is_allowed(role, db => db.append("sample", made_up)) == (role is :director)
 }
