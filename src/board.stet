@@ -15,6 +15,7 @@ const lines_shown = 20
 pub data Board {
   id: Text,
   plan: Plan,
+  now: Moment,  // by the server's clock, so that every phone gives the same answer
   is_sample: Bool,
   is_on_set: Bool,
   is_rolling: Bool,
@@ -32,6 +33,7 @@ export query show(user: User, db: State, now: Now, shot_id: Text?) -> Board? {
   Board {
     id,
     plan: shot.plan,
+    now: now.round_down(10s),  // A board that hasn't changed isn't sent again.
     is_sample: shot.is_sample,
     is_on_set: db.shot_on_set(crew) == id,
     is_rolling: frame_log.is_rolling(log),

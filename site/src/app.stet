@@ -6,6 +6,7 @@ import ./layout { Layout }
 import ./account_screen
 import ./people_screen
 import ./reset_screens
+import ./shot_screen
 import ./shots_screen
 import ./sign_in { SignInForm }
 
@@ -19,7 +20,7 @@ view ErrorPage(error: CallError) at else in Layout {
     if error.kind is :signed_out and not Server.session_ended {
       <SignInForm/>
     } else if error.code == "waiting" {
-      <div class="empty">
+      <div class="welcome">
         <Icon name={icons.hourglass}/>
         <h1>{error.message}</h1>
         <p>"Ask them to open People. The shoot will appear here as soon as you're in."</p>

@@ -33,8 +33,9 @@ pub view Shell(children: view()) in Layout {
       <a class="brand" href="/"><Icon name={icons.sunset}/>"Frames Before Dusk"</a>
       <nav>
         <a href="/" aria-current={if is_in("") { "page" }}>
-          <Icon name={icons.clapperboard}/>"Shots"
+          <Icon name={icons.clapperboard}/>"On set"
         </a>
+        <a href="/shots" aria-current={if is_in("shots") { "page" }}><Icon name={icons.film}/>"Shots"</a>
         if @is_director {
           <a href="/people" aria-current={if is_in("people") { "page" }}>
             <Icon name={icons.users}/>"People"

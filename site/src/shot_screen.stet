@@ -1,0 +1,53 @@
+// The screen that the crew keep open all day.
+import icons { Icon }
+import ../../src/account
+import ../../src/board { Board }
+import ../../src/sample
+import ./layout { Shell }
+import ./summary { Summary }
+
+// This follows the director from one shot to the next.
+view OnSetScreen() at "/" in Shell {
+  live on_set = await Server.board.show(none)
+  live is_director = await Server.account.is_director()
+
+  if @on_set is some(board) {
+    <ShotBoard board={board} key={board.id}/>
+  } else {
+    <EmptySet is_director={@is_director}/>
+  }
+}
+
+view ShotScreen(id: Text) at "/shots/{id}" in Shell {
+  live found = await Server.board.show(id)
+
+  if @found is some(board) { <ShotBoard board={board}/> }
+}
+
+view ShotBoard(board: Board) {
+  <title>{board.plan.title}</title>
+  <main class="board">
+    <header>
+      <h1>{board.plan.title}</h1>
+      if board.is_sample { <span class="badge">"Sample"</span> }
+    </header>
+    <Summary board={board}/>
+  </main>
+}
+
+view EmptySet(is_director: Bool) {
+  <main class="flow narrow">
+    <div class="welcome">
+      <Icon name={icons.sunrise}/>
+      <h1>"Nothing is on set yet"</h1>
+      if is_director {
+        <p>"Say how long the shot is and when the light goes, and the crew can start logging."</p>
+        <div class="row">
+          <button on.click={await Server.sample.load()}>"Load the sample shoot"</button>
+        </div>
+      } else {
+        <p>"The shot will appear here as soon as the director starts it."</p>
+      }
+    </div>
+  </main>
+}

@@ -1,0 +1,38 @@
+.summary {
+  --tone: var(--sea);
+  display: grid;
+  gap: .875rem;
+  padding: 1rem;
+  border: 1px solid color-mix(in srgb, var(--tone) 25%, transparent);
+  border-radius: 1.25rem;
+  background: linear-gradient(#e2f0ee, #fff 75%);
+}
+.summary.late { --tone: var(--dusk); background: linear-gradient(#fde6c6, #fff 75%) }
+
+.verdict { display: grid; grid-template-columns: auto 1fr; gap: .25rem .5rem; align-items: center; align-content: center }
+.verdict :global(svg) { width: 1.5rem; height: 1.5rem; color: var(--tone) }
+.verdict h2 { font-size: clamp(1.25rem, 5.4vw, 2rem); font-weight: 700; line-height: 1.15 }
+.verdict p { grid-column: 1 / -1; line-height: 1.35 }
+
+dl { display: flex; justify-content: space-between; gap: .75rem; margin: 0 }
+dt, dd { margin: 0; color: var(--foreground); font-size: .875rem }
+dt { font-weight: 600 }
+.figure { font-size: clamp(1.375rem, 7.4vw, 2.75rem); font-weight: 700; line-height: 1.15; letter-spacing: -.02em }
+
+.strip {
+  display: flex;
+  justify-content: space-between;
+  height: .75rem;
+  overflow: hidden;
+  border: 1.5px solid var(--foreground);
+  border-radius: .375rem;
+  background: #fff;
+}
+.made { background: var(--sea) }
+.cut { background: repeating-linear-gradient(120deg, var(--dusk) 0 2px, #fde6c6 2px 6px) }
+
+@media (min-width: 56rem) {
+  .summary { grid-template-columns: 1fr 1fr; gap: 1.25rem 2.5rem; padding: 1.5rem 1.75rem }
+  .verdict :global(svg) { width: 2rem; height: 2rem }
+  dt, dd { font-size: 1rem }
+}

@@ -1,0 +1,102 @@
+import test_tabs { BrowserTab, css, wait }
+import server/scenarios
+import /src/account { signed_in }
+import /src/main { play }
+import /src/people { crew_member }
+import /src/shooting { Beach, beach }
+import /src/shots { heron }
+
+with scenarios, test_tabs
+
+pub fn verdict(tab: BrowserTab) -> List<Text> { tab.texts(css(".verdict h2, .verdict p")) }
+
+pub fn figures(tab: BrowserTab) -> List<Text> { tab.texts(css(".summary dl > div")) }
+
+// Ann logs the first frames of the shot, a minute apart. A scene's clock starts at 9:00.
+pub fn shoot_frames(shoot: Beach, count: Int) {
+  for number in 1..=count {
+    if number > 1 { wait(1m) }
+    shoot.ann.send(shoot.tap(number))
+  }
+}
+
+test "the crew wait for a shot, and it appears when the director loads the sample" {
+  play(() => {
+    tab = crew_member("Ann").open_tab("/")
+    expect tab.is_visible("Nothing is on set yet") and not tab.is_visible("Load the sample shoot")
+    signed_in("director").open_tab("/").click("Load the sample shoot")
+    wait(3s)
+    expect figures(tab)[..2] == ["Film made 12.5 s of 20 s", "Frames to go 90 of 240"]
+  })
+}
+
+test "before any frames, the summary gives the light that's left and no finishing time" {
+  play(() => {
+    tab = beach(heron(light: 90m + 30s)).bo.open_tab("/")
+    expect verdict(tab)[0] == "The light goes in 1 h 30 min"
+    expect figures(tab)
+      == ["Film made 0 s of 2 s", "Frames to go 24 of 24", "Likely finish – light until 10:30 AM"]
+  })
+}
+
+test "a crew that's in time falls behind as they dawdle, and then loses the light" {
+  play(() => {
+    shoot = beach(heron(light: 26m + 30s))
+    shoot_frames(shoot, 3)
+    tab = shoot.bo.open_tab("/")
+    expect verdict(tab)
+      == ["You'll finish in daylight", "At 60 s a frame, you'll have 3 min to spare."]
+    expect figures(tab) == [
+      "Film made 0.25 s of 2 s",
+      "Frames to go 21 of 24",
+      "Likely finish 9:23 AM light until 9:26 AM",
+    ]
+
+    // At 9:12 there's time for 15 more frames, of the 21 that are needed.
+    wait(10m)
+    expect verdict(tab) == [
+      "Make the action 0.5 s shorter",
+      "That's 6 frames. At 60 s a frame, you'd finish 5 min after the light goes.",
+    ]
+    expect figures(tab)[2] == "Likely finish 9:32 AM light until 9:26 AM"
+    expect tab.attribute(css(".strip .made"), "style") == "width: 12%;"
+    expect tab.attribute(css(".strip .cut"), "style") == "width: 25%;"
+
+    wait(15m)
+    expect verdict(tab)
+      == ["The light has gone", "To end here, the action must be 1.75 s shorter. That's 21 frames."]
+  })
+}
+
+test "abandoned frames add nothing to the film, but their time stays in the pace" {
+  play(() => {
+    shoot = beach()
+    shoot_frames(shoot, 3)
+    wait(150s)
+    shoot.bo.send(shoot.tap(4))
+    shoot.director.send(shoot.rewind_to(3))
+    tab = shoot.bo.open_tab("/")
+    expect verdict(tab)[1].starts_with("At 90 s a frame")
+    expect figures(tab) == [
+      "Film made 0.25 s of 2 s",
+      "Frames to go 21 of 24",
+      "Likely finish 9:36 AM light until 10:00 AM",
+    ]
+  })
+}
+
+test "a finished shot says when it was finished, with the date once that day is over" {
+  play(() => {
+    shoot = beach(heron(target: 3))
+    shoot_frames(shoot, 4)
+    tab = shoot.bo.open_tab("/")
+    expect verdict(tab)[0] == "That's a wrap"
+    expect figures(tab) == [
+      "Film made 0.33 s of 0.25 s",
+      "Frames to go 0 of 3",
+      "Finished 9:02 AM light until 10:00 AM",
+    ]
+    wait(24h)
+    expect figures(tab)[2] == "Finished Mar 1, 9:02 AM light until Mar 1, 10:00 AM"
+  })
+}
