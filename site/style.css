@@ -16,6 +16,10 @@
   font-variant-numeric: lining-nums tabular-nums;
 }
 
+/* At the top, a toast never covers the big button. */
+.toasts { --toasts-inset: .5rem .5rem auto auto }
+.toast { font-size: 1.125rem; font-weight: 600 }
+
 .account-link { color: inherit; text-decoration: none }
 
 .welcome { display: grid; justify-items: center; gap: 1rem; padding-block: 2.5rem 1rem; text-align: center }

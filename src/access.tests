@@ -3,10 +3,11 @@ import server/scenarios { anonymous }
 import server/two_worlds
 import ./account { joined, signed_in }
 import ./frame_log { Tap }
+import ./helpers { heron }
 import ./main { play }
 import ./people { crew_member, invited }
 import ./shooting
-import ./shots { heron }
+import ./shots
 
 // The whole crew works on the same shots, so this tests the roles. It finds each export by itself.
 test "each route refuses the roles that may not use it" with scenarios {

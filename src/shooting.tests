@@ -1,38 +1,12 @@
 // These scenes call the server directly, as anyone could.
-import calls { ExportCall }
 import tasks
-import server/scenarios { TestClient, anonymous, kill, start, wait }
-import ./account { joined, signed_in }
+import server/scenarios { anonymous, kill, start, wait }
+import ./account { joined }
+import ./helpers { beach, heron }
 import ./log_lines
 import ./main { play }
-import ./people { crew_member }
-import ./plan { Plan }
-import ./shots { heron }
 
 with scenarios
-
-pub data Beach { director: TestClient, ann: TestClient, bo: TestClient, id: Text }
-
-// A crew of three, with a shot on set.
-pub fn beach(plan: Plan? = none) -> Beach {
-  (director, ann, bo) = (signed_in("director"), crew_member("Ann"), crew_member("Bo"))
-  id = director.send(Server.shots.start(plan else heron()))
-  Beach { director, ann, bo, id }
-}
-
-pub fn Beach.tap(self, number: Int, rewinds_seen: Int = 0) -> ExportCall<()> {
-  Server.shooting.log_frame(@id, Tap { number, rewinds_seen })
-}
-
-pub fn Beach.rewind_to(self, last_good: Int, rewinds_seen: Int = 0) -> ExportCall<()> {
-  Server.shooting.rewind(@id, last_good, rewinds_seen)
-}
-
-// The oldest line comes first.
-pub fn Beach.log(self) -> List<Text> {
-  lines = @director.send(Server.log_lines.all(@id))
-  lines.reversed().map(line => "{line.status.name} {line.number} {line.author}")
-}
 
 test "the second person to log a frame is told who got there first" {
   play(() => {
@@ -81,7 +55,7 @@ test "a shot that's no longer on set takes no frames, and the next one starts fr
   play(() => {
     shoot = beach()
     shoot.ann.send(shoot.tap(1))
-    next = Beach { ..shoot, id: shoot.director.send(Server.shots.start(heron())) }
+    next = shoot.next_shot()
     expect shoot.ann.send(shoot.tap(2)) fails e and e.message.contains("is no longer on set")
     next.bo.send(next.tap(1))
     expect shoot.log() == ["kept 1 Ann"] and next.log() == ["kept 1 Bo"]

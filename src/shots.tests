@@ -1,12 +1,8 @@
-import server/scenarios { TestClient, anonymous }
+import server/scenarios { anonymous }
 import ./account { joined, signed_in }
+import ./helpers { heron }
 import ./main { play }
 import ./people { crew_member }
-
-// A shot at 12 frames a second, whose light goes after `light`.
-pub fn heron(target: Int = 24, light: Duration = 1h) -> Plan {
-  Plan { title: "Heron", target, cutoff: Clock.now() + light }
-}
 
 test "the crew see the shots that the director starts, and the newest is on set" with scenarios {
   play(() => {

@@ -2,6 +2,7 @@
 import avatar { Avatar }
 import icons { Icon }
 import router
+import widgets/toasts
 import ../../src/account
 import ./sign_in { SignInAgain }
 
@@ -35,7 +36,9 @@ pub view Shell(children: view()) in Layout {
         <a href="/" aria-current={if is_in("") { "page" }}>
           <Icon name={icons.clapperboard}/>"On set"
         </a>
-        <a href="/shots" aria-current={if is_in("shots") { "page" }}><Icon name={icons.film}/>"Shots"</a>
+        <a href="/shots" aria-current={if is_in("shots") { "page" }}>
+          <Icon name={icons.film}/>"Shots"
+        </a>
         if @is_director {
           <a href="/people" aria-current={if is_in("people") { "page" }}>
             <Icon name={icons.users}/>"People"
@@ -48,6 +51,7 @@ pub view Shell(children: view()) in Layout {
       </a>
     </header>
     children()
+    <toasts.ToastList/>
   </div>
 }
 

@@ -3,7 +3,10 @@ import icons { Icon }
 import ../../src/account
 import ../../src/board { Board }
 import ../../src/sample
+import ../../src/shooting
+import ./frame_button { FrameButton }
 import ./layout { Shell }
+import ./recent_log { RecentLog }
 import ./summary { Summary }
 
 // This follows the director from one shot to the next.
@@ -32,7 +35,22 @@ view ShotBoard(board: Board) {
       if board.is_sample { <span class="badge">"Sample"</span> }
     </header>
     <Summary board={board}/>
+    <div class="halves">
+      <div class="stack">
+        if board.is_on_set { <Controls board={board}/> }
+      </div>
+      <RecentLog board={board}/>
+    </div>
   </main>
+}
+
+view Controls(board: Board) {
+  <FrameButton board={board}/>
+  <div class="tools">
+    <button disabled={not board.is_rolling} on.click={await Server.shooting.call_break(board.id)}>
+      <Icon name={icons.coffee}/>"Call a break"
+    </button>
+  </div>
 }
 
 view EmptySet(is_director: Bool) {

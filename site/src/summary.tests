@@ -1,24 +1,15 @@
 import test_tabs { BrowserTab, css, wait }
 import server/scenarios
 import /src/account { signed_in }
+import /src/helpers { beach, heron }
 import /src/main { play }
 import /src/people { crew_member }
-import /src/shooting { Beach, beach }
-import /src/shots { heron }
 
 with scenarios, test_tabs
 
 pub fn verdict(tab: BrowserTab) -> List<Text> { tab.texts(css(".verdict h2, .verdict p")) }
 
 pub fn figures(tab: BrowserTab) -> List<Text> { tab.texts(css(".summary dl > div")) }
-
-// Ann logs the first frames of the shot, a minute apart. A scene's clock starts at 9:00.
-pub fn shoot_frames(shoot: Beach, count: Int) {
-  for number in 1..=count {
-    if number > 1 { wait(1m) }
-    shoot.ann.send(shoot.tap(number))
-  }
-}
 
 test "the crew wait for a shot, and it appears when the director loads the sample" {
   play(() => {
@@ -42,7 +33,7 @@ test "before any frames, the summary gives the light that's left and no finishin
 test "a crew that's in time falls behind as they dawdle, and then loses the light" {
   play(() => {
     shoot = beach(heron(light: 26m + 30s))
-    shoot_frames(shoot, 3)
+    shoot.take_frames(3)
     tab = shoot.bo.open_tab("/")
     expect verdict(tab)
       == ["You'll finish in daylight", "At 60 s a frame, you'll have 3 min to spare."]
@@ -71,7 +62,7 @@ test "a crew that's in time falls behind as they dawdle, and then loses the ligh
 test "abandoned frames add nothing to the film, but their time stays in the pace" {
   play(() => {
     shoot = beach()
-    shoot_frames(shoot, 3)
+    shoot.take_frames(3)
     wait(150s)
     shoot.bo.send(shoot.tap(4))
     shoot.director.send(shoot.rewind_to(3))
@@ -88,7 +79,7 @@ test "abandoned frames add nothing to the film, but their time stays in the pace
 test "a finished shot says when it was finished, with the date once that day is over" {
   play(() => {
     shoot = beach(heron(target: 3))
-    shoot_frames(shoot, 4)
+    shoot.take_frames(4)
     tab = shoot.bo.open_tab("/")
     expect verdict(tab)[0] == "That's a wrap"
     expect figures(tab) == [

@@ -8,6 +8,10 @@ pub fn film_length(frames: Int, frame_rate: Int) -> Text {
 
 pub fn frames(count: Int) -> Text { count.with_noun("frame", "frames") }
 
+pub fn frame_or_start(number: Int) -> Text {
+  if number == 0 { "the start" } else { "frame {number}" }
+}
+
 pub fn span(length: Duration) -> Text {
   minutes = length / 1m
   if minutes < 1 { return "under a minute" }

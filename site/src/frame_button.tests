@@ -1,0 +1,134 @@
+import test_tabs { BrowserTab, becomes_true, css, wait }
+import server/scenarios { kill, start }
+import /src/helpers { beach }
+import /src/main { play }
+
+with scenarios, test_tabs
+
+pub fn tap_button(tab: BrowserTab) { tab.click(css(".shutter")) }
+
+pub fn button_text(tab: BrowserTab) -> Text { tab.texts(css(".shutter"))[0] }
+
+pub fn log_texts(tab: BrowserTab) -> List<Text> { tab.texts(css(".log .what")) }
+
+test "two people take turns, and each sees who took what, when, and in how long" {
+  play(() => {
+    shoot = beach()
+    (ann, bo) = (shoot.ann.open_tab("/"), shoot.bo.open_tab("/"))
+    expect button_text(ann) == "Log frame 1 Tap once it's taken"
+    tap_button(ann)
+    wait(70s)
+    tap_button(bo)
+    wait(3s)
+    for tab in [ann, bo] {
+      expect log_texts(tab) == ["Frame 2 Bo", "Frame 1 Ann"]
+      expect tab.texts(css(".log .took, .log time")) == ["70 s", "9:01 AM", "9:00 AM"]
+      expect button_text(tab) == "Log frame 3 Tap once it's taken"
+    }
+  })
+}
+
+test "a tap that's overtaken on its way is told who got there first" {
+  play(() => {
+    shoot = beach()
+    (ann, bo) = (shoot.ann.open_tab("/"), shoot.bo.open_tab("/"))
+    bo.set_network(:late_request(1s))
+    tap_button(bo)
+    tap_button(ann)
+    expect becomes_true(3s, () => bo.is_visible("Ann got there first, so frame 1 is logged once."))
+    expect log_texts(bo) == ["Frame 1 Ann"]
+  })
+}
+
+test "a tap just after someone else's is for the same frame, even if theirs has arrived" {
+  play(() => {
+    shoot = beach()
+    (ann, bo) = (shoot.ann.open_tab("/"), shoot.bo.open_tab("/"))
+    tap_button(ann)
+    expect becomes_true(300ms, () => button_text(bo) == "Frame 1 Ann has just logged frame 1")
+    wait(1s)
+    tap_button(bo)
+    expect bo.is_visible("Ann got there first, so frame 1 is logged once.")
+    wait(2s)
+    tap_button(bo)
+    expect shoot.log() == ["kept 1 Ann", "kept 2 Bo"]
+  })
+}
+
+test "a tap just after a rewind isn't taken for the first frame to be shot again" {
+  play(() => {
+    shoot = beach()
+    for number in 1..=3 { shoot.ann.send(shoot.tap(number)) }
+    bo = shoot.bo.open_tab("/")
+    shoot.director.send(shoot.rewind_to(1))
+    wait(1s)
+    tap_button(bo)
+    expect bo.has_text(css(".toast"), "the director rewound the shot")
+    wait(2s)
+    expect button_text(bo) == "Log frame 2 Rewound. Match the set to frame 1."
+    expect bo.texts(css(".log del")) == ["Frame 3 Ann", "Frame 2 Ann"]
+  })
+}
+
+test "a double tap logs one frame, but someone who's catching up can log several" {
+  play(() => {
+    tab = beach().ann.open_tab("/")
+    tab.double_click(css(".shutter"))
+    expect log_texts(tab) == ["Frame 1 Ann"]
+    wait(1s)
+    tap_button(tab)
+    expect log_texts(tab) == ["Frame 2 Ann", "Frame 1 Ann"]
+  })
+}
+
+test "a frame is logged once, whatever the network does" {
+  play(() => {
+    tab = beach().ann.open_tab("/")
+    tab.set_network(each(:lost_request(1), :lost_reply(1), :repeat(5s)))
+    tap_button(tab)
+    wait(7s)
+    expect log_texts(tab) == ["Frame 1 Ann"] and tab.count(css(".toast")) == 0
+  })
+}
+
+test "with no signal the page says so, and the frame can be logged when it's back" {
+  play(() => {
+    shoot = beach()
+    tab = shoot.ann.open_tab("/")
+    tab.set_network(:offline)
+    tap_button(tab)
+    wait(1m)
+    expect tab.has_text(css("body"), "The server can't be reached") and shoot.log().is_empty()
+    tab.set_network(:ok)
+    wait(5s)
+    tap_button(tab)
+    expect log_texts(tab) == ["Frame 1 Ann"]
+  })
+}
+
+test "an open phone carries on after a restart, and follows the director to the next shot" {
+  play(() => {
+    shoot = beach()
+    tab = shoot.bo.open_tab("/")
+    kill()
+    start([])
+    shoot.ann.send(shoot.tap(1))
+    expect becomes_true(30s, () => log_texts(tab) == ["Frame 1 Ann"])
+    _ = shoot.next_shot()
+    expect becomes_true(3s, () => button_text(tab) == "Log frame 1 Tap once it's taken")
+  })
+}
+
+test "a break ends with the next frame, which has no time" {
+  play(() => {
+    tab = beach().ann.open_tab("/")
+    tap_button(tab)
+    wait(5s)
+    tab.click("Call a break")
+    expect button_text(tab) == "Log frame 2 On a break until this frame"
+    wait(5m)
+    tap_button(tab)
+    expect log_texts(tab) == ["Frame 2 Ann", "Ann called a break", "Frame 1 Ann"]
+    expect tab.count(css(".took")) == 0
+  })
+}

@@ -1,0 +1,49 @@
+// The newest lines of the shared log.
+import avatar { Avatar }
+import icons { Icon }
+import locale
+import ../../src/board { Board }
+import ../../src/log_lines { Line }
+import ./words
+
+pub view RecentLog(board: Board) {
+  <section aria-label="Log">
+    <header><h2>"Log"</h2></header>
+    if board.lines.is_empty() {
+      <p class="empty">"No frames yet. Take the first one, and tap the button."</p>
+    }
+    <ol class="log">
+      for line in board.lines {
+        <li class={line.status.name}>
+          match line.status {
+            :kept | :abandoned => <FrameLine line={line}/>
+            :rewind => {
+              <Icon name={icons.rewind}/>
+              <span class="what">
+                "{line.author} rewound to {words.frame_or_start(line.number)}"
+              </span>
+            }
+            :pause => {
+              <Icon name={icons.coffee}/>
+              <span class="what">"{line.author} called a break"</span>
+            }
+          }
+          <time>{locale.moment_time(line.at)}</time>
+        </li>
+      }
+    </ol>
+  </section>
+}
+
+view FrameLine(line: Line) {
+  <Avatar name={line.author} aria-hidden="true"/>
+  <span class="what">
+    if line.status is :abandoned {
+      <del><b>"Frame {line.number}"</b> " {line.author}"</del>
+      <span class="sr-only">" (abandoned)"</span>
+    } else {
+      <b>"Frame {line.number}"</b> " {line.author}"
+    }
+  </span>
+  if line.took is some(took) { <span class="took">{words.frame_time(took)}</span> }
+}

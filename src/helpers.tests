@@ -1,0 +1,50 @@
+// What the scenes share.
+import calls { ExportCall }
+import server/scenarios { TestClient, wait }
+import ./account { signed_in }
+import ./frame_log { Tap }
+import ./log_lines
+import ./people { crew_member }
+import ./plan { Plan }
+import ./shooting
+import ./shots
+
+// A shot at 12 frames a second, whose light goes after `light`.
+pub fn heron(target: Int = 24, light: Duration = 1h) -> Plan {
+  Plan { title: "Heron", target, cutoff: Clock.now() + light }
+}
+
+pub data Beach { director: TestClient, ann: TestClient, bo: TestClient, id: Text }
+
+// A crew of three, with a shot on set.
+pub fn beach(plan: Plan? = none) -> Beach {
+  (director, ann, bo) = (signed_in("director"), crew_member("Ann"), crew_member("Bo"))
+  id = director.send(Server.shots.start(plan else heron()))
+  Beach { director, ann, bo, id }
+}
+
+pub fn Beach.tap(self, number: Int, rewinds_seen: Int = 0) -> ExportCall<()> {
+  Server.shooting.log_frame(@id, Tap { number, rewinds_seen })
+}
+
+pub fn Beach.rewind_to(self, last_good: Int, rewinds_seen: Int = 0) -> ExportCall<()> {
+  Server.shooting.rewind(@id, last_good, rewinds_seen)
+}
+
+// The oldest line comes first.
+pub fn Beach.log(self) -> List<Text> {
+  lines = @director.send(Server.log_lines.all(@id))
+  lines.reversed().map(line => "{line.status.name} {line.number} {line.author}")
+}
+
+// Ann logs the first frames of the shot, a minute apart. A scene's clock starts at 9:00.
+pub fn Beach.take_frames(self, count: Int) {
+  for number in 1..=count {
+    if number > 1 { wait(1m) }
+    @ann.send(@tap(number))
+  }
+}
+
+pub fn Beach.next_shot(self) -> Beach {
+  Beach { ..self, id: @director.send(Server.shots.start(Plan { ..heron(), title: "Crab" })) }
+}
