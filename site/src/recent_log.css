@@ -1,12 +1,16 @@
 header { display: flex; align-items: baseline; justify-content: space-between; margin-block-end: .5rem }
 
+h2 { margin: 0 }
+
 .log { margin: 0; padding: 0; list-style: none }
 li { display: flex; align-items: center; gap: .625rem; min-height: 3rem; padding: .25rem .5rem; border-top: 1px solid var(--border) }
-li > :global(svg) { flex: none; width: 2rem; height: 1.25rem }
+li > :global(svg) { flex: none; width: 2.25rem; height: 1.25rem }
 
 .what { flex: 1; min-width: 0; overflow-wrap: anywhere }
-b { margin-inline-end: .25rem }
 .took, time { font-size: .875rem; color: var(--muted-foreground); white-space: nowrap }
+time { min-width: 4rem; text-align: end }
+li button { flex: none; width: 2.5rem }
+.with-buttons time:last-child { margin-inline-end: 3.125rem }
 
 .abandoned { background: #f1ede4 }
 del { text-decoration: line-through 2px var(--dusk) }

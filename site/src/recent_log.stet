@@ -6,13 +6,15 @@ import ../../src/board { Board }
 import ../../src/log_lines { Line }
 import ./words
 
-pub view RecentLog(board: Board) {
+pub view RecentLog(board: Board, on.rewind: Int) {
+  live may_rewind = board.may_direct and board.is_on_set
+
   <section aria-label="Log">
     <header><h2>"Log"</h2></header>
     if board.lines.is_empty() {
       <p class="empty">"No frames yet. Take the first one, and tap the button."</p>
     }
-    <ol class="log">
+    <ol class="log" class.with-buttons={@may_rewind}>
       for line in board.lines {
         <li class={line.status.name}>
           match line.status {
@@ -29,6 +31,11 @@ pub view RecentLog(board: Board) {
             }
           }
           <time>{locale.moment_time(line.at)}</time>
+          if @may_rewind and line.status is :kept and line.number < board.forecast.made {
+            <button class="ghost icon" aria-label="Rewind to frame {line.number}" on.click={on.rewind(line.number)}>
+              <Icon name={icons.rewind}/>
+            </button>
+          }
         </li>
       }
     </ol>

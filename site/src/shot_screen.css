@@ -9,7 +9,7 @@
   padding: .75rem .875rem 2rem;
 }
 header { display: flex; align-items: center; gap: .5rem }
-header h1 { font-size: clamp(1.125rem, 3vw, 1.75rem); line-height: 1.15; overflow-wrap: anywhere }
+header h1 { margin: 0; font-size: clamp(1.125rem, 3vw, 1.75rem); line-height: 1.15; overflow-wrap: anywhere }
 
 .halves { display: grid; grid-template-columns: minmax(0, 1fr); gap: 1.25rem 2.5rem; align-items: start }
 .stack { --gap: .75rem }

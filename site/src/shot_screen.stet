@@ -7,6 +7,7 @@ import ../../src/shooting
 import ./frame_button { FrameButton }
 import ./layout { Shell }
 import ./recent_log { RecentLog }
+import ./rewind_dialog { RewindDialog }
 import ./summary { Summary }
 
 // This follows the director from one shot to the next.
@@ -28,6 +29,8 @@ view ShotScreen(id: Text) at "/shots/{id}" in Shell {
 }
 
 view ShotBoard(board: Board) {
+  var rewinding_to: Int? = none
+
   <title>{board.plan.title}</title>
   <main class="board">
     <header>
@@ -37,19 +40,27 @@ view ShotBoard(board: Board) {
     <Summary board={board}/>
     <div class="halves">
       <div class="stack">
-        if board.is_on_set { <Controls board={board}/> }
+        if board.is_on_set { <Controls board={board} on.rewind={@rewinding_to = value}/> }
       </div>
-      <RecentLog board={board}/>
+      <RecentLog board={board} on.rewind={@rewinding_to = value}/>
     </div>
+    if @rewinding_to is some(suggested) {
+      <RewindDialog board={board} suggested={suggested} on.close={@rewinding_to = none}/>
+    }
   </main>
 }
 
-view Controls(board: Board) {
+view Controls(board: Board, on.rewind: Int) {
   <FrameButton board={board}/>
   <div class="tools">
     <button disabled={not board.is_rolling} on.click={await Server.shooting.call_break(board.id)}>
       <Icon name={icons.coffee}/>"Call a break"
     </button>
+    if board.may_direct {
+      <button disabled={board.forecast.made == 0} on.click={on.rewind(board.forecast.made - 1)}>
+        <Icon name={icons.rewind}/>"Rewind"
+      </button>
+    }
   </div>
 }
 

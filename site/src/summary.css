@@ -11,15 +11,18 @@
 
 .verdict { display: grid; grid-template-columns: auto 1fr; gap: .25rem .5rem; align-items: center; align-content: center }
 .verdict :global(svg) { width: 1.5rem; height: 1.5rem; color: var(--tone) }
-.verdict h2 { font-size: clamp(1.25rem, 5.4vw, 2rem); font-weight: 700; line-height: 1.15 }
-.verdict p { grid-column: 1 / -1; line-height: 1.35 }
+.verdict h2 { margin: 0; font-family: var(--font-heading); font-size: clamp(1.125rem, 5.4vw, 1.875rem); font-weight: 700; line-height: 1.15 }
+
+/* There's room for two lines, so that a change of verdict seldom moves the big button. */
+.verdict p { grid-column: 1 / -1; min-height: 2lh; margin: 0; line-height: 1.35 }
 
 dl { display: flex; justify-content: space-between; gap: .75rem; margin: 0 }
 dt, dd { margin: 0; color: var(--foreground); font-size: .875rem }
 dt { font-weight: 600 }
-.figure { font-size: clamp(1.375rem, 7.4vw, 2.75rem); font-weight: 700; line-height: 1.15; letter-spacing: -.02em }
+.figure { font-size: clamp(1.25rem, 6.8vw, 2.5rem); font-weight: 700; line-height: 1.15; letter-spacing: -.02em }
 
 .strip {
+  grid-column: 1 / -1;
   display: flex;
   justify-content: space-between;
   height: .75rem;
