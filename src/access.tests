@@ -54,7 +54,7 @@ const closed_to_newcomers = """
 
 const closed_to_crew = """
   {closed_to_newcomers} /_calls/shots/list /_calls/log_lines/all /_calls/board/show
-  /_calls/shooting/log_frame /_calls/shooting/call_break
+  /_calls/shots/one /_calls/shooting/log_frame /_calls/shooting/call_break
   """
 
 // This is called for each of two names, on one server.

@@ -1,18 +1,20 @@
 // The list of shots, and the director's plan for each.
-import calls
+import calls { Edit, Seen }
 import server/backend { Tx, User }
-import ./plan { Plan }
-import ./state { Shot, State, as_director, as_viewer }
+import ./plan { FrameTarget, Plan }
+import ./state { Crew, Shot, State, as_director, as_viewer }
 
 pub data ListedShot { key id: Text, plan: Plan, is_on_set: Bool }
 
 export query list(user: User, db: State) -> List<ListedShot> {
   crew = as_viewer(user)
-  db.shot_ids(crew).map(id => ListedShot {
-    id,
-    plan: db.shot(crew, id).plan,
-    is_on_set: db.shot_on_set(crew) == id,
-  })
+  db.shot_ids(crew).map(id => listed(db, crew, id))
+}
+
+export query one(user: User, db: State, id: Text) -> ListedShot { listed(db, as_viewer(user), id) }
+
+fn listed(db: State, crew: Crew, id: Str) -> ListedShot {
+  ListedShot { id, plan: db.shot(crew, id).plan, is_on_set: db.shot_on_set(crew) == id }
 }
 
 // A new shot goes straight on set. Returns its id.
@@ -23,6 +25,32 @@ export mutation start(edit db: State, edit tx: Tx, plan: Plan) -> Text {
   db.save_shot(director, id, Shot { plan })
   db.put_on_set(director, id)
   id
+}
+
+export mutation change_plan(edit db: State, edit tx: Tx, id: Text, change: Edit<Plan>) -> Plan {
+  director = as_director(tx, "change the plan")
+  shot = db.shot(director.crew, id)
+  plan = change.over(shot.plan)
+
+  // The rest of the plan can still be changed after dusk.
+  if plan.cutoff != shot.plan.cutoff { check_is_ahead(plan.cutoff, tx.now) }
+  db.save_shot(director, id, Shot { ..shot, plan })
+  plan
+}
+
+// Takes the cut that the summary suggested, unless the plan has changed since.
+export mutation shorten(
+  edit db: State,
+  edit tx: Tx,
+  id: Text,
+  seen: Seen<Plan>,
+  target: FrameTarget,
+) {
+  director = as_director(tx, "change the target")
+  var shot = db.shot(director.crew, id)
+  seen.check_unchanged(shot.plan)
+  shot.plan.target = target
+  db.save_shot(director, id, shot)
 }
 
 fn check_is_ahead(cutoff: Moment, now: Moment) {

@@ -1,6 +1,6 @@
-import server/scenarios { anonymous }
+import server/scenarios { anonymous, wait }
 import ./account { joined, signed_in }
-import ./helpers { heron }
+import ./helpers { beach, heron }
 import ./main { play }
 import ./people { crew_member }
 
@@ -20,5 +20,33 @@ test "only the director starts a shot, and only the crew see it" with scenarios 
       and e.message == "Only the director can start a shot."
     expect joined("mal").send(Server.shots.list()) fails e and e.kind is :forbidden
     expect anonymous().send(Server.shots.list()) fails e and e.kind is :signed_out
+  })
+}
+
+test "only the director changes the target" with scenarios {
+  play(() => {
+    shoot = beach()
+    was = shoot.ann.send(Server.shots.one(shoot.id)).plan
+    change = Edit.of(was, Plan { ..was, target: 5 })
+    expect shoot.ann.send(Server.shots.change_plan(shoot.id, change)) fails e
+      and e.message == "Only the director can change the plan."
+    expect shoot.ann.send(Server.shots.shorten(shoot.id, Seen.of(was), 5)) fails e
+      and e.message == "Only the director can change the target."
+    expect shoot.ann.send(Server.shots.one(shoot.id)).plan == was
+  })
+}
+
+test "the target can be changed after dusk, but not from a screen that's behind" with scenarios {
+  play(() => {
+    (shoot, director) = (beach(), signed_in("director"))
+    was = director.send(Server.shots.one(shoot.id)).plan
+    wait(2h)
+    _ = director.send(Server.shots.change_plan(shoot.id, Edit.of(was, Plan { ..was, target: 5 })))
+    stale = Edit.of(was, Plan { ..was, target: 9 })
+    expect director.send(Server.shots.change_plan(shoot.id, stale)) fails e
+      and e.code == "changed_elsewhere"
+    expect director.send(Server.shots.shorten(shoot.id, Seen.of(was), 9)) fails e
+      and e.code == "changed_elsewhere"
+    expect director.send(Server.shots.one(shoot.id)).plan.target == 5
   })
 }

@@ -5,6 +5,7 @@ import site
 import ./layout { Layout }
 import ./account_screen
 import ./people_screen
+import ./plan_screens
 import ./reset_screens
 import ./shot_screen
 import ./shots_screen

@@ -2,6 +2,7 @@
 import avatar { Avatar }
 import icons { Icon }
 import router
+import widgets/dialog
 import widgets/toasts
 import ../../src/account
 import ./sign_in { SignInAgain }
@@ -51,23 +52,21 @@ pub view Shell(children: view()) in Layout {
       </a>
     </header>
     children()
+    <dialog.ConfirmDialog/>
     <toasts.ToastList/>
   </div>
 }
 
 fn is_in(section: Str) -> Bool { (router.segments().first() else "") == section }
 
+// The shot on set is shown at the top address, where a phone will follow on to the next one.
+pub fn shot_address(id: Str, is_on_set: Bool) -> Href {
+  if is_on_set { "/" } else { "/shots/{id}" }
+}
+
 // Goes around the forms that a visitor may use.
 pub view VisitorLayout(children: view()) in Layout { <main class="flow narrow">children()</main> }
 
 // An input and its label. If what's typed is refused, Stet puts the reason after the label, inside
 // the div.
-pub view Field(label: Str, hint: Str = "", ...input) {
-  <div>
-    <label>
-      {label}
-      <input .../>
-      if not hint.is_empty() { <small>{hint}</small> }
-    </label>
-  </div>
-}
+pub view Field(label: Str, ...input) {<div><label>{label} <input .../></label></div>}

@@ -32,7 +32,11 @@ pub view RecentLog(board: Board, on.rewind: Int) {
           }
           <time>{locale.moment_time(line.at)}</time>
           if @may_rewind and line.status is :kept and line.number < board.forecast.made {
-            <button class="ghost icon" aria-label="Rewind to frame {line.number}" on.click={on.rewind(line.number)}>
+            <button
+              class="ghost icon"
+              aria-label="Rewind to frame {line.number}"
+              on.click={on.rewind(line.number)}
+            >
               <Icon name={icons.rewind}/>
             </button>
           }

@@ -10,11 +10,10 @@
 }
 header { display: flex; align-items: center; gap: .5rem }
 header h1 { margin: 0; font-size: clamp(1.125rem, 3vw, 1.75rem); line-height: 1.15; overflow-wrap: anywhere }
+header a { flex: none; margin-inline-start: auto }
 
 .halves { display: grid; grid-template-columns: minmax(0, 1fr); gap: 1.25rem 2.5rem; align-items: start }
 .stack { --gap: .75rem }
-.tools { display: flex; flex-wrap: wrap; gap: .5rem }
-.tools > :global(button) { flex: 1; min-height: 2.75rem }
 
 @media (min-width: 56rem) {
   .halves { grid-template-columns: repeat(2, minmax(0, 1fr)) }

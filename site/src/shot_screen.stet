@@ -3,8 +3,7 @@ import icons { Icon }
 import ../../src/account
 import ../../src/board { Board }
 import ../../src/sample
-import ../../src/shooting
-import ./frame_button { FrameButton }
+import ./controls { Controls }
 import ./layout { Shell }
 import ./recent_log { RecentLog }
 import ./rewind_dialog { RewindDialog }
@@ -36,11 +35,18 @@ view ShotBoard(board: Board) {
     <header>
       <h1>{board.plan.title}</h1>
       if board.is_sample { <span class="badge">"Sample"</span> }
+      if board.may_direct {
+        <a class="button" href="/shots/{board.id}/plan" aria-label="Change the plan">
+          <Icon name={icons.pencil}/><span class="wide-only">"Change the plan"</span>
+        </a>
+      }
     </header>
     <Summary board={board}/>
     <div class="halves">
       <div class="stack">
-        if board.is_on_set { <Controls board={board} on.rewind={@rewinding_to = value}/> }
+        if board.is_on_set {
+          <Controls board={board} on.rewind={@rewinding_to = value}/>
+        }
       </div>
       <RecentLog board={board} on.rewind={@rewinding_to = value}/>
     </div>
@@ -48,20 +54,6 @@ view ShotBoard(board: Board) {
       <RewindDialog board={board} suggested={suggested} on.close={@rewinding_to = none}/>
     }
   </main>
-}
-
-view Controls(board: Board, on.rewind: Int) {
-  <FrameButton board={board}/>
-  <div class="tools">
-    <button disabled={not board.is_rolling} on.click={await Server.shooting.call_break(board.id)}>
-      <Icon name={icons.coffee}/>"Call a break"
-    </button>
-    if board.may_direct {
-      <button disabled={board.forecast.made == 0} on.click={on.rewind(board.forecast.made - 1)}>
-        <Icon name={icons.rewind}/>"Rewind"
-      </button>
-    }
-  </div>
 }
 
 view EmptySet(is_director: Bool) {
@@ -72,6 +64,7 @@ view EmptySet(is_director: Bool) {
       if is_director {
         <p>"Say how long the shot is and when the light goes, and the crew can start logging."</p>
         <div class="row">
+          <a class="button primary" href="/new-shot">"Start a shot"</a>
           <button on.click={await Server.sample.load()}>"Load the sample shoot"</button>
         </div>
       } else {
