@@ -1,10 +1,11 @@
 // The list of shots, and the director's plan for each.
 import calls { Edit, Seen }
 import server/backend { Tx, User }
+import ./frame_log
 import ./plan { FrameTarget, Plan }
 import ./state { Crew, Shot, State, as_director, as_viewer }
 
-pub data ListedShot { key id: Text, plan: Plan, is_on_set: Bool }
+pub data ListedShot { key id: Text, plan: Plan, made: Size, is_on_set: Bool }
 
 export query list(user: User, db: State) -> List<ListedShot> {
   crew = as_viewer(user)
@@ -14,7 +15,12 @@ export query list(user: User, db: State) -> List<ListedShot> {
 export query one(user: User, db: State, id: Text) -> ListedShot { listed(db, as_viewer(user), id) }
 
 fn listed(db: State, crew: Crew, id: Str) -> ListedShot {
-  ListedShot { id, plan: db.shot(crew, id).plan, is_on_set: db.shot_on_set(crew) == id }
+  ListedShot {
+    id,
+    plan: db.shot(crew, id).plan,
+    made: db.frame_count(crew, id),
+    is_on_set: db.shot_on_set(crew) == id,
+  }
 }
 
 // A new shot goes straight on set. Returns its id.
@@ -25,6 +31,17 @@ export mutation start(edit db: State, edit tx: Tx, plan: Plan) -> Text {
   db.save_shot(director, id, Shot { plan })
   db.put_on_set(director, id)
   id
+}
+
+export mutation put_back_on_set(edit db: State, edit tx: Tx, id: Text) {
+  director = as_director(tx, "choose the shot on set")
+  crew = director.crew
+  _ = db.shot(crew, id)
+  if db.shot_on_set(crew) == id { return }
+
+  // The time that went on other shots mustn't count toward this one's pace.
+  if frame_log.is_rolling(db.log(crew, id)) { db.add_pause(crew, id, tx.now) }
+  db.put_on_set(director, id)
 }
 
 export mutation change_plan(edit db: State, edit tx: Tx, id: Text, change: Edit<Plan>) -> Plan {

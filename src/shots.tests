@@ -23,7 +23,7 @@ test "only the director starts a shot, and only the crew see it" with scenarios 
   })
 }
 
-test "only the director changes the target" with scenarios {
+test "only the director changes the target, or the shot on set" with scenarios {
   play(() => {
     shoot = beach()
     was = shoot.ann.send(Server.shots.one(shoot.id)).plan
@@ -33,6 +33,8 @@ test "only the director changes the target" with scenarios {
     expect shoot.ann.send(Server.shots.shorten(shoot.id, Seen.of(was), 5)) fails e
       and e.message == "Only the director can change the target."
     expect shoot.ann.send(Server.shots.one(shoot.id)).plan == was
+    expect shoot.ann.send(Server.shots.put_back_on_set(shoot.id)) fails e
+      and e.message == "Only the director can choose the shot on set."
   })
 }
 

@@ -1,6 +1,7 @@
 // The big button, and the smaller ones under it.
 import calls
 import icons { Icon }
+import router
 import widgets/dialog
 import ../../src/board { Board }
 import ../../src/plan { FrameTarget }
@@ -44,4 +45,21 @@ view ShortenButton(board: Board, target: FrameTarget) {
   <button on.click={await shorten(target, @decision.seen)}>
     <Icon name={icons.scissors}/>"Shorten to {words.film_length(target, board.plan.frame_rate)}"
   </button>
+}
+
+// This takes the buttons' place while another shot is on set.
+pub view OffSet(board: Board) {
+  <div class="card stack">
+    <p>"This shot isn't on set, so no frames can be logged for it."</p>
+    if board.may_direct {
+      <button
+        on.click={
+          await Server.shots.put_back_on_set(board.id)
+          router.push("/")
+        }
+      >
+        "Put it back on set"
+      </button>
+    }
+  </div>
 }

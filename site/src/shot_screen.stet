@@ -3,7 +3,7 @@ import icons { Icon }
 import ../../src/account
 import ../../src/board { Board }
 import ../../src/sample
-import ./controls { Controls }
+import ./controls { Controls, OffSet }
 import ./layout { Shell }
 import ./recent_log { RecentLog }
 import ./rewind_dialog { RewindDialog }
@@ -46,7 +46,7 @@ view ShotBoard(board: Board) {
       <div class="stack">
         if board.is_on_set {
           <Controls board={board} on.rewind={@rewinding_to = value}/>
-        }
+        } else { <OffSet board={board}/> }
       </div>
       <RecentLog board={board} on.rewind={@rewinding_to = value}/>
     </div>
