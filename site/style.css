@@ -20,6 +20,8 @@
 .toasts { --toasts-inset: .5rem .5rem auto auto }
 .toast { font-size: 1.125rem; font-weight: 600 }
 
+del { text-decoration: line-through 2px var(--dusk) }
+
 .account-link { color: inherit; text-decoration: none }
 
 .welcome { display: grid; justify-items: center; gap: 1rem; padding-block: 2.5rem 1rem; text-align: center }

@@ -4,6 +4,7 @@ import icons { Icon }
 import site
 import ./layout { Layout }
 import ./account_screen
+import ./log_screen
 import ./people_screen
 import ./plan_screens
 import ./reset_screens

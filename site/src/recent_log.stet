@@ -10,7 +10,7 @@ pub view RecentLog(board: Board, on.rewind: Int) {
   live may_rewind = board.may_direct and board.is_on_set
 
   <section aria-label="Log">
-    <header><h2>"Log"</h2></header>
+    <header><h2>"Log"</h2><a href="/shots/{board.id}/log">"Whole log"</a></header>
     if board.lines.is_empty() {
       <p class="empty">"No frames yet. Take the first one, and tap the button."</p>
     }

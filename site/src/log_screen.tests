@@ -1,0 +1,39 @@
+import test_tabs { css }
+import server/scenarios
+import /src/helpers { beach }
+import /src/main { play }
+
+with scenarios, test_tabs
+
+test "the whole log and the frame sheet have every photo, and say which were abandoned" {
+  play(() => {
+    shoot = beach()
+    shoot.take_frames(2)
+    shoot.director.send(shoot.rewind_to(1))
+    shoot.bo.send(shoot.tap(2, rewinds_seen: 1))
+    tab = shoot.bo.open_tab("/")
+    tab.click("Whole log")
+    expect tab.texts(css("tbody tr")) == [
+      "2 In the film Bo 9:01:00 AM under 1 s",
+      "1 Rewound to here Director 9:01:00 AM –",
+      "2 Abandoned Ann 9:01:00 AM 60 s",
+      "1 In the film Ann 9:00:00 AM –",
+    ]
+    expect tab.texts(css("tbody del")) == ["2"]
+
+    tab.click("Frame sheet")
+    rows = tab.downloads()[0].text().replace("\"", "").lines().map(row => Text(row.cut_last(',').0))
+    expect rows[1..] == ["1,1,In the film,Ann", "2,2,Abandoned,Ann", "3,2,In the film,Bo"]
+  })
+}
+
+test "the shot's screen has the last 20 lines, and the whole log has the rest" {
+  play(() => {
+    shoot = beach()
+    for number in 1..=22 { shoot.ann.send(shoot.tap(number)) }
+    tab = shoot.bo.open_tab("/")
+    expect tab.texts(css(".log b")) == List.filled_by(20, back => Text("Frame {22 - back}"))
+    tab.click("Whole log")
+    expect tab.count(css("tbody tr")) == 22
+  })
+}
