@@ -7,6 +7,8 @@ import ./frame_log { Tap }
 import ./log_lines
 import ./log_lines { Line }
 import ./plan { Plan }
+import ./progress
+import ./progress { Point }
 import ./state { State, as_viewer }
 
 // The rest are on the log's own screen, so that a weak signal has little to carry.
@@ -23,6 +25,7 @@ pub data Board {
   forecast: Forecast,
   next: Tap,
   lines: List<Line>,  // newest first
+  progress: List<Point>,
 }
 
 // Without an id this is for the shot on set, and is none if there isn't one.
@@ -41,5 +44,6 @@ export query show(user: User, db: State, now: Now, shot_id: Text?) -> Board? {
     forecast: forecast.of(shot.plan, log, now),
     next: frame_log.next_tap(log),
     lines: log_lines.newest(db, crew, log, lines_shown),
+    progress: progress.points(log),
   }
 }

@@ -16,6 +16,7 @@ header a { flex: none; margin-inline-start: auto }
 .stack { --gap: .75rem }
 
 @media (min-width: 56rem) {
-  .halves { grid-template-columns: repeat(2, minmax(0, 1fr)) }
+  .halves { grid-template-columns: repeat(2, minmax(0, 1fr)); grid-template-rows: auto 1fr }
+  .log-half { grid-row: span 2 }
   .board { gap: 1.25rem; padding: 1.5rem 1.5rem 3rem }
 }

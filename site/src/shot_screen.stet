@@ -4,6 +4,7 @@ import ../../src/account
 import ../../src/board { Board }
 import ../../src/sample
 import ./controls { Controls, OffSet }
+import ./day_chart { DayChart }
 import ./layout { Shell }
 import ./recent_log { RecentLog }
 import ./rewind_dialog { RewindDialog }
@@ -48,7 +49,8 @@ view ShotBoard(board: Board) {
           <Controls board={board} on.rewind={@rewinding_to = value}/>
         } else { <OffSet board={board}/> }
       </div>
-      <RecentLog board={board} on.rewind={@rewinding_to = value}/>
+      <div class="log-half"><RecentLog board={board} on.rewind={@rewinding_to = value}/></div>
+      <DayChart board={board}/>
     </div>
     if @rewinding_to is some(suggested) {
       <RewindDialog board={board} suggested={suggested} on.close={@rewinding_to = none}/>
