@@ -34,7 +34,7 @@ fn admit(id: Str, rank: Int) -> Crew {
 // ## People
 
 // This is all that someone may see while they wait to be let in.
-pub fn State.own_name(self, user: User) -> Text { @names.get(user.id) else "" }
+pub fn State.own_name(self, user: User) -> UserName { @names.get(user.id) else "Someone" }
 
 pub fn State.name_of(self, _crew: Crew, author: Author) -> Text {
   match author {

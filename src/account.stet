@@ -1,5 +1,5 @@
 // Joining, signing in, and a user's own account.
-import calls
+import calls { Edit }
 import server/backend { Password, Session, User }
 import ../share/joining { anyone_may_join }
 import ./account_mail
@@ -8,7 +8,14 @@ import ./state { database, State }
 
 pub type UserName = state.UserName
 
-export query my_name(user: User, db: State) -> Text { db.own_name(user) }
+export query my_name(user: User, db: State) -> UserName { db.own_name(user) }
+
+// The log shows people by name, so a new one appears on their earlier frames too.
+export mutation rename(user: User, edit db: State, change: Edit<UserName>) -> UserName {
+  name = change.over(db.own_name(user))
+  db.set_name(user.id, name)
+  name
+}
 
 export query is_director(user: User) -> Bool { roles.is_director(user.role) }
 

@@ -3,6 +3,7 @@ import test_tabs { BrowserTab, open_tab }
 import server/scenarios {
   Checkpoint, Reply, TestClient, anonymous, as_user, becomes_true, checkpoint, last_as_reply,
 }
+import ./helpers { beach }
 import ./main { play }
 import ./people { invited }
 
@@ -78,5 +79,16 @@ test "nobody joins without the code that was mailed to their address" with scena
     refusal = if anyone_may_join { "That code is wrong" } else { "You need an invitation" }
     expect post_join("bo", code).contains(refusal)
     expect anonymous().send(Server.account.sign_in("bo@example.com", "a-password")) fails _
+  })
+}
+
+test "the director gives their own name, and the log shows it" with scenarios, test_tabs {
+  play(() => {
+    shoot = beach()
+    shoot.director.send(shoot.tap(1))
+    tab = shoot.director.open_tab("/account")
+    tab.type("Your name in the log", "Maren")
+    tab.click("Save name")
+    expect shoot.log() == ["kept 1 Maren"]
   })
 }

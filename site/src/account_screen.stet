@@ -1,16 +1,38 @@
 // A user's own account.
+import editing { Draft }
+import widgets/toasts
 import ../../src/account
 import ./layout { Field, Shell }
 
 view AccountScreen() at "/account" in Shell {
+  live name = await Server.account.my_name()
+
   <title>"Your account"</title>
   <main class="flow narrow">
     <header>
       <h1>"Your account"</h1>
       <button on.click={Server.sign_out("/")}>"Sign out"</button>
     </header>
+    <NameForm name={@name}/>
     <PasswordForm/>
   </main>
+}
+
+view NameForm(name: account.UserName) {
+  var draft = Draft.of(name)
+
+  <form
+    class="card"
+    edits={edit @draft}
+    key="name"
+    on.submit={
+      await Server.account.rename(form)
+      toasts.show("Your name has been saved.", kind: :success)
+    }
+  >
+    <Field label="Your name in the log" value={edit @draft} required autocomplete="name"/>
+    <button>"Save name"</button>
+  </form>
 }
 
 view PasswordForm() {

@@ -26,6 +26,7 @@ view ErrorPage(error: CallError) at else in Layout {
         <Icon name={icons.hourglass}/>
         <h1>{error.message}</h1>
         <p>"Ask them to open People. The shoot will appear here as soon as you're in."</p>
+        <button on.click={Server.sign_out("/")}>"Sign out"</button>
       </div>
     } else {
       <h1>{error.message}</h1>

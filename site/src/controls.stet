@@ -8,6 +8,7 @@ import ../../src/plan { FrameTarget }
 import ../../src/shooting
 import ../../src/shots
 import ./frame_button { FrameButton }
+import ./stay_awake { StayAwakeSwitch }
 import ./summary { frames_to_cut }
 import ./words
 
@@ -28,6 +29,7 @@ pub view Controls(board: Board, on.rewind: Int) {
       }
     }
   </div>
+  <StayAwakeSwitch/>
 }
 
 view ShortenButton(board: Board, target: FrameTarget) {

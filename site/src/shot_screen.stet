@@ -47,7 +47,9 @@ view ShotBoard(board: Board) {
       <div class="stack">
         if board.is_on_set {
           <Controls board={board} on.rewind={@rewinding_to = value}/>
-        } else { <OffSet board={board}/> }
+        } else {
+          <OffSet board={board}/>
+        }
       </div>
       <div class="log-half"><RecentLog board={board} on.rewind={@rewinding_to = value}/></div>
       <DayChart board={board}/>
