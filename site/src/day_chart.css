@@ -3,7 +3,7 @@ svg { display: block; width: 100%; height: auto; max-width: 34rem }
 text { fill: var(--foreground); font-size: 12px }
 
 .rule { stroke: #8b9192 }
-.dusk { fill: #fde6c6 }
+.dusk { fill: var(--pale-dusk) }
 .cutoff { stroke: var(--dusk); stroke-width: 1.5 }
 .dusk-label { fill: var(--dusk); font-weight: 700 }
 

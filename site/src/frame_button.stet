@@ -31,7 +31,7 @@ pub view FrameButton(board: Board) {
       match @latest {
         some(line) if line.status is :rewind and line.number == 0 => " Rewound to the start"
         some(line) if line.status is :rewind => " Rewound. Match the set to frame {line.number}."
-        some(line) if @is_held => " {line.author} has just logged frame {line.number}"
+        some(line) if @is_held => " {line.author} has logged frame {line.number}"
         some(_) if not board.is_rolling => " On a break until this frame"
         else => " Tap once it's taken"
       }

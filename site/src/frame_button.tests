@@ -45,7 +45,7 @@ test "a tap just after someone else's is for the same frame, even if theirs has 
     shoot = beach()
     (ann, bo) = (shoot.ann.open_tab("/"), shoot.bo.open_tab("/"))
     tap_button(ann)
-    expect becomes_true(300ms, () => button_text(bo) == "Frame 1 Ann has just logged frame 1")
+    expect becomes_true(300ms, () => button_text(bo) == "Frame 1 Ann has logged frame 1")
     wait(1s)
     tap_button(bo)
     expect bo.is_visible("Ann got there first, so frame 1 is logged once.")

@@ -43,7 +43,7 @@ view LogScreen(id: Text) at "/shots/{id}/log" in Shell {
 
 view LogTable(lines: List<Line>) {
   live columns = [
-    data_table.column("frame", "Frame", width: 96),
+    data_table.column("frame", "Frame"),
     data_table.column("status", "Status", filter: true),
     data_table.column("author", "Who", filter: true),
     data_table.column("at", "Time", searchable: false),
@@ -51,7 +51,7 @@ view LogTable(lines: List<Line>) {
   ]
   live table = data_table.table(lines.map(row_for), row => "{row.position}", @columns)
 
-  <DataTable table={@table} label="Log" empty="Nothing has been logged yet.">
+  <DataTable table={@table} label="Log" cards={false} empty="Nothing has been logged yet.">
     view cell(row, field) {
       match field {
         "frame" if row.is_abandoned => <del>{@table.cell_text(row, field)}</del>
@@ -66,7 +66,7 @@ view LogTable(lines: List<Line>) {
 table label(status: Status) -> Str {
   :kept      => "In the film"
   :abandoned => "Abandoned"
-  :rewind    => "Rewound to here"
+  :rewind    => "Rewind"
   :pause     => "Break"
 }
 

@@ -15,7 +15,7 @@ test "the whole log and the frame sheet have every photo, and say which were aba
     tab.click("Whole log")
     expect tab.texts(css("tbody tr")) == [
       "2 In the film Bo 9:01:00 AM under 1 s",
-      "1 Rewound to here Director 9:01:00 AM –",
+      "1 Rewind Director 9:01:00 AM –",
       "2 Abandoned Ann 9:01:00 AM 60 s",
       "1 In the film Ann 9:00:00 AM –",
     ]

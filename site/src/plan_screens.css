@@ -1,2 +1,2 @@
 .columns { --column-width: 8rem; --gap: 1rem }
-output { padding: .625rem .875rem; border-radius: var(--radius); background: #e2f0ee }
+output { padding: .625rem .875rem; border-radius: var(--radius); background: var(--pale-sea) }

@@ -59,7 +59,7 @@ view PlanScreen(id: Text) at "/shots/{id}/plan" in Shell {
 }
 
 view PlanFields(edit plan: Draft<Plan>) {
-  <Field label="Shot" value={edit @plan.title} placeholder="The heron takes flight" required/>
+  <Field label="Shot" value={edit @plan.title} required/>
   <div class="columns">
     <Field label="Frames in the shot" inputmode="numeric" value={edit @plan.target} required/>
     <Field label="Frames a second" inputmode="numeric" value={edit @plan.frame_rate} required/>

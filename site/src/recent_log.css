@@ -13,5 +13,5 @@ li button { flex: none; width: 2.5rem }
 .with-buttons time:last-child { margin-inline-end: 3.125rem }
 
 .abandoned { background: #f1ede4 }
-.rewind { background: #fde6c6; font-weight: 600 }
-.pause { background: #e2f0ee; font-weight: 600 }
+.rewind { background: var(--pale-dusk); font-weight: 600 }
+.pause { background: var(--pale-sea); font-weight: 600 }

@@ -25,7 +25,8 @@ pub view Summary(board: Board) {
 fn verdict_on(board: Board) -> (Text, Text) {
   (cutoff, cut) = (board.plan.cutoff, frames_to_cut(board))
   cut_length = words.film_length(cut, board.plan.frame_rate)
-  at_pace = "At {words.frame_time(board.forecast.pace else 0s)} a frame"
+  opening = if board.is_rolling { "At" } else { "Starting now, at" }
+  at_pace = "{opening} {words.frame_time(board.forecast.pace else 0s)} a frame"
   match board.forecast.outlook {
     :finished(_) => ("That's a wrap", "You have every frame. The tide can have the set.")
     :no_pace_yet => (

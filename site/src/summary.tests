@@ -91,3 +91,25 @@ test "a finished shot says when it was finished, with the date once that day is 
     expect figures(tab)[2] == "Finished Mar 1, 9:02 AM light until Mar 1, 10:00 AM"
   })
 }
+
+test "on a break, the summary is for starting again now" {
+  play(() => {
+    shoot = beach(heron(light: 1h + 30s))
+    shoot.take_frames(3)
+    tab = shoot.bo.open_tab("/")
+    tab.click("Call a break")
+    wait(5m)
+    expect verdict(tab)[1] == "Starting now, at 60 s a frame, you'll have 32 min to spare."
+  })
+}
+
+test "on a small phone, the summary and the whole button are in view together" {
+  play(() => {
+    tab = signed_in("director").open_tab("/")
+    tab.resize(360, 660)
+    tab.click("Load the sample shoot")
+    button = tab.bounding_box(css(".shutter"))
+    expect button.height > 170.0 and button.y + button.height <= tab.bounding_box(css("nav")).y
+    expect not tab.overflows_horizontally(css("html, .summary"))
+  })
+}

@@ -15,7 +15,8 @@ pub fn frame_or_start(number: Int) -> Text {
 pub fn span(length: Duration) -> Text {
   minutes = length / 1m
   if minutes < 1 { return "under a minute" }
-  if minutes < 60 { "{minutes} min" } else { "{minutes / 60} h {minutes % 60} min" }
+  if minutes < 60 { return "{minutes} min" }
+  if minutes % 60 == 0 { "{minutes / 60} h" } else { "{minutes / 60} h {minutes % 60} min" }
 }
 
 pub fn frame_time(length: Duration) -> Text {
