@@ -4,7 +4,7 @@ pub type Title = Text
 
 pub type FrameRate = Int where 1 <= it <= 60, "Choose from 1 to 60 frames a second."
 
-// The limit is far more than a crew could take in a day, so it only catches a slip of the thumb.
-pub type FrameTarget = Int where 1 <= it <= 20_000, "Choose from 1 to 20,000 frames."
+// The limit is a frame every five seconds for 14 hours, so it only catches a slip of the thumb.
+pub type FrameTarget = Int where 1 <= it <= 10_000, "Choose from 1 to 10,000 frames."
 
 pub data Plan { title: Title, frame_rate: FrameRate = 12, target: FrameTarget, cutoff: Moment }

@@ -15,7 +15,7 @@ test "the director starts a shot, and is corrected on a bad target and a time th
     tab.type("Frames in the shot", "0")
     tab.type("The light goes at", "2027-03-01T08:00")
     tab.click("Start the shot")
-    expect tab.is_visible("Choose from 1 to 20,000 frames.")
+    expect tab.is_visible("Choose from 1 to 10,000 frames.")
     tab.type("Frames in the shot", "90")
     expect tab.is_visible("That makes 7.5 s of film.")
     tab.click("Start the shot")

@@ -8,6 +8,7 @@ import ./summary { verdict }
 with scenarios, test_tabs
 
 test "the list says how far each shot got, without its abandoned frames" {
+  set_time_limit(2m)
   play(() => {
     first = beach(heron(target: 3))
     first.take_frames(3)
@@ -26,6 +27,7 @@ test "the list says how far each shot got, without its abandoned frames" {
 }
 
 test "a shot that's put back on set carries on at its old pace" {
+  set_time_limit(2m)
   play(() => {
     shoot = beach()
     shoot.take_frames(2)

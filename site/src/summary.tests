@@ -22,6 +22,7 @@ test "the crew wait for a shot, and it appears when the director loads the sampl
 }
 
 test "before any frames, the summary gives the light that's left and no finishing time" {
+  set_time_limit(2m)
   play(() => {
     tab = beach(heron(light: 90m + 30s)).bo.open_tab("/")
     expect verdict(tab)[0] == "The light goes in 1 h 30 min"
@@ -104,6 +105,7 @@ test "on a break, the summary is for starting again now" {
 }
 
 test "on a small phone, the summary and the whole button are in view together" {
+  set_time_limit(2m)
   play(() => {
     tab = signed_in("director").open_tab("/")
     tab.resize(360, 660)

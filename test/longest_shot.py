@@ -1,0 +1,63 @@
+#!/usr/bin/env python3
+"""Shoots the longest shot that can be planned on the built server, and reads it back after a crash."""
+import contextlib
+import http.client
+import json
+import os
+import subprocess
+import time
+
+FRAMES = 10_000
+LOGIN = {"email": "director@example.com", "password": "a-long-password"}
+
+
+@contextlib.contextmanager
+def server():
+    settings = dict(os.environ, ADMIN_EMAIL=LOGIN["email"], ADMIN_PASSWORD=LOGIN["password"])
+    with open("server.log", "a") as log:
+        process = subprocess.Popen([os.environ["PROGRAM"]], env=settings, stderr=log)
+    try:
+        yield Director()
+    finally:
+        process.kill()
+        process.wait()
+
+
+class Director:
+    def __init__(self):
+        self.connection = http.client.HTTPConnection("127.0.0.1", int(os.environ["PORT"]), timeout=30)
+        self.headers = {"content-type": "application/json", "origin": os.environ["URL"]}
+        for _ in range(300):
+            with contextlib.suppress(ConnectionRefusedError):
+                self.connection.connect()
+                break
+            time.sleep(0.1)
+        self.call("account/sign_in", **LOGIN)
+
+    def call(self, name, **arguments):
+        self.connection.request("POST", f"/_calls/{name}", json.dumps(arguments), self.headers)
+        reply = self.connection.getresponse()
+        body = reply.read()
+        assert reply.status == 200, (name, reply.status, body)
+        if cookies := reply.headers.get_all("set-cookie"):
+            self.headers["cookie"] = "; ".join(cookie.split(";")[0] for cookie in cookies)
+        return json.loads(body)
+
+
+with server() as director:
+    plan = {"title": "The whole tide", "target": FRAMES, "cutoff": "2999-01-01T00:00:00Z"}
+    shot = director.call("shots/start", plan=plan)
+    for number in range(1, FRAMES + 1):
+        director.call("shooting/log_frame", id=shot, tap={"number": number, "rewinds_seen": 0})
+    director.call("shooting/rewind", id=shot, last_good=FRAMES - 500, rewinds_seen=0)
+
+with server() as director:
+    began = time.monotonic()
+    board = director.call("board/show", shot_id=None)
+    size = len(json.dumps(board))
+    print(f"The board took {1000 * (time.monotonic() - began):.0f} ms, and is {size} bytes.")
+    assert (board["forecast"]["made"], board["forecast"]["needed"]) == (FRAMES - 500, 500)
+    assert size < 10_000
+
+    statuses = [line["status"] for line in director.call("log_lines/all", id=shot)]
+    assert statuses == ["rewind"] + ["abandoned"] * 500 + ["kept"] * (FRAMES - 500)
