@@ -7,7 +7,6 @@ import server/backend { Staff, Tx, User }
 import server/members
 import server/saved_state
 import server/store
-import ./frame_log
 import ./frame_log { Author, Entry }
 import ./plan { Plan }
 import ./roles

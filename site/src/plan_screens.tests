@@ -71,3 +71,15 @@ test "the cut that's saved is the one that was asked about, however long the ans
     expect figures(tab)[1] == "Frames to go 15 of 18"
   })
 }
+
+test "at another frame rate the same cut is another length, and a sample is still marked as one" {
+  play(() => {
+    tab = signed_in("director").open_tab("/")
+    tab.click("Load the sample shoot")
+    expect verdict(tab)[0] == "Make the action 2.17 s shorter"
+    tab.click("Change the plan")
+    tab.type("Frames a second", "20")
+    tab.click("Save")
+    expect verdict(tab)[0] == "Make the action 1.3 s shorter" and tab.is_visible("Sample")
+  })
+}

@@ -37,6 +37,7 @@ test "a shot that's put back on set carries on at its old pace" {
     director.click("Heron")
     bo.click("Heron")
     expect bo.count(css(".shutter")) == 0 and not bo.is_visible("Put it back on set")
+    expect not director.is_visible("Rewind to frame 1")
     director.click("Put it back on set")
     wait(1s)
     tap_button(bo)

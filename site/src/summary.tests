@@ -43,6 +43,7 @@ test "a crew that's in time falls behind as they dawdle, and then loses the ligh
       "Frames to go 21 of 24",
       "Likely finish 9:23 AM light until 9:26 AM",
     ]
+    expect tab.count(css(".summary.late")) == 0
 
     // At 9:12 there's time for 15 more frames, of the 21 that are needed.
     wait(10m)
@@ -51,6 +52,7 @@ test "a crew that's in time falls behind as they dawdle, and then loses the ligh
       "That's 6 frames. At 60 s a frame, you'd finish 5 min after the light goes.",
     ]
     expect figures(tab)[2] == "Likely finish 9:32 AM light until 9:26 AM"
+    expect tab.count(css(".summary.late")) == 1
     expect tab.attribute(css(".strip .made"), "style") == "width: 12%;"
     expect tab.attribute(css(".strip .cut"), "style") == "width: 25%;"
 
