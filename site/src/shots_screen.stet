@@ -2,6 +2,7 @@
 import fields
 import icons { Icon }
 import locale
+import router
 import extra/data_table
 import widgets/dialog
 import ../../src/account
@@ -31,6 +32,7 @@ view ShotsScreen() at "/shots" in Shell {
     if @listed.is_empty()
         or await dialog.confirm("Load the sample shoot?", detail, accept: "Load it") {
       await Server.sample.load()
+      router.push("/")
     }
   }
 

@@ -18,6 +18,8 @@ test "the list says how far each shot got, without its abandoned frames" {
     tab = first.director.open_tab("/shots")
     tab.click("Load the sample shoot")
     tab.click("Load it")
+    expect tab.address() == "/"
+    tab.click("Shots")
     expect tab.texts(css("tbody tr", showing: "2027")) == [
       "The driftwood heron takes flight On set 12.5 s of 20 s 150 of 240 Mar 1, 2027, 9:48 AM",
       "Crab Set aside 0.08 s of 2 s 1 of 24 Mar 1, 2027, 10:02 AM",
