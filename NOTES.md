@@ -29,3 +29,20 @@ The summary:
 - Abandoned frames add nothing to the film, and the time that they took still counts toward the pace.
 - When the crew is behind, the cut that they're told is enough to finish by the cutoff at their
   pace, and is no more than that takes.
+
+## Other rules that a user would notice
+- The pace is the mean time of the last 20 frames that have one. A frame's time runs from the frame
+  before it, so it includes resetting the set after a rewind. There's no forecast until one has a time.
+- The likely finish holds still while the crew keep their pace, and slips once a frame is overdue.
+- A break lasts until the next frame. During one, the forecast is for starting again now.
+- For two seconds after someone else's frame or rewind, the button keeps its old number, so a tap
+  that was meant for that frame is refused with the reason.
+- A tap or a rewind from a screen that missed a rewind is refused.
+- A rewind can't be undone. It also abandons frames that were logged while the director was choosing.
+- One shot is on set at a time, and only that one can be logged or rewound. A new shot or a sample
+  goes on set at once. One that's put back on set starts on a break. Shots are never deleted.
+- Frames can still be logged past the target and after the cutoff.
+- A new cutoff has to be in the future. A shot has 1 to 10,000 frames, at 1 to 60 a second.
+- Times come from the server's clock, and are shown in each phone's time zone.
+- The page is always light, even on a phone in dark mode.
+- People choose their own names, which needn't be unique. A new name shows on their earlier frames.
