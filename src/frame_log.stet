@@ -24,7 +24,19 @@ pub fn frame_count(log: [Entry]) -> Size { log.last()?.count else 0 }
 
 // Whether a frame has been taken, with no break since.
 pub fn is_rolling(log: [Entry]) -> Bool {
+  claim result == (rolling_since(log) is not none)
+
   log.last_where(entry => entry.kind is not :rewind)?.kind == :frame
+}
+
+// When the latest frame was taken, kept or not, unless there's been a break since.
+pub spec fn rolling_since(log: [Entry]) -> Moment? {
+  latest = try log.last()
+  match latest.kind {
+    :frame => latest.at
+    :rewind => rolling_since(log[..log.size - 1])
+    :pause => none
+  }
 }
 
 // `State.rules` only saves an entry that follows the one before it, so every saved log is in order.

@@ -1,6 +1,6 @@
 // How long frames are taking. Nothing here asks whether a frame was kept, so the time that an
 // abandoned one took counts like any other.
-import ./frame_log { Entry }
+import ./frame_log { Entry, rolling_since }
 
 // This is enough to smooth over one fiddly pose, and few enough to notice a crew that's tiring.
 const recent_frames = 20
@@ -10,25 +10,63 @@ pub type Pace = Duration where it > 0s
 // A frame's time runs from the frame before it. The first has none, and nor has one after a break.
 pub fn time_taken(log: [Entry], position: Size) -> Duration? {
   require position < log.size
+  claim result?.micros() == micros_taken(log[..position], log[position])
 
   entry = log[position]
+  if entry.kind is not :frame { return none }
   previous = try log[..position].last_where(earlier => earlier.kind is not :rewind)
-  if entry.kind is not :frame or previous.kind is not :frame { return none }
+  if previous.kind is not :frame { return none }
   max(entry.at - previous.at, 0s)  // The server's clock may have been set back.
 }
 
-// The mean time of the most recent frames, or none until one of them has a time.
-pub fn recent(log: [Entry]) -> Pace? { mean_time(log.filter(entry => entry.kind is not :rewind)) }
+pub spec fn micros_taken(earlier: [Entry], entry: Entry) -> Int? {
+  since = try rolling_since(earlier)
+  if entry.kind is :frame { max(entry.at.micros() - since.micros(), 0) } else { none }
+}
 
-fn mean_time(log: [Entry]) -> Pace? {
+// The microseconds of every frame that has a time, newest first.
+pub spec fn frame_times(log: [Entry]) -> [Int] {
+  latest = log.last() else return []
+  earlier = log[..log.size - 1]
+  match micros_taken(earlier, latest) {
+    some(micros) => [micros] + frame_times(earlier)
+    none => frame_times(earlier)
+  }
+}
+
+// The mean time of the most recent frames, or none until one of them has a time.
+pub fn recent(log: [Entry]) -> Pace? {
+  spec times = frame_times(log)
+  spec latest = times[..min(times.size, 20)]
+  claim (result is none) == times.is_empty()
+
+  // The sum stops at the longest Duration, which is 36,000 years. The mean is at least 1 ms.
+  claim if result is some(mean) {
+    mean.micros() == max(min(latest.sum(), 1 << 60) / latest.size, 1000)
+  }
+
   var total = 0s, count = 0
   for position in reverse 0..log.size {
+    invariant 0 <= count < recent_frames and count <= times.size
+    invariant times[count..] == frame_times(log[..position])
+    invariant total >= 0s and total.micros() == min(times[..count].sum(), 1 << 60)
+
     total += time_taken(log, position) else continue
     count += 1
     if count == recent_frames { break }
   }
 
   if count == 0 { none } else { max(total / count, 1ms) }
+}
+
+// Neither the start of a break nor the frame that ends it moves the pace, however long it lasts.
+pub proof fn a_break_leaves_the_pace_alone(log: [Entry], start: Size) {
+  require start < log.size and log[start].kind is :pause
+  require every at in start..log.size - 1 { log[at].kind is not :frame }
+  claim recent(log) == recent(log[..start])
+
+  prove every end in start + 1..log.size { rolling_since(log[..end]) is none }
+  prove every end in start..=log.size { frame_times(log[..end]) == frame_times(log[..start]) }
 }
 
 pub proof fn a_rewind_leaves_the_pace_alone(log: [Entry]) {
