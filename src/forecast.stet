@@ -1,7 +1,7 @@
 // Whether the shot will be finished before the light goes, and what to cut if it won't.
 import time
 import ./frame_log
-import ./frame_log { Entry }
+import ./frame_log { Entry, is_in_order, is_kept, rolling_since }
 import ./pace
 import ./pace { Pace }
 import ./plan { Plan }
@@ -18,12 +18,18 @@ pub data Forecast { made: Size, needed: Size, pace: time.Milliseconds?, outlook:
 pub fn of(plan: Plan, log: [Entry], now: Moment) -> Forecast {
   claim result.made == (log.last()?.count else 0)
   claim result.needed == max(plan.target - result.made, 0)
+  claim result.pace == pace.recent(log)
   claim (result.outlook is :finished(_)) == (result.made >= plan.target)
 
   // Nobody is told that they'll make it when they won't, or to cut frames that are already shot.
   claim if result.outlook is :in_time(finish) { now <= finish <= plan.cutoff }
   claim if result.outlook is :behind(finish, cut) {
     finish >= plan.cutoff and 1 <= cut <= result.needed
+  }
+
+  // The latest Moment is 18,000 years away, and any later finish is given as that.
+  claim if is_in_order(log) and plan.cutoff.micros() < latest_micros {
+    result.has_true_outlook(plan, log, now)
   }
 
   made = frame_log.frame_count(log)
@@ -42,12 +48,60 @@ pub fn of(plan: Plan, log: [Entry], now: Moment) -> Forecast {
   Forecast { made, needed, pace: recent_pace, outlook }
 }
 
+const latest_micros = 1 << 59
+
+// What each outlook means. Just one fits any forecast.
+pub spec fn Forecast.has_true_outlook(self, plan: Plan, log: [Entry], now: Moment) -> Bool {
+  cutoff = plan.cutoff.micros()
+  is_shooting = @needed > 0 and now < plan.cutoff
+  last_due = @due(@needed, log, now)
+  match @outlook {
+    :finished(at) => any position, entry in log {
+      is_kept(log, position) and entry.count == plan.target and entry.at == at
+    }
+    :out_of_light => @needed > 0 and now >= plan.cutoff
+    :no_pace_yet => is_shooting and @pace is none
+    :in_time(finish) =>
+      is_shooting and @pace is not none and finish.micros() == last_due and last_due <= cutoff
+    :behind(finish, cut) => {
+      kept = @needed - cut
+      is_enough = kept == 0 or @due(kept, log, now) <= cutoff
+      is_least = @due(kept + 1, log, now) > cutoff
+      is_shooting
+        and @pace is not none
+        and finish.micros() == min(last_due, latest_micros)
+        and is_enough
+        and is_least
+    }
+  }
+}
+
+// When this many more frames will have been taken, in microseconds.
+pub spec fn Forecast.due(self, frames: Int, log: [Entry], now: Moment) -> Int {
+  each_frame = @pace?.micros() else 0
+  began = rolling_since(log) else now
+  max(began.micros() + each_frame, now.micros()) + (frames - 1) * each_frame
+}
+
+// A director who takes the cut at once isn't asked for another, and one who takes less is.
+pub proof fn the_cut_is_just_enough(plan: Plan, shorter: Plan, log: [Entry], now: Moment) {
+  require is_in_order(log) and plan.cutoff.micros() < latest_micros
+  require shorter.cutoff == plan.cutoff
+  claim if of(plan, log, now).outlook is :behind(_, cut) {
+    (of(shorter, log, now).outlook is :in_time(_) | :finished(_))
+      == (shorter.target <= plan.target - cut)
+  }
+}
+
 // The frames to come. The first is expected at `next`, and the rest follow at `pace`.
 type Schedule { next: Moment, pace: Pace }
 
 // The time already spent on the next frame counts toward it. So the finishing time holds still
 // while the crew keep their pace, and slips only once a frame is overdue.
 fn Schedule.new(log: [Entry], each_frame: Pace, now: Moment) -> Schedule {
+  claim result.pace == each_frame
+  claim result.next == max((rolling_since(log) else now) + each_frame, now)
+
   began = match log.last_where(entry => entry.kind is :frame) {
     some(latest) if frame_log.is_rolling(log) => latest.at
     else => now
@@ -64,6 +118,10 @@ fn Schedule.outlook(self, needed: Size, cutoff: Moment) -> Outlook {
     @has_time_for(needed - cut, cutoff) and not @has_time_for(needed - cut + 1, cutoff)
   } else {
     result is :in_time(_) and @has_time_for(needed, cutoff)
+  }
+
+  claim if result is :in_time(finish) | :behind(finish, _) {
+    finish.micros() == min(@next.micros() + (needed - 1) * @pace.micros(), latest_micros)
   }
 
   finish = @next + @pace * (needed - 1)
