@@ -69,7 +69,30 @@ pub fn State.put_on_set(edit self, _director: Director, id: Str) { @on_set = Tex
 
 // ## Logs
 
-pub fn State.log(self, _crew: Crew, id: Str) -> List<Entry> { @entries.all().under(id).values() }
+// Whether this is all that's saved of a shot's log, with each entry at its own position.
+pub spec fn State.has_log(self, id: Str, log: [Entry]) -> Bool {
+  log.size == @entries.count_in(:under(id))
+    and every position, entry in log { @entries.row((id, position)) == entry }
+}
+
+pub fn State.log(self, _crew: Crew, id: Str) -> List<Entry> {
+  claim if @is_valid() { @has_log(id, result) and frame_log.is_in_order(result) }
+
+  rows = @entries.all().under(id).to_list()
+
+  // The positions rise, and all are below the number of rows, so none is skipped.
+  prove every at in 0..rows.size {
+    rows[at].0.0 == id and @entries.row(rows[at].0) == rows[at].1
+  }
+
+  prove rows.size == @entries.count_in(:under(id))
+  prove every at in 1..rows.size { rows[at - 1].0.1 < rows[at].0.1 }
+  prove if @is_valid() {
+    every at in 0..rows.size { rows[at].0.1 == at }
+  }
+
+  rows.map(row => row.1)
+}
 
 pub fn State.frame_count(self, _crew: Crew, id: Str) -> Size {
   @count_before(id, @entries.count_under(id))
@@ -104,6 +127,14 @@ pub fn State.add_pause(edit self, crew: Crew, id: Str, at: Moment) {
 pub fn State.add_sample(edit self, _director: Director, id: Str, take plan: Plan, log: [Entry]) {
   @shots.insert(id, Shot { plan, is_sample: true })
   for entry in log {
+    invariant if (old self).is_valid() { @is_valid() }
+    invariant every key: (Text, Int) {
+      if @entries.row(key) is some(added) and (old @entries).row(key) is none {
+        0 <= key.1 < @entries.count_in(:under(key.0))
+          and added.follows(@entries.row((key.0, key.1 - 1))?.count else 0)
+      }
+    }
+
     if entry.author is :member(_)
         or not entry.follows(@count_before(id, @entries.count_under(id))) {
       panic("the sample's log is made up, and in order")

@@ -39,7 +39,7 @@ pub spec fn rolling_since(log: [Entry]) -> Moment? {
   }
 }
 
-// `State.rules` only saves an entry that follows the one before it, so every saved log is in order.
+// `State.log` claims this of every saved log.
 pub spec fn is_in_order(log: [Entry]) -> Bool {
   every at in 0..log.size {
     log[at].follows(if at == 0 { 0 } else { log[at - 1].count })

@@ -87,6 +87,37 @@ pub State is saved_state.Stored {
     kept_authors = tx.keeps_rule("the crew log in their own names, at the server's time", is_signed)
     proved require kept_authors
   }
+
+  // The rules only see this build's changes, so a new release also tests the logs that it finds.
+  // `before` is empty then.
+  fn invariants(before: State, after: State, edit checks: saved_state.Checks) {
+    starts_in_order = before.entries.size() > 0 or after.has_valid_logs()
+    checks.guard_rule("every log is in order", starts_in_order)
+    proved require if before.is_valid() and starts_in_order and checks.have_passed() {
+      after.is_valid()
+    }
+  }
+}
+
+// Every log is in order. That's true of a new server, and `invariants` keeps it true.
+pub spec fn State.is_valid(self) -> Bool {
+  every key: (Text, Int) {
+    (id, position) = key
+    if @entries.row(key) is some(entry) {
+      0 <= position < @entries.count_in(:under(id))
+        and entry.follows(@entries.row((id, position - 1))?.count else 0)
+    }
+  }
+}
+
+pub proof fn a_new_state_is_valid() { claim State {}.is_valid() }
+
+fn State.has_valid_logs(self) -> Bool {
+  claim if result { @is_valid() }
+
+  @entries.all().to_list().all((((id, position), entry)) => {
+    0 <= position < @entries.count_under(id) and entry.follows(@count_before(id, position))
+  })
 }
 
 // How many frames a shot's film had before the entry at this position.

@@ -71,3 +71,14 @@ test "only a director adds made-up entries, and only to a sample" (role: Role) {
   made_up = Entry { kind: :frame, count: 1, author: :made_up("Isla"), at: noon - 1h }
   expect is_allowed(role, db => db.append("sample", made_up)) == (role is :director)
 }
+
+test "a start finds a gap, a repeated number or a skipped one in any saved log" {
+  var saved = State {}
+  for id in ["crab", "heron"] {
+    for number in 1..=2 { saved.append(id, anns(:frame, number)) }
+  }
+
+  (position, number) = (each(-1, 2, 3), each(1..=4))
+  saved.entries.put((each("crab", "heron"), position), anns(:frame, number))
+  expect saved.has_valid_logs() == (position == 2 and number == 3)
+}
