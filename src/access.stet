@@ -129,10 +129,8 @@ pub fn State.add_sample(edit self, _director: Director, id: Str, take plan: Plan
   for entry in log {
     invariant if (old self).is_valid() { @is_valid() }
     invariant every key: (Text, Int) {
-      if @entries.row(key) is some(added) and (old @entries).row(key) is none {
-        0 <= key.1 < @entries.count_in(:under(key.0))
-          and added.follows(@entries.row((key.0, key.1 - 1))?.count else 0)
-      }
+      was = (old @entries).row(key)
+      identical(@entries.row(key), was) or (was is none and key.0 == id and @is_in_place(key))
     }
 
     if entry.author is :member(_)

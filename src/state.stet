@@ -58,6 +58,15 @@ pub State is saved_state.Stored {
     kept_plans = tx.keeps_rule("only a director plans or changes a shot", same_plans or is_director)
     proved require kept_plans
 
+    none_deleted = shots.all_changes(before.shots, (_, _, shot) => shot is not none)
+    kept_shots = tx.keeps_rule("a shot is never deleted", none_deleted)
+    proved require kept_shots
+
+    is_on_set =
+      entries.all_changes(before.entries, ((id, _), _, _) => on_set == id and shots.has(id))
+    kept_set = tx.keeps_rule("only the log of the shot on set is added to", is_on_set)
+    proved require kept_set
+
     is_allowed_kind = entries.all_new_values(
       before.entries,
       entry => entry.kind,
@@ -81,7 +90,7 @@ pub State is saved_state.Stored {
     is_signed = entries.all_changes(before.entries, ((id, _), _, entry) => match entry?.author {
       some(:member(author)) =>
         roles.is_crew(tx.role) and author == tx.user_id and entry?.at == tx.now
-      else => is_director and shots.get(id)?.is_sample == true
+      else => is_director and shots.get(id)?.is_sample == true and not before.shots.has(id)
     })
 
     kept_authors = tx.keeps_rule("the crew log in their own names, at the server's time", is_signed)
@@ -101,13 +110,15 @@ pub State is saved_state.Stored {
 
 // Every log is in order. That's true of a new server, and `invariants` keeps it true.
 pub spec fn State.is_valid(self) -> Bool {
-  every key: (Text, Int) {
-    (id, position) = key
-    if @entries.row(key) is some(entry) {
-      0 <= position < @entries.count_in(:under(id))
-        and entry.follows(@entries.row((id, position - 1))?.count else 0)
-    }
-  }
+  every key: (Text, Int) { @entries.row(key) is none or @is_in_place(key) }
+}
+
+// Whether there's an entry here that follows the one before it.
+pub spec fn State.is_in_place(self, key: (Text, Int)) -> Bool {
+  (id, position) = key
+  @entries.row(key) is some(entry)
+    and 0 <= position < @entries.count_in(:under(id))
+    and entry.follows(@entries.row((id, position - 1))?.count else 0)
 }
 
 pub proof fn a_new_state_is_valid() { claim State {}.is_valid() }

@@ -12,9 +12,9 @@ fn anns(kind: Kind, count: Size) -> Entry {
   Entry { kind, count, author: :member("ann"), at: noon }
 }
 
-// Returns whether the rules let Ann make this edit at noon, to a shot that has two frames.
+// Returns whether the rules let Ann make this edit at noon, while a shot with two frames is on set.
 fn is_allowed(role: Role, make_edit: fn(edit State)) -> Bool {
-  var before = State {}
+  var before = State { on_set: "heron" }
   before.shots.insert("heron", shot_of(24))
   before.shots.insert("sample", Shot { ..shot_of(24), is_sample: true })
   for number in 1..=2 { before.append("heron", anns(:frame, number)) }
@@ -34,7 +34,21 @@ test "only a director plans or changes a shot" (role: Role) {
   is_director = role is :director
   expect is_allowed(role, db => db.shots.put("heron", shot_of(12))) == is_director
   expect is_allowed(role, db => db.shots.put("crab", shot_of(12))) == is_director
-  expect is_allowed(role, db => { db.on_set = "heron" }) == is_director
+  expect is_allowed(role, db => { db.on_set = "sample" }) == is_director
+}
+
+test "a shot is never deleted" {
+  expect not is_allowed(:director, db => db.shots.remove(each("heron", "sample")))
+}
+
+test "only the log of the shot on set is added to" {
+  (id, on_set) = (each("sample", "missing"), each("heron", "sample", "missing"))
+  is_saved = is_allowed(:director, db => {
+    db.on_set = Text(on_set)
+    db.append(id, anns(:frame, 1))
+  })
+
+  expect is_saved == (id == "sample" and on_set == "sample")
 }
 
 test "only a director rewinds" (role: Role) {
@@ -67,9 +81,18 @@ test "the crew log in their own names, at the server's time" {
   expect not is_allowed(:director, db => db.append("heron", Entry { ..next, author }))
 }
 
-test "only a director adds made-up entries, and only to a sample" (role: Role) {
-  made_up = Entry { kind: :frame, count: 1, author: :made_up("Isla"), at: noon - 1h }
-  expect is_allowed(role, db => db.append("sample", made_up)) == (role is :director)
+test "only a director adds made-up entries, and only to a new sample" (
+  role: Role,
+  is_sample: Bool,
+) {
+  id = each("new", "sample")
+  is_saved = is_allowed(role, db => {
+    db.shots.put(id, Shot { ..shot_of(24), is_sample })
+    db.on_set = Text(id)
+    db.append(id, Entry { kind: :frame, count: 1, author: :made_up("Isla"), at: noon - 1h })
+  })
+
+  expect is_saved == (role is :director and is_sample and id == "new")
 }
 
 test "a start finds a gap, a repeated number or a skipped one in any saved log" {
