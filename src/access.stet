@@ -61,6 +61,8 @@ pub fn State.shot_ids(self, _crew: Crew) -> List<Text> { @shots.all().reversed()
 
 pub fn State.shot_on_set(self, _crew: Crew) -> Text? { @on_set }
 
+pub spec fn State.is_on_set(self, id: Str) -> Bool { @on_set == id and @shots.row(id) is not none }
+
 pub fn State.save_shot(edit self, _director: Director, id: Str, take shot: Shot) {
   @shots.put(id, shot)
 }
@@ -73,6 +75,14 @@ pub fn State.put_on_set(edit self, _director: Director, id: Str) { @on_set = Tex
 pub spec fn State.has_log(self, id: Str, log: [Entry]) -> Bool {
   log.size == @entries.count_in(:under(id))
     and every position, entry in log { @entries.row((id, position)) == entry }
+}
+
+// Whether the only change since `before` is this entry, at the end of a shot's log.
+pub spec fn State.has_added(self, before: State, id: Str, entry: Entry) -> Bool {
+  key = (id, before.entries.count_in(:under(id)))
+  @entries.row(key) == entry
+    and @entries.differs_only_at(before.entries, key)
+    and identical(self, State { ..before, entries: @entries })
 }
 
 pub fn State.log(self, _crew: Crew, id: Str) -> List<Entry> {

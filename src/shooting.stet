@@ -2,11 +2,34 @@
 import calls
 import server/backend { Tx }
 import ./frame_log
-import ./frame_log { Clash, Entry, Tap }
+import ./frame_log { Clash, Entry, Kind, Tap, frame_count, rewind_count, rolling_since }
+import ./roles
 import ./state { Crew, State, as_crew, as_director }
 
 // A tap names its frame, so that two people who log the same one can't make two.
 export mutation log_frame(edit db: State, edit tx: Tx, id: Text, tap: Tap) {
+  spec may_log = roles.is_crew((old tx).role) and (old db).is_on_set(id)
+  claim every saved: List<Entry> {
+    if (old db).is_valid() and (old db).has_log(id, saved) {
+      is_next = tap.number == frame_count(saved) + 1 and tap.rewinds_seen == rewind_count(saved)
+      succeeds == (may_log and is_next)
+    }
+  }
+
+  claim if (old db).is_valid() and succeeds {
+    db.has_added(old db, id, signed(tx, :frame, tap.number))
+  }
+
+  // Whoever is second is told the name on the frame that `clash` points to.
+  claim if may_log and as_crew(old tx) returns caller and (old db).log(caller, id) returns saved {
+    if frame_log.clash(saved, tap) is some(:taken(first))
+        and saved.get(first) is some(frame)
+        and frame.author != :member(tx.user_id) {
+      name = (old db).name_of(caller, frame.author)
+      fails calls.CallError(refusal) and refusal.message.starts_with("{name} got there first")
+    }
+  }
+
   crew = as_crew(tx)
   log = log_on_set(db, crew, id)
   if frame_log.clash(log, tap) is some(clash) {
@@ -14,6 +37,23 @@ export mutation log_frame(edit db: State, edit tx: Tx, id: Text, tap: Tap) {
   }
 
   db.add_frame(crew, id, tx.now)
+}
+
+// Nothing calls this. It proves that of two taps in a row for one number, whoever sends them and
+// whatever they've seen, no more than one is accepted.
+pub fn two_taps_make_one_frame(
+  edit db: State,
+  edit first: Tx,
+  edit second: Tx,
+  id: Text,
+  tap: Tap,
+  rewinds_seen: Int,
+) -> Bool fails nothing {
+  claim if (old db).is_valid() { result }
+
+  log_frame(edit db, edit first, id, tap) catch _ { return true }
+  log_frame(edit db, edit second, id, Tap { ..tap, rewinds_seen }) catch _ { return true }
+  false
 }
 
 fn explain(db: State, crew: Crew, log: [Entry], tap: Tap, clash: Clash) -> Text {
@@ -30,6 +70,16 @@ fn explain(db: State, crew: Crew, log: [Entry], tap: Tap, clash: Clash) -> Text 
 // Frames that were logged while the director was choosing are abandoned too, since they come after
 // the last good one. But after another rewind, the same number may be a frame that they never saw.
 export mutation rewind(edit db: State, edit tx: Tx, id: Text, last_good: Int, rewinds_seen: Int) {
+  spec may_rewind = roles.is_director((old tx).role) and (old db).is_on_set(id)
+  claim every saved: List<Entry> {
+    if (old db).is_valid() and (old db).has_log(id, saved) {
+      is_earlier = 0 <= last_good < frame_count(saved) and rewinds_seen == rewind_count(saved)
+      succeeds == (may_rewind and is_earlier)
+    }
+  }
+
+  claim if succeeds { db.has_added(old db, id, signed(tx, :rewind, last_good)) }
+
   director = as_director(tx, "rewind")
   log = log_on_set(db, director.crew, id)
   if rewinds_seen != frame_log.rewind_count(log) {
@@ -41,6 +91,17 @@ export mutation rewind(edit db: State, edit tx: Tx, id: Text, last_good: Int, re
 
 // A break lasts until the next frame. If two people call one, there's still just one.
 export mutation call_break(edit db: State, edit tx: Tx, id: Text) {
+  claim succeeds == (roles.is_crew(tx.role) and (old db).is_on_set(id))
+  claim every saved: List<Entry> {
+    if (old db).is_valid() and (old db).has_log(id, saved) and succeeds {
+      if rolling_since(saved) is none {
+        identical(db, old db)
+      } else {
+        db.has_added(old db, id, signed(tx, :pause, frame_count(saved)))
+      }
+    }
+  }
+
   crew = as_crew(tx)
   if frame_log.is_rolling(log_on_set(db, crew, id)) { db.add_pause(crew, id, tx.now) }
 }
@@ -53,4 +114,9 @@ fn log_on_set(db: State, crew: Crew, id: Str) -> List<Entry> {
   }
 
   db.log(crew, id)
+}
+
+// An entry in the caller's name, at the server's time.
+pub spec fn signed(tx: Tx, kind: Kind, count: Size) -> Entry {
+  Entry { kind, count, author: :member(tx.user_id), at: tx.now }
 }
