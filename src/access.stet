@@ -61,6 +61,8 @@ pub fn State.shot_ids(self, _crew: Crew) -> List<Text> { @shots.all().reversed()
 
 pub fn State.shot_on_set(self, _crew: Crew) -> Text? { @on_set }
 
+pub spec fn State.plan_of(self, id: Str) -> Plan? { @shots.row(id)?.plan }
+
 pub spec fn State.is_on_set(self, id: Str) -> Bool { @on_set == id and @shots.row(id) is not none }
 
 pub fn State.save_shot(edit self, _director: Director, id: Str, take shot: Shot) {

@@ -9,6 +9,7 @@ import ./log_lines { Line }
 import ./plan { Plan }
 import ./progress
 import ./progress { Point }
+import ./roles
 import ./state { State, as_viewer }
 
 // The rest are on the log's own screen, so that a weak signal has little to carry.
@@ -30,6 +31,29 @@ pub data Board {
 
 // Without an id this is for the shot on set, and is none if there isn't one.
 export query show(user: User, db: State, now: Now, shot_id: Text?) -> Board? {
+  // The crew are shown the shot that they ask for.
+  claim every asked: Text {
+    if roles.is_crew(user.role)
+        and db.plan_of(asked) is not none
+        and (shot_id == asked or (shot_id is none and db.is_on_set(asked))) {
+      succeeds and result?.id == asked
+    }
+  }
+
+  claim if succeeds
+      and result is some(board)
+      and db.is_valid()
+      and db.log(as_viewer(user), board.id) returns saved {
+    board.plan == db.plan_of(board.id)
+      and board.forecast == forecast.of(board.plan, saved, now)
+      and board.next == Tap {
+        number: frame_log.frame_count(saved) + 1,
+        rewinds_seen: frame_log.rewind_count(saved),
+      }
+      and board.lines.size == min(saved.size, 20)
+      and log_lines.are_newest(board.lines, saved)
+  }
+
   crew = as_viewer(user)
   id = shot_id else try db.shot_on_set(crew)
   (shot, log) = (db.shot(crew, id), db.log(crew, id))

@@ -2,7 +2,9 @@
 import time
 import server/backend { User }
 import ./frame_log
+import ./frame_log { Entry, is_in_order }
 import ./pace
+import ./roles
 import ./state { Crew, State, as_viewer }
 
 pub type Status = kept | abandoned | rewind | pause
@@ -19,13 +21,21 @@ pub data Line {
 }
 
 export query all(user: User, db: State, id: Text) -> List<Line> {
+  claim succeeds == roles.is_crew(user.role)
+  claim if succeeds and db.is_valid() and db.log(as_viewer(user), id) returns saved {
+    result.size == saved.size and are_newest(result, saved)
+  }
+
   crew = as_viewer(user)
   log = db.log(crew, id)
   newest(db, crew, log, log.size)
 }
 
 // Returns the last `count` lines, newest first.
-pub fn newest(db: State, crew: Crew, log: [frame_log.Entry], count: Size) -> List<Line> {
+pub fn newest(db: State, crew: Crew, log: [Entry], count: Size) -> List<Line> {
+  claim result.size == min(count, log.size)
+  claim if is_in_order(log) { are_newest(result, log) }
+
   film = frame_log.film(log)
   var lines = List<Line>()
   for position in reverse max(0, log.size - count)..log.size {
@@ -46,4 +56,31 @@ pub fn newest(db: State, crew: Crew, log: [frame_log.Entry], count: Size) -> Lis
   }
 
   lines
+}
+
+// Whether these lines tell the end of the log as it is, newest first, and skip nothing.
+pub spec fn are_newest(lines: [Line], log: [Entry]) -> Bool {
+  every back, line in lines {
+    line.position == log.size - 1 - back and line.is_true_to(log)
+  }
+}
+
+// A frame is shown as abandoned just when a later rewind went back to before it.
+pub spec fn Line.is_true_to(self, log: [Entry]) -> Bool {
+  entry = log.get(@position) else return false
+  is_passed_over = any later in @position + 1..log.size {
+    log[later].kind is :rewind and log[later].count < entry.count
+  }
+
+  has_status = match @status {
+    :kept => entry.kind is :frame and not is_passed_over
+    :abandoned => entry.kind is :frame and is_passed_over
+    :rewind => entry.kind is :rewind
+    :pause => entry.kind is :pause
+  }
+
+  has_status
+    and @number == entry.count
+    and @at == entry.at
+    and @took?.micros() == pace.micros_taken(log[..@position], entry)
 }
