@@ -6,7 +6,8 @@ import ./account { joined, signed_in }
 import ./frame_log { Tap }
 import ./helpers { heron }
 import ./main { play }
-import ./people { crew_member, invited }
+import ./people { crew_member, invitation, invited }
+import ./reset
 import ./shooting
 import ./shots
 
@@ -27,12 +28,18 @@ test "only a director can tell what someone's email address is" with scenarios {
   set_time_limit(5m)
   two_worlds.run(play, worlds => {
     (director, bo) = (signed_in("director"), crew_member("bo"))
+    id = director.send(Server.shots.start(heron()))
     _ = worlds.secretly_either(
       owner: director,
       outsiders: [bo, anonymous()],
       () => director.post_call(Server.people.invite("Ann", "ann@example.com", :crew)),
       () => director.post_call(Server.people.invite("Ann", "amy@example.com", :crew)),
     )
+
+    // The refusal of a second tap names someone, so try one.
+    tap = Server.shooting.log_frame(id, Tap { number: 1, rewinds_seen: 0 })
+    director.send(tap)
+    expect bo.post_call(tap).contains("got there first")
   })
 }
 
@@ -44,10 +51,15 @@ test "nobody outside the crew can tell that there's a shot" with scenarios {
     play,
     worlds => {
       (director, stranger) = (signed_in("director"), joined("mal"))
+      (_, code) = invitation("eve", :waiting)
       _ = worlds.secretly(owner: director, outsiders: [stranger, anonymous()], () => {
         id = director.send(Server.shots.start(heron()))
         director.post_call(Server.shooting.log_frame(id, Tap { number: 1, rewinds_seen: 0 }))
       })
+
+      // The test can't make up a mailed code.
+      anonymous().send(Server.reset.set_password(code, "a-password"))
+      _ = stranger.post_call(Server.reset.set_password(code, "a-password"))
     },
     except: ["POST /_calls/account/sign_in"],
   )
@@ -70,6 +82,12 @@ fn set_up_users(name: Str) -> Customer {
   expect signed_out.post("/_calls/sign_out", "").status() == 204
   (leaver, leaver_id) = invited("left-{name}", :director)
   director.send(Server.people.set_disabled(leaver_id, true))
+  director.send(Server.people.withdraw(invitation("gone-{name}").0))
+
+  // The search can't read mail, and a code only works once. This shows it one that's still unused.
+  (_, code) = invitation("asked-{name}")
+  expect animator.send(Server.reset.set_password(code, "short")) fails _
+
   id = director.send(Server.shots.start(heron()))
   animator.send(Server.shooting.log_frame(id, Tap { number: 1, rewinds_seen: 0 }))
   Customer {

@@ -1,17 +1,24 @@
 import test_tabs { open_tab }
-import server/scenarios { TestClient, anonymous, becomes_true, checkpoint }
-import ./account { join_by_form, mailed_code, signed_in }
+import server/scenarios { TestClient, anonymous, becomes_true, checkpoint, stored_rows }
+import ./account { join_by_form, joined, mailed_code, signed_in }
 import ./main { play }
 import ./people
 import ./reset
 import ./roles { Role }
+import ./shots
 
-// Returns someone whom the director has invited, and their account's id.
-pub fn invited(name: Str, role: Role = :crew) -> (TestClient, Text) {
+// Has the director invite someone. Returns their account's id, and the code in their link.
+pub fn invitation(name: Str, role: Role = :crew) -> (Text, Text) {
   (director, since) = (signed_in("director"), checkpoint())
   director.send(Server.people.invite(name, "{name.lower_ascii()}@example.com", role))
-  anonymous().send(Server.reset.set_password(mailed_code(name, since), "a-password"))
-  (signed_in(name), id_of(director, name))
+  (id_of(director, name), mailed_code(name, since))
+}
+
+// Returns someone who has accepted an invitation, and their account's id.
+pub fn invited(name: Str, role: Role = :crew) -> (TestClient, Text) {
+  (id, code) = invitation(name, role)
+  anonymous().send(Server.reset.set_password(code, "a-password"))
+  (signed_in(name), id)
 }
 
 pub fn crew_member(name: Str) -> TestClient { invited(name).0 }
@@ -67,5 +74,29 @@ test "a director can disable another, even the first, but not themselves" with s
     ann.send(Server.people.set_disabled(id_of(ann, "director"), true))
     expect first.send(Server.people.list()) fails e and e.kind is :signed_out
     expect ann.send(Server.people.set_disabled(ann_id, true)) fails e and e.kind is :forbidden
+  })
+}
+
+test "a withdrawn invitation's link is dead, and leaves no name or role behind"
+    with scenarios, test_tabs {
+  play(() => {
+    ((_, code), director) = (invitation("ann", :director), signed_in("director"))
+    office = director.open_tab("/people")
+    office.click("Change ann@example.com")
+    office.click("Withdraw the invitation")
+    expect director.send(Server.people.list()).map(person => person.name) == ["Director"]
+    expect stored_rows("names").size == 1
+    expect anonymous().send(Server.reset.set_password(code, "a-password")) fails _
+    expect joined("ann").send(Server.shots.list()) fails e and e.code == "waiting"
+  })
+}
+
+test "only a director withdraws an invitation, and only until it's accepted" with scenarios {
+  play(() => {
+    (id, code) = invitation("ann")
+    expect crew_member("bo").send(Server.people.withdraw(id)) fails e and e.kind is :forbidden
+    anonymous().send(Server.reset.set_password(code, "a-password"))
+    expect signed_in("director").send(Server.people.withdraw(id)) fails e and e.code == "in_use"
+    expect signed_in("ann").send(Server.account.my_name()) == "ann"
   })
 }
