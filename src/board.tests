@@ -1,0 +1,155 @@
+// Plays generated days on the real server and on a paper log, which is written from NOTES.md and
+// shares no code with it.
+import calls { Seen }
+import server/scenarios { TestClient, kill, start, wait }
+import ./helpers { Beach, beach }
+import ./log_lines { Status }
+import ./main { play }
+import ./shooting
+import ./shots
+
+table Who  | label: Str {
+  ann      | "Ann"
+  bo       | "Bo"
+  director | "Director"
+}
+
+type Few = Int where 0 <= it <= 3
+
+// `behind` is how many frames a phone has missed, and a stale one has missed a rewind.
+type Action =
+  | take_frames(Who, Few, seconds_each: u8)
+  | tap(Who, behind: Few, is_stale: Bool)
+  | rewind(Who, back: Few, is_stale: Bool)
+  | kick_tripod(back: Few)
+  | call_break(Who)
+  | shorten(Who, by: Few)
+  | put_on_set(Who, is_ours: Bool)
+  | crash
+
+type Day = List<Action> where it.size <= 16
+
+data PaperLine { status: Status, number: Int, who: Who, seconds: Int? = none }
+
+data Paper {
+  lines: List<PaperLine> = [],
+  target: Int = 24,
+  is_on_set: Bool = true,
+  stopwatch: Int? = none,  // the seconds since the last frame, unless there's been a break
+}
+
+fn Paper.count(self, status: Status) -> Int { @lines.count(line => line.status == status) }
+
+fn Paper.start_break(edit self, who: Who) {
+  if @stopwatch.take() is not none {
+    @lines.push(PaperLine { status: :pause, number: @count(:kept), who })
+  }
+}
+
+fn client(shoot: Beach, who: Who) -> TestClient {
+  [copy shoot.ann, copy shoot.bo, copy shoot.director][Int(who)]
+}
+
+fn accepts(shoot: Beach, who: Who, call: calls.ExportCall<()>) -> Bool {
+  status = client(shoot, who).post_call(call).status()
+  expect status is 200 | 400 | 403
+  status == 200
+}
+
+// Takes the action on both, and expects them to agree on whether it's allowed.
+fn Paper.act(edit self, shoot: Beach, action: Action) {
+  (made, rewinds) = (@count(:kept), @count(:rewind))
+  match action {
+    :take_frames(who, frames, seconds) => for _ in 0..=frames {
+      wait(1s * Int(seconds))
+      @stopwatch = @stopwatch.map(so_far => so_far + seconds)
+      @act(shoot, :tap(who, 0, false))
+    }
+    :tap(who, behind, is_stale) => {
+      is_allowed = @is_on_set and behind == 0 and not is_stale
+      expect accepts(shoot, who, shoot.tap(made + 1 - behind, rewinds - Int(is_stale)))
+        == is_allowed
+      if not is_allowed { return }
+      @lines.push(PaperLine { status: :kept, number: made + 1, who, seconds: @stopwatch })
+      @stopwatch = 0
+    }
+    :kick_tripod(back) => @act(shoot, :rewind(:director, back, false))
+    :rewind(who, back, is_stale) => {
+      is_allowed = @is_on_set and who is :director and 1 <= back <= made and not is_stale
+      call = shoot.rewind_to(made - back, rewinds - Int(is_stale))
+      expect accepts(shoot, who, call) == is_allowed
+      if not is_allowed { return }
+      for edit line in @lines {
+        if line.status is :kept and line.number > made - back { line.status = :abandoned }
+      }
+
+      @lines.push(PaperLine { status: :rewind, number: made - back, who })
+    }
+    :call_break(who) => {
+      expect accepts(shoot, who, Server.shooting.call_break(shoot.id)) == @is_on_set
+      if @is_on_set { @start_break(who) }
+    }
+    :shorten(who, by) => {
+      seen = Seen.of(shoot.ann.send(Server.shots.one(shoot.id)).plan)
+      target = max(@target - by, 1)
+      expect accepts(shoot, who, Server.shots.shorten(shoot.id, seen, target)) == (who is :director)
+      if who is :director { @target = target }
+    }
+    :put_on_set(who, is_ours) => {
+      listed = shoot.ann.send(Server.shots.list())
+      chosen = listed.first_where(shot => (shot.id == shoot.id) == is_ours) else never
+      expect accepts(shoot, who, Server.shots.put_back_on_set(chosen.id)) == (who is :director)
+      if who is not :director { return }
+      if is_ours and not @is_on_set { @start_break(who) }
+      @is_on_set = is_ours
+    }
+    :crash => {
+      kill()
+      start([])
+    }
+  }
+}
+
+fn Paper.compare(self, shoot: Beach, viewer: Who) {
+  board = client(shoot, viewer).send(Server.board.show(shoot.id)) else never
+  made = @count(:kept)
+  expect board.forecast.made == made and board.forecast.needed == max(@target - made, 0)
+  expect client(shoot, viewer).send(Server.shots.one(shoot.id)).made == made
+  expect board.is_on_set == @is_on_set and board.is_rolling == (@stopwatch is not none)
+  expect board.may_direct == (viewer is :director)
+
+  newest = @lines.reversed()
+  expect board.lines.size == min(newest.size, 20)
+  for back, line in board.lines {
+    PaperLine { status, number, who, seconds } = newest[back]
+    expect line.status == status
+      and line.number == number
+      and is_about(line.took, seconds.map(Duration.from_seconds))
+    expect line.author == who.label and line.is_mine == (who == viewer)
+  }
+
+  var times = newest.filter_map(line => line.seconds)
+  times.truncate(20)
+  expect is_about(
+    board.forecast.pace,
+    if times.is_empty() { none } else { 1s * times.sum() / times.size },
+  )
+}
+
+// The paper leaves out the time that requests and restarts take.
+fn is_about(measured: Duration?, on_paper: Duration?) -> Bool {
+  least = on_paper else return measured is none
+  measured is some(time) and least - 1ms <= time < least + 1s
+}
+
+test "the board agrees with a paper log" (day: Day) with scenarios {
+  set_time_limit(2m)
+  play(() => {
+    shoot = beach().next_shot()
+    var paper = Paper {}
+    for step, action in day {
+      paper.act(shoot, action)
+      paper.compare(shoot, Who.all[step % 3])
+    }
+  })
+}
