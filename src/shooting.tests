@@ -5,6 +5,7 @@ import ./account { joined }
 import ./helpers { beach, heron }
 import ./log_lines
 import ./main { play }
+import ./people { invited }
 
 with scenarios
 
@@ -155,5 +156,33 @@ test "two people who call a break make one, and there's none before the first fr
     shoot.bo.send(Server.shooting.call_break(shoot.id))
     shoot.ann.send(Server.shooting.call_break(shoot.id))
     expect shoot.log() == ["kept 1 Ann", "pause 1 Bo"]
+  })
+}
+
+test "two directors rewind at once, and the second is told to check the log" {
+  play(() => {
+    shoot = beach()
+    for number in 1..=3 { shoot.ann.send(shoot.tap(number)) }
+    directors = [copy shoot.director, invited("Cy", :director).0]
+    replies = simulate(
+      only: [],
+      () => tasks.map_index(2, i => directors[i].post_call(shoot.rewind_to(i + 1))),
+    )
+    winner = replies.find_where(reply => reply.status() == 200) else never
+    expect replies[1 - winner].contains("has been rewound")
+    expect shoot.log()[3..] == [["rewind 1 Director", "rewind 2 Cy"][winner]]
+  })
+}
+
+test "someone who is demoted loses their rights at once, and their frames keep their name" {
+  play(() => {
+    (shoot, (cy, id)) = (beach(), invited("Cy", :director))
+    shoot.director.send(Server.people.set_role(id, :crew))
+    cy.send(shoot.tap(1))
+    expect cy.send(shoot.rewind_to(0)) fails e and e.kind is :forbidden
+    shoot.director.send(Server.people.set_role(id, :waiting))
+    expect cy.send(shoot.tap(2)) fails e and e.code == "waiting"
+    expect cy.send(Server.log_lines.all(shoot.id)) fails e and e.code == "waiting"
+    expect shoot.log() == ["kept 1 Cy"]
   })
 }

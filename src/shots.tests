@@ -1,3 +1,4 @@
+import json
 import server/scenarios { anonymous, wait }
 import ./account { joined, signed_in }
 import ./helpers { beach, heron }
@@ -50,5 +51,29 @@ test "the target can be changed after dusk, but not from a screen that's behind"
     expect director.send(Server.shots.shorten(shoot.id, Seen.of(was), 9)) fails e
       and e.code == "changed_elsewhere"
     expect director.send(Server.shots.one(shoot.id)).plan.target == 5
+  })
+}
+
+test "a plan is refused if its cutoff has passed, or a number is out of range" with scenarios {
+  play(() => {
+    shoot = beach()
+    was = shoot.director.send(Server.shots.one(shoot.id)).plan
+    now = Clock.now().round_down(1ms)  // A transaction's time is in whole milliseconds.
+    passed = Edit.of(was, Plan { ..was, cutoff: now })
+    expect shoot.director.send(Server.shots.change_plan(shoot.id, passed)) fails e
+      and e.field == "cutoff"
+
+    // A Plan can't hold the bad numbers, so this writes the request by hand.
+    for (target, rate, status) in [
+      (1, 1, 200), (10_000, 60, 200), (0, 12, 400), (10_001, 12, 400), (24, 0, 400), (24, 61, 400),
+    ] {
+      plan = json.object()
+        .text("title", "Crab")
+        .text("cutoff", "{was.cutoff}")
+        .int("target", target)
+        .int("frame_rate", rate)
+        .finish()
+      expect shoot.director.post("/_calls/shots/start", "\{\"plan\":{plan}}").status() == status
+    }
   })
 }
