@@ -5,7 +5,9 @@ A shared frame log for an outdoor stop motion crew. Each person taps one huge bu
 ## Starting it
     ADMIN_EMAIL=you@example.com ADMIN_PASSWORD=a-long-password stet run --watch
 
-Open http://127.0.0.1:8081 and sign in with those details, as the director. Start a shot or load the sample shoot, and set your name under your account. The others create accounts, and you let them in on the People screen, or invite them from there. Until mail is set up, the server prints each code and link that it would send. It also starts with no settings, but then has no director. `stet run --watch` and the tests need Node 22.15 or later.
+Open http://127.0.0.1:8081 and sign in with those details, as the director. Start a shot or load the sample shoot, and set your name under your account. The others create accounts, and you let them in on the People screen, or invite them from there. The server also starts with no settings, but then has no director. `stet run --watch` and the tests need Node 22.15 or later.
+
+Joining, invitations and password resets need mail. With no mail settings, `stet run` prints each code and link that it would send. A built server doesn't, and refuses those with "This site can't send email yet." Give it a relay, as below, or set SMTP=log to have it print them.
 
 One server is for one crew. Logging needs a connection: a tap is retried for 30 seconds, and then the page says that it failed. Any director can demote or disable another.
 
@@ -39,4 +41,4 @@ For a hosting service, run `stet release --verify --target x86_64-linux-gnu` and
 - STET_BEHIND_PROXY=https says that a proxy in front of it handles TLS. With no proxy, as on a local network, set it to `none`. Passwords and cookies then travel unencrypted.
 - DATA is the folder that it saves in, which has to be on a disk that lasts. After the first start, set DATA_THERE=1, so that it won't start empty if that disk is missing. Back it up with `out/backup --from FOLDER --to NEW_FOLDER`, and never with cp.
 - ADMIN_EMAIL and ADMIN_PASSWORD add a director. Use an address that's yours, since its mail can reset the password. If no director can sign in, a new address adds another.
-- SMTP is the mail relay's HOST:PORT, and SMTP_LOGIN is user:password@HOST if it needs a login. MAIL_FROM is the sender's address, and SITE_URL is where a mail's links lead.
+- SMTP is the mail relay's HOST:PORT, and SMTP_LOGIN is user:password@HOST if it needs a login. MAIL_FROM is the sender's address, and SITE_URL is where a mail's links lead. Don't use SMTP=log online, since whoever can read the log could then reset anyone's password.
