@@ -90,20 +90,37 @@ pub spec fn State.has_added(self, before: State, id: Str, entry: Entry) -> Bool 
 pub fn State.log(self, _crew: Crew, id: Str) -> List<Entry> {
   claim if @is_valid() { @has_log(id, result) and frame_log.is_in_order(result) }
 
-  rows = @entries.all().under(id).to_list()
+  // A proof can't see the keys behind `values`, and `to_list` would copy each one.
+  var log = List<Entry>()
+  spec var positions: [Int] = []
+  for row in @entries.all().under(id) {
+    invariant positions.size == log.size
+    invariant every at in 0..log.size {
+      Int.of(positions[at]) is some(position) and @entries.row((id, position)) == log[at]
+    }
+
+    invariant every at in 1..log.size { positions[at - 1] < positions[at] }
+    invariant every key: (Text, Int) {
+      if _rest.rows_left().has(key) {
+        key.0 == id and (log.size == 0 or positions[log.size - 1] < key.1)
+      }
+    }
+
+    spec positions = positions + [row.key().1]
+    log.push(row.value())
+  }
 
   // The positions rise, and all are below the number of rows, so none is skipped.
-  prove every at in 0..rows.size {
-    rows[at].0.0 == id and @entries.row(rows[at].0) == rows[at].1
-  }
-
-  prove rows.size == @entries.count_in(:under(id))
-  prove every at in 1..rows.size { rows[at - 1].0.1 < rows[at].0.1 }
+  prove log.size == @entries.count_in(:under(id))
   prove if @is_valid() {
-    every at in 0..rows.size { rows[at].0.1 == at }
+    every at in 0..log.size { 0 <= positions[at] < log.size }
   }
 
-  rows.map(row => row.1)
+  prove if @is_valid() {
+    every at in 0..log.size { positions[at] == at }
+  }
+
+  log
 }
 
 pub fn State.frame_count(self, _crew: Crew, id: Str) -> Size {
