@@ -55,6 +55,18 @@ test "a tap just after someone else's is for the same frame, even if theirs has 
   })
 }
 
+test "the button keeps its old number for two seconds" {
+  play(() => {
+    shoot = beach()
+    bo = shoot.bo.open_tab("/")
+    shoot.ann.send(shoot.tap(1))
+    wait(1900ms)
+    expect button_text(bo) == "Frame 1 Ann has logged frame 1"
+    wait(400ms)
+    expect button_text(bo) == "Log frame 2 Tap once it's taken"
+  })
+}
+
 test "a tap just after a rewind isn't taken for the first frame to be shot again" {
   play(() => {
     shoot = beach()

@@ -1,7 +1,8 @@
 import test_tabs { css, wait }
 import server/scenarios
-import /src/helpers { beach }
+import /src/helpers { beach, heron }
 import /src/main { play }
+import /src/plan { Plan }
 import ./frame_button { button_text, log_texts }
 import ./summary { figures }
 
@@ -56,5 +57,15 @@ test "an open dialog takes in new frames, but is refused after another rewind" {
     tab.click("Rewind to here")
     expect tab.has_text(css("dialog"), "The shot has been rewound since you chose that frame.")
     expect shoot.log()[1] == "kept 2 Ann"
+  })
+}
+
+test "the film that a rewind would cost is at the shot's own frame rate" {
+  play(() => {
+    shoot = beach(Plan { ..heron(), frame_rate: 25 })
+    shoot.take_frames(2)
+    tab = shoot.director.open_tab("/")
+    tab.click("Rewind")
+    expect tab.has_text(css("output"), "Frame 2 will be struck through, which is 0.04 s")
   })
 }

@@ -1,6 +1,6 @@
-import test_tabs { BrowserTab, css, wait }
+import test_tabs { BrowserTab, css, open_blank_tab, wait }
 import server/scenarios
-import /src/account { signed_in }
+import /src/account { sign_in_by_form, signed_in }
 import /src/helpers { beach, heron }
 import /src/main { play }
 import /src/people { crew_member }
@@ -115,5 +115,18 @@ test "on a small phone, the summary and the whole button are in view together" {
     button = tab.bounding_box(css(".shutter"))
     expect button.height > 170.0 and button.y + button.height <= tab.bounding_box(css("nav")).y
     expect not tab.overflows_horizontally(css("html, .summary"))
+  })
+}
+
+test "times are in the phone's own time zone" {
+  play(() => {
+    shoot = beach()
+    shoot.take_frames(3)
+    tab = open_blank_tab()
+    tab.set_time_zone("Asia/Tokyo")
+    tab.visit("/")
+    sign_in_by_form(tab, "bo", "a-password")
+    expect figures(tab)[2] == "Likely finish 6:23 PM light until 7:00 PM"
+    expect tab.texts(css(".log time")) == ["6:02 PM", "6:01 PM", "6:00 PM"]
   })
 }
