@@ -12,23 +12,41 @@ Joining, invitations and password resets need mail. With no mail settings, `stet
 One server is for one crew. Logging needs a connection: a tap is retried for 30 seconds, and then the page says that it failed. Any director can demote or disable another.
 
 ## What's proved, and what's tested
-`stet prove` shows these for every mutation (src/state.stet):
-- Only a director rewinds, starts a shot, changes its plan or chooses the shot on set.
-- Nothing in a log is ever changed or removed.
-- Each frame takes the next number, a rewind only goes back, and a break leaves the count alone.
-- Only the crew add to a log, under their own accounts and at the server's time.
+**Proved of every change,** including any mutation that's added later (src/state.stet):
+- Only a director rewinds, starts a shot, changes its plan or chooses the shot on set. No shot is deleted.
+- Nothing in a log is ever changed or removed, and only the log of the shot on set is added to.
+- Each frame takes the next number, a rewind only goes back, and a break leaves the count alone. So a log that's read from the store is whole and in order, as the proofs below need.
+- Only the crew add to a log, under their own accounts and at the server's time. The one exception is the made-up past of a sample shoot, which a director adds as it's created.
 
-The sample shoot is the exception to the last: only a director can add its made-up entries. That those are made up and in order is checked each time it's loaded.
+**Proved of taps, rewinds and breaks** (src/shooting.stet). Each needs its shot to be on set.
+- A tap by one of the crew is accepted just when it's for the next frame, from a phone that has seen every rewind. It saves one frame, with the number that was tapped, and nothing else.
+- Two taps in a row for one number never make two frames. Whoever taps a number that someone else has in the film is refused with that person's name. Looking up a name is only tested.
+- A director's rewind is accepted just when it's to an earlier frame or the start, from a screen that has seen every rewind. It saves the count that was chosen, and nothing else.
+- Any of the crew can call a break. It adds nothing before the first frame, or during another break.
 
-It shows these for the functions that decide them. That the queries and mutations give those the right log and pass on their answers is only tested.
-- The film has exactly one frame of each number up to its count, and no abandoned frame (src/frame_log.stet).
-- A tap is accepted just when it's for the next frame, from a phone that has seen every rewind. One for a number that's in the film is pointed to the frame that has it.
-- A rewind can go to any earlier frame or to the start, and the count that's saved is the one that was chosen (src/access.stet).
-- At the moment of a rewind, the pace doesn't change (src/pace.stet).
-- The frames still needed are the target less the count, or none once it's reached. A finish that's called in time is never after the cutoff, and a cut is never more than is left to shoot (src/forecast.stet).
-- Given the pace and the time that the next frame is due, the cut is enough, and one frame less wouldn't be. Working out those two is only tested.
+**Proved of what the crew are sent.** The board has the shot's saved plan, the tap that would be accepted next, and the forecast and newest 20 lines of its saved log (src/board.stet). The whole log has every line.
+- The film has exactly one frame of each number up to its count, and a frame is marked as abandoned just when a later rewind went back to before it (src/frame_log.stet, src/log_lines.stet).
+- The pace is the mean of the last 20 frames that have a time, abandoned or not, and is at least a millisecond. Making a rewind doesn't move it, and nor does a break (src/pace.stet).
+- The frames still needed are the target less the count, or none once it's reached. The likely finish is when the last of them is due at that pace, and it's called in time just when that's by the cutoff (src/forecast.stet).
+- When they're behind, the cut is enough, and one frame less wouldn't be. That's as of the moment of the forecast, so a director who waits to take it may be asked for more.
 
-The rest is only tested, by `stet test --thorough --scripts`: that outsiders see no shot and the crew see no email addresses, the wording of refusals, all that the page shows, people tapping at once, lost replies, crashes, and a shot of 10,000 frames on the built server. Keeping the screen on hasn't been tried on a real phone, and needs https.
+**Proved of someone who is waiting to be let in** (src/privacy.stet): every query and mutation about shots gives them the same refusal, whatever is saved. Those are listed by hand, and timing isn't covered.
+
+**Where the proofs stop.** They trust Stet's store, and that sign-in gives each call its real caller and role. They're about calls that end, so they don't rule out a panic, which saves nothing. Times that run to many thousands of years are capped. Nothing is proved of the page, which turns frames into seconds of film and words the summary.
+
+**Checked as it runs,** and not proved:
+- Only a director sets someone else's name.
+- The sample's entries are made up and in order, each time it's loaded.
+- The logs that another release saved are in order. If one isn't, the server doesn't start, and says why.
+
+**Only tested,** by `stet test --thorough --scripts`:
+- Accounts, roles and invitations, that a visitor sees no shot, and that the crew see no email addresses.
+- That a director's plan is accepted and saved as given, the list of shots, the chart, and the break that a shot starts on when it's put back on set.
+- The wording of other refusals, and all that the page shows.
+- People acting at once, lost replies and crashes. src/board.tests also compares the server with a paper log, over generated days.
+- On the built server, a shot of 10,000 frames, and joining with no mail relay.
+
+No test reads the page's colors. Keeping the screen on hasn't been tried on a real phone, and needs https.
 
 ## Finding your way
 src/ is the server. Start with frame_log.stet, pace.stet and forecast.stet, which are plain functions, and then state.stet and access.stet. site/src/ is the page, and its main screen is shot_screen.stet.
