@@ -82,6 +82,20 @@ test "a tap just after a rewind isn't taken for the first frame to be shot again
   })
 }
 
+test "a tap just after the director changes shots isn't taken for the new shot's first frame" {
+  play(() => {
+    shoot = beach()
+    shoot.take_frames(2)
+    bo = shoot.bo.open_tab("/")
+    next = shoot.next_shot()
+    wait(1s)
+    tap_button(bo)
+    expect next.log().is_empty()
+    expect bo.is_visible("Nothing was logged, because “Heron” is no longer on set.")
+    expect button_text(bo) == "Frame 3 The director has changed shots"
+  })
+}
+
 test "a double tap logs one frame, but someone who's catching up can log several" {
   play(() => {
     tab = beach().ann.open_tab("/")
