@@ -6,6 +6,7 @@ import ./frame_log { Tap }
 import ./log_lines
 import ./people { crew_member }
 import ./plan { Plan }
+import ./sample
 import ./shooting
 import ./shots
 
@@ -47,4 +48,12 @@ pub fn Beach.take_frames(self, count: Int) {
 
 pub fn Beach.next_shot(self) -> Beach {
   Beach { ..self, id: @director.send(Server.shots.start(Plan { ..heron(), title: "Crab" })) }
+}
+
+pub fn Beach.load_sample(self) { @director.send(Server.sample.load()) }
+
+pub fn Beach.put_back_on_set(self) { @director.send(Server.shots.put_back_on_set(@id)) }
+
+pub fn Beach.frames_in_all_shots(self) -> Int {
+  @director.send(Server.shots.list()).sum(shot => shot.made)
 }

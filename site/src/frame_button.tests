@@ -96,6 +96,42 @@ test "a tap just after the director changes shots isn't taken for the new shot's
   })
 }
 
+// Everything that someone else can do to change which frame is next.
+type Surprise = frame | rewind | new_shot | sample | earlier_shot
+
+type Tenths = Int where 0 <= it <= 18
+
+test "whatever someone else does, a tap that was on its way logs nothing, and a later one works" (
+  surprise: Surprise,
+  delay: Tenths,
+) {
+  set_time_limit(2m)
+  play(() => {
+    earlier = beach()
+    earlier.take_frames(2)  // Both shots are at frame 3, so the number can't tell them apart.
+    shoot = earlier.next_shot()
+    shoot.take_frames(2)
+    bo = shoot.bo.open_tab("/")
+    match surprise {
+      :frame => shoot.ann.send(shoot.tap(3))
+      :rewind => shoot.director.send(shoot.rewind_to(1))
+      :new_shot => _ = shoot.next_shot()
+      :sample => shoot.load_sample()
+      :earlier_shot => earlier.put_back_on_set()
+    }
+
+    frames_made = shoot.frames_in_all_shots()
+    wait(100ms * delay)
+    tap_button(bo)
+    expect shoot.frames_in_all_shots() == frames_made
+    expect bo.count(css(".toast")) == 1
+
+    wait(3s)
+    tap_button(bo)
+    expect shoot.frames_in_all_shots() == frames_made + 1
+  })
+}
+
 test "a double tap logs one frame, but someone who's catching up can log several" {
   play(() => {
     tab = beach().ann.open_tab("/")
