@@ -35,8 +35,8 @@ The summary:
   before it, so it includes resetting the set after a rewind. There's no forecast until one has a time.
 - The likely finish holds still while the crew keep their pace, and slips once a frame is overdue.
 - A break lasts until the next frame. During one, the forecast is for starting again now.
-- For two seconds after someone else's frame or rewind, the button keeps its old number, so a tap
-  that was meant for that frame is refused with the reason.
+- For two seconds after an open screen hears of someone else's frame, rewind or change of shot, the
+  button keeps its old number, so a tap that was meant for that frame is refused with the reason.
 - A tap or a rewind from a screen that missed a rewind is refused.
 - A rewind can't be undone. It also abandons frames that were logged while the director was choosing.
 - One shot is on set at a time, and only that one can be logged or rewound. A new shot or a sample

@@ -7,15 +7,15 @@ import ../../src/board { Board }
 import ../../src/plan { FrameTarget }
 import ../../src/shooting
 import ../../src/shots
-import ./frame_button { FrameButton }
+import ./frame_button { Aim, FrameButton }
 import ./stay_awake { StayAwakeSwitch }
 import ./summary { frames_to_cut }
 import ./words
 
-pub view Controls(board: Board, on.rewind: Int) {
+pub view Controls(board: Board, edit settled: Aim?, on.rewind: Int) {
   live cut = frames_to_cut(board)
 
-  <FrameButton board={board}/>
+  <FrameButton board={board} settled={edit @settled}/>
   <div class="tools">
     <button disabled={not board.is_rolling} on.click={await Server.shooting.call_break(board.id)}>
       <Icon name={icons.coffee}/>"Call a break"

@@ -6,29 +6,38 @@ import ../../src/shooting
 
 // Two people rarely log one frame at the very same instant. If the button moved on as soon as the
 // first tap arrived, the second would log a frame that was never taken. So after someone else's
-// frame or rewind it stays behind for this long, and the server refuses its tap and says why.
+// frame, rewind or change of shot it stays behind for this long, and the server refuses its tap and
+// says why.
 const hold_time = 2s
 
-pub view FrameButton(board: Board) {
-  var settled = board.next
+// The frame that a tap is for.
+pub data Aim { shot_id: Text, tap: Tap }
+
+// `settled` is the aim that the person has had time to see. The screen keeps it, since the button
+// starts over with each shot.
+pub view FrameButton(board: Board, edit settled: Aim?) {
+  live next = Aim { shot_id: board.id, tap: board.next }
+  live before = @settled else @next
   live latest = board.lines.first_where(line => line.status is not :pause)
-  live is_held = @settled != board.next and @latest?.is_mine == false
-  live tap = if @is_held { @settled } else { board.next }
+  live is_new_shot = @before.shot_id != board.id
+  live is_held = @is_new_shot or (@before != @next and @latest?.is_mine == false)
+  live aim = if @is_held { @before } else { @next }
 
   task settle {
-    restart on board.next
+    restart on @next
 
     if @is_held { await sleep(hold_time) }
-    @settled = board.next
+    @settled = @next
   }
 
-  <button class="plain shutter" class.held={@is_held} on.click={await log_frame(board.id, @tap)}>
+  <button class="plain shutter" class.held={@is_held} on.click={await log_frame(@aim)}>
     <span class="verb">
       if @is_held { "Frame " } else { "Log frame " }
     </span>
-    <strong>"{@tap.number}"</strong>
+    <strong>"{@aim.tap.number}"</strong>
     <span class="hint">
       match @latest {
+        _ if @is_new_shot => " The director has changed shots"
         some(line) if line.status is :rewind and line.number == 0 => " Rewound to the start"
         some(line) if line.status is :rewind => " Rewound. Match the set to frame {line.number}."
         some(line) if @is_held => " {line.author} has logged frame {line.number}"
@@ -39,8 +48,8 @@ pub view FrameButton(board: Board) {
   </button>
 }
 
-fn log_frame(id: Text, tap: Tap) {
-  await Server.shooting.log_frame(id, tap) catch error {
+fn log_frame(aim: Aim) {
+  await Server.shooting.log_frame(aim.shot_id, aim.tap) catch error {
     // A lost connection keeps the page's own notice, which stays until it's dealt with.
     if error.kind is not :invalid { fail error }
     toasts.show(error.message, kind: :warning, duration: 8s)

@@ -5,6 +5,7 @@ import ../../src/board { Board }
 import ../../src/sample
 import ./controls { Controls, OffSet }
 import ./day_chart { DayChart }
+import ./frame_button { Aim }
 import ./layout { Shell }
 import ./recent_log { RecentLog }
 import ./rewind_dialog { RewindDialog }
@@ -14,9 +15,10 @@ import ./summary { Summary }
 view OnSetScreen() at "/" in Shell {
   live on_set = await Server.board.show(none)
   live is_director = await Server.account.is_director()
+  var settled: Aim? = none
 
   if @on_set is some(board) {
-    <ShotBoard board={board} key={board.id}/>
+    <ShotBoard board={board} settled={edit @settled} key={board.id}/>
   } else {
     <EmptySet is_director={@is_director}/>
   }
@@ -24,11 +26,12 @@ view OnSetScreen() at "/" in Shell {
 
 view ShotScreen(id: Text) at "/shots/{id}" in Shell {
   live found = await Server.board.show(id)
+  var settled: Aim? = none
 
-  if @found is some(board) { <ShotBoard board={board}/> }
+  if @found is some(board) { <ShotBoard board={board} settled={edit @settled}/> }
 }
 
-view ShotBoard(board: Board) {
+view ShotBoard(board: Board, edit settled: Aim?) {
   var rewinding_to: Int? = none
 
   <title>{board.plan.title}</title>
@@ -46,7 +49,7 @@ view ShotBoard(board: Board) {
     <div class="halves">
       <div class="stack">
         if board.is_on_set {
-          <Controls board={board} on.rewind={@rewinding_to = value}/>
+          <Controls board={board} settled={edit @settled} on.rewind={@rewinding_to = value}/>
         } else {
           <OffSet board={board}/>
         }
