@@ -79,6 +79,19 @@ test "abandoned frames add nothing to the film, but their time stays in the pace
   })
 }
 
+test "a crew that catches up on its taps after an outage is still told that it's behind" {
+  play(() => {
+    shoot = beach(heron(target: 100))
+    shoot.take_frames(5)
+    wait(25m)  // They take 25 more frames, with no signal.
+    for number in 6..=30 { shoot.ann.send(shoot.tap(number)) }
+    expect verdict(shoot.bo.open_tab("/")) == [
+      "Make the action 3.33 s shorter",
+      "That's 40 frames. At 60 s a frame, you'd finish 39 min after the light goes.",
+    ]
+  })
+}
+
 test "a finished shot says when it was finished, with the date once that day is over" {
   play(() => {
     shoot = beach(heron(target: 3))
