@@ -29,3 +29,25 @@ test "a clock that's set back doesn't make a frame take less than no time" {
   log[1].at -= 1h
   expect time_taken(log, 1) == 0s and recent(log) == 1ms
 }
+
+// Frames that are taken one after another and only then tapped in, `tap_seconds` apart.
+data Batch { frames: BatchSize, tap_seconds: TapSeconds }
+
+type BatchSize = Int where 1 <= it <= 40
+type TapSeconds = Int where 0 <= it <= 4
+type PoseSeconds = Int where 5 <= it <= 600
+
+test "however late a steady crew taps its frames in, the pace is the one that they shot at" (
+  pose_seconds: PoseSeconds,
+  batches: List<Batch>,
+) {
+  var steps: List<Step> = [:frame(0)]
+  for batch in batches {
+    steps.push(:frame(u16(batch.frames * pose_seconds)))
+    steps.extend(List.filled(batch.frames - 1, Step.frame(u16(batch.tap_seconds))))
+
+    // The tapping takes a little time too.
+    pace = recent(log_of(steps)) else never
+    expect 1s * pose_seconds <= pace <= 1s * pose_seconds + 4s
+  }
+}
