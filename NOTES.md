@@ -33,6 +33,8 @@ The summary:
 ## Other rules that a user would notice
 - The pace is the mean time of the last 20 frames that have one. A frame's time runs from the frame
   before it, so it includes resetting the set after a rewind. There's no forecast until one has a time.
+- A tap within five seconds of the last is taken for catching up. If the oldest of the 20 is one, the
+  pace is no quicker than the mean all the way back to the wait before that run of taps.
 - The likely finish holds still while the crew keep their pace, and slips once a frame is overdue.
 - A break lasts until the next frame. During one, the forecast is for starting again now.
 - For two seconds after an open screen hears of someone else's frame, rewind or change of shot, the

@@ -26,7 +26,7 @@ One server is for one crew. Logging needs a connection: a tap is retried for 30 
 
 **Proved of what the crew are sent.** The board has the shot's saved plan, the tap that would be accepted next, and the forecast and newest 20 lines of its saved log (src/board.stet). The whole log has every line.
 - The film has exactly one frame of each number up to its count, and a frame is marked as abandoned just when a later rewind went back to before it (src/frame_log.stet, src/log_lines.stet).
-- The pace is the mean of the last 20 frames that have a time, abandoned or not, and is at least a millisecond. Making a rewind doesn't move it, and nor does a break (src/pace.stet).
+- The pace is the mean of the last 20 frames that have a time, abandoned or not, and is at least a millisecond. If the oldest of them took under five seconds, it's the slower of that and the mean back to the nearest one that didn't. Making a rewind doesn't move it, and nor does a break (src/pace.stet).
 - The frames still needed are the target less the count, or none once it's reached. The likely finish is when the last of them is due at that pace, and it's called in time just when that's by the cutoff (src/forecast.stet).
 - When they're behind, the cut is enough, and one frame less wouldn't be. That's as of the moment of the forecast, so a director who waits to take it may be asked for more.
 

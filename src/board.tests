@@ -128,12 +128,16 @@ fn Paper.compare(self, shoot: Beach, viewer: Who) {
     expect line.author == who.label and line.is_mine == (who == viewer)
   }
 
-  var times = newest.filter_map(line => line.seconds)
-  times.truncate(20)
-  expect is_about(
-    board.forecast.pace,
-    if times.is_empty() { none } else { 1s * times.sum() / times.size },
-  )
+  expect is_about(board.forecast.pace, pace_on_paper(newest.filter_map(line => line.seconds)))
+}
+
+// The newest time comes first.
+fn pace_on_paper(seconds: [Int]) -> Duration? {
+  if seconds.is_empty() { return none }
+  last_20 = seconds[..min(seconds.size, 20)]
+  wait = seconds[last_20.size - 1..].find_where(time => time >= 5) else 0
+  with_wait = seconds[..last_20.size + wait]
+  max(1s * last_20.sum() / last_20.size, 1s * with_wait.sum() / with_wait.size)
 }
 
 // The paper leaves out the time that requests and restarts take.

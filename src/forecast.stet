@@ -21,7 +21,7 @@ pub fn of(plan: Plan, log: [Entry], now: Moment) -> Forecast {
   claim result.pace == pace.recent(log)
   claim (result.outlook is :finished(_)) == (result.made >= plan.target)
 
-  // Nobody is told that they'll make it when they won't, or to cut frames that are already shot.
+  // A finish that's called in time is by the cutoff, and nobody is told to cut frames already shot.
   claim if result.outlook is :in_time(finish) { now <= finish <= plan.cutoff }
   claim if result.outlook is :behind(finish, cut) {
     finish >= plan.cutoff and 1 <= cut <= result.needed

@@ -5,6 +5,10 @@ import ./frame_log { Entry, rolling_since }
 // This is enough to smooth over one fiddly pose, and few enough to notice a crew that's tiring.
 const recent_frames = 20
 
+// Nobody poses and takes a frame in less time. A quicker tap is catching up on a frame that was
+// taken earlier, as after an outage, and its real time is in the wait before that run of taps.
+const quickest_pose = 5s
+
 pub type Pace = Duration where it > 0s
 
 // A frame's time runs from the frame before it. The first has none, and nor has one after a break.
@@ -34,29 +38,47 @@ pub spec fn frame_times(log: [Entry]) -> [Int] {
   }
 }
 
-// The mean time of the most recent frames, or none until one of them has a time.
+// The mean time of the most recent frames, or none until one of them has a time. If the oldest of
+// those was caught up on, it's no quicker than the mean back to the wait, which would be left out.
 pub fn recent(log: [Entry]) -> Pace? {
   spec times = frame_times(log)
-  spec latest = times[..min(times.size, 20)]
   claim (result is none) == times.is_empty()
-
-  // The sum stops at the longest Duration, which is 36,000 years. The mean is at least 1 ms.
-  claim if result is some(mean) {
-    mean.micros() == max(min(latest.sum(), 1 << 60) / latest.size, 1000)
+  claim if result is some(pace) {
+    pace.micros()
+      == max(mean_micros(times, min(times.size, 20)), mean_micros(times, back_to_wait(times, 20)))
   }
 
-  var total = 0s, count = 0
+  var total = 0s, count = 0, mean = 1ms
   for position in reverse 0..log.size {
-    invariant 0 <= count < recent_frames and count <= times.size
+    invariant 0 <= count <= times.size
     invariant times[count..] == frame_times(log[..position])
     invariant total >= 0s and total.micros() == min(times[..count].sum(), 1 << 60)
+    invariant count == 0 or mean.micros() == mean_micros(times, min(count, 20))
+    invariant back_to_wait(times, 20) == back_to_wait(times, max(count + 1, 20))
 
-    total += time_taken(log, position) else continue
+    time = time_taken(log, position) else continue
+    total += time
     count += 1
-    if count == recent_frames { break }
+    if count <= recent_frames { mean = max(total / count, 1ms) }
+    if count >= recent_frames and time >= quickest_pose { return max(mean, total / count) }
   }
 
-  if count == 0 { none } else { max(total / count, 1ms) }
+  if count == 0 { none } else { mean }
+}
+
+// The mean of the first `count` times is at least 1 ms. Their sum stops at the longest Duration,
+// which is 36,000 years.
+pub spec fn mean_micros(times: [Int], count: Int) -> Int {
+  if 1 <= count <= times.size { max(min(times[..count].sum(), 1 << 60) / count, 1000) } else { 0 }
+}
+
+// The fewest of the times, from `count` up, that end with one of five seconds or more. It's 0 if
+// there's no such wait.
+pub spec fn back_to_wait(times: [Int], count: Int) -> Int {
+  decreases max(times.size + 1 - count, 0)
+
+  time = times.get(count - 1) else return 0
+  if time >= 5_000_000 { count } else { back_to_wait(times, count + 1) }
 }
 
 // Neither the start of a break nor the frame that ends it moves the pace, however long it lasts.

@@ -24,6 +24,16 @@ test "only the last 20 frames count" {
   expect recent(log_of(steps)) == 10s
 }
 
+test "the last 20 frames reach back to the wait before quick taps, but never to a quicker pace" {
+  opening: List<Step> = [:frame(0), :frame(900), :frame(120)]
+  expect recent(log_of(opening + List.filled(29, Step.frame(0)))) == 4s
+  expect recent(log_of(opening + List.filled(29, Step.frame(5)))) == 5s
+
+  // These taps came just after a break, so the log has no wait for them.
+  caught_up = opening + [Step.pause(0)] + List.filled(40, Step.frame(0))
+  expect recent(log_of(caught_up + List.filled(19, Step.frame(60)))) == 57s
+}
+
 test "a clock that's set back doesn't make a frame take less than no time" {
   var log = log_of([:frame(0), :frame(30)])
   log[1].at -= 1h
