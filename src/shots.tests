@@ -1,6 +1,7 @@
 import json
 import server/scenarios { anonymous, wait }
 import ./account { joined, signed_in }
+import ./board
 import ./helpers { beach, heron }
 import ./main { play }
 import ./people { crew_member }
@@ -75,5 +76,19 @@ test "a plan is refused if its cutoff has passed, or a number is out of range" w
         .finish()
       expect shoot.director.post("/_calls/shots/start", "\{\"plan\":{plan}}").status() == status
     }
+  })
+}
+
+test "the cut for a shot that's set aside is still enough once it's back on set" with scenarios {
+  play(() => {
+    shoot = beach(heron(light: 22m + 30s))
+    shoot.take_frames(5)
+    _ = shoot.next_shot()
+    wait(2m)
+
+    // It's 9:06, so the next frame can come at 9:07, and 16 of the 19 fit.
+    expect shoot.ann.send(Server.board.show(shoot.id))?.forecast.outlook is some(:behind(_, 3))
+    shoot.put_back_on_set()
+    expect shoot.ann.send(Server.board.show(shoot.id))?.forecast.outlook is some(:behind(_, 3))
   })
 }
