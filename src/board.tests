@@ -23,6 +23,7 @@ type Action =
   | rewind(Who, back: Few, is_stale: Bool)
   | kick_tripod(back: Few)
   | call_break(Who)
+  | dawdle(seconds: u8)
   | shorten(Who, by: Few)
   | put_on_set(Who, is_ours: Bool)
   | crash
@@ -60,9 +61,12 @@ fn accepts(shoot: Beach, who: Who, call: calls.ExportCall<()>) -> Bool {
 fn Paper.act(edit self, shoot: Beach, action: Action) {
   (made, rewinds) = (@count(:kept), @count(:rewind))
   match action {
-    :take_frames(who, frames, seconds) => for _ in 0..=frames {
+    :dawdle(seconds) => {
       wait(1s * Int(seconds))
       @stopwatch = @stopwatch.map(so_far => so_far + seconds)
+    }
+    :take_frames(who, frames, seconds) => for _ in 0..=frames {
+      @act(shoot, :dawdle(seconds))
       @act(shoot, :tap(who, 0, false))
     }
     :tap(who, behind, is_stale) => {
@@ -115,7 +119,8 @@ fn Paper.compare(self, shoot: Beach, viewer: Who) {
   made = @count(:kept)
   expect board.forecast.made == made and board.forecast.needed == max(@target - made, 0)
   expect client(shoot, viewer).send(Server.shots.one(shoot.id)).made == made
-  expect board.is_on_set == @is_on_set and board.is_rolling == (@stopwatch is not none)
+  posing_for = if @is_on_set { @stopwatch } else { none }
+  expect board.is_on_set == @is_on_set and board.is_rolling == (posing_for is not none)
   expect board.may_direct == (viewer is :director)
 
   newest = @lines.reversed()
@@ -129,6 +134,13 @@ fn Paper.compare(self, shoot: Beach, viewer: Who) {
   }
 
   expect is_about(board.forecast.pace, pace_on_paper(newest.filter_map(line => line.seconds)))
+
+  // The next frame has a head start only if the crew can have been working on it.
+  if board.forecast.outlook is :in_time(finish) | :behind(finish, _) {
+    pace = board.forecast.pace else never
+    head_start = min(1s * (posing_for else 0), pace)
+    expect is_about(Clock.now() + pace * (@target - made) - finish, head_start)
+  }
 }
 
 // The newest time comes first.
