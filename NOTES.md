@@ -36,7 +36,8 @@ The summary:
 - A tap within five seconds of the last is taken for catching up. If the oldest of the 20 is one, the
   pace is no quicker than the mean all the way back to the wait before that run of taps.
 - The likely finish holds still while the crew keep their pace, and slips once a frame is overdue.
-- A break lasts until the next frame. During one, the forecast is for starting again now.
+- A break lasts until the next frame. During one, and for a shot that's set aside, the forecast is
+  for starting again now.
 - For two seconds after an open screen hears of someone else's frame, rewind or change of shot, the
   button keeps its old number, so a tap that was meant for that frame is refused with the reason.
 - A tap or a rewind from a screen that missed a rewind is refused.

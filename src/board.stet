@@ -45,7 +45,8 @@ export query show(user: User, db: State, now: Now, shot_id: Text?) -> Board? {
       and db.is_valid()
       and db.log(as_viewer(user), board.id) returns saved {
     board.plan == db.plan_of(board.id)
-      and board.forecast == forecast.of(board.plan, saved, now)
+      and board.is_on_set == db.is_on_set(board.id)
+      and board.forecast == forecast.of(board.plan, saved, board.is_on_set, now)
       and board.next == Tap {
         number: frame_log.frame_count(saved) + 1,
         rewinds_seen: frame_log.rewind_count(saved),
@@ -57,15 +58,16 @@ export query show(user: User, db: State, now: Now, shot_id: Text?) -> Board? {
   crew = as_viewer(user)
   id = shot_id else try db.shot_on_set(crew)
   (shot, log) = (db.shot(crew, id), db.log(crew, id))
+  is_on_set = db.shot_on_set(crew) == id
   Board {
     id,
     plan: shot.plan,
     now: now.round_down(10s),  // A board that hasn't changed isn't sent again.
     is_sample: shot.is_sample,
-    is_on_set: db.shot_on_set(crew) == id,
-    is_rolling: frame_log.is_rolling(log),
+    is_on_set,
+    is_rolling: is_on_set and frame_log.is_rolling(log),
     may_direct: crew.is_director,
-    forecast: forecast.of(shot.plan, log, now),
+    forecast: forecast.of(shot.plan, log, is_on_set, now),
     next: frame_log.next_tap(log),
     lines: log_lines.newest(db, crew, log, lines_shown),
     progress: progress.points(log),

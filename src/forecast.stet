@@ -15,7 +15,7 @@ pub type Outlook =
 
 pub data Forecast { made: Size, needed: Size, pace: time.Milliseconds?, outlook: Outlook }
 
-pub fn of(plan: Plan, log: [Entry], now: Moment) -> Forecast {
+pub fn of(plan: Plan, log: [Entry], is_on_set: Bool, now: Moment) -> Forecast {
   claim result.made == (log.last()?.count else 0)
   claim result.needed == max(plan.target - result.made, 0)
   claim result.pace == pace.recent(log)
@@ -29,7 +29,7 @@ pub fn of(plan: Plan, log: [Entry], now: Moment) -> Forecast {
 
   // The latest Moment is 18,000 years away, and any later finish is given as that.
   claim if is_in_order(log) and plan.cutoff.micros() < latest_micros {
-    result.has_true_outlook(plan, log, now)
+    result.has_true_outlook(plan, log, is_on_set, now)
   }
 
   made = frame_log.frame_count(log)
@@ -40,7 +40,7 @@ pub fn of(plan: Plan, log: [Entry], now: Moment) -> Forecast {
   } else if now >= plan.cutoff {
     :out_of_light
   } else if recent_pace is some(each_frame) {
-    Schedule(log, each_frame, now).outlook(needed, plan.cutoff)
+    Schedule(log, is_on_set, each_frame, now).outlook(needed, plan.cutoff)
   } else {
     :no_pace_yet
   }
@@ -51,10 +51,17 @@ pub fn of(plan: Plan, log: [Entry], now: Moment) -> Forecast {
 const latest_micros = 1 << 59
 
 // What each outlook means. Just one fits any forecast.
-pub spec fn Forecast.has_true_outlook(self, plan: Plan, log: [Entry], now: Moment) -> Bool {
+pub spec fn Forecast.has_true_outlook(
+  self,
+  plan: Plan,
+  log: [Entry],
+  is_on_set: Bool,
+  now: Moment,
+) -> Bool {
   cutoff = plan.cutoff.micros()
   is_shooting = @needed > 0 and now < plan.cutoff
-  last_due = @due(@needed, log, now)
+  began = posing_since(log, is_on_set, now)
+  last_due = @due(@needed, began, now)
   match @outlook {
     :finished(at) => any position, entry in log {
       is_kept(log, position) and entry.count == plan.target and entry.at == at
@@ -65,8 +72,8 @@ pub spec fn Forecast.has_true_outlook(self, plan: Plan, log: [Entry], now: Momen
       is_shooting and @pace is not none and finish.micros() == last_due and last_due <= cutoff
     :behind(finish, cut) => {
       kept = @needed - cut
-      is_enough = kept == 0 or @due(kept, log, now) <= cutoff
-      is_least = @due(kept + 1, log, now) > cutoff
+      is_enough = kept == 0 or @due(kept, began, now) <= cutoff
+      is_least = @due(kept + 1, began, now) > cutoff
       is_shooting
         and @pace is not none
         and finish.micros() == min(last_due, latest_micros)
@@ -76,19 +83,29 @@ pub spec fn Forecast.has_true_outlook(self, plan: Plan, log: [Entry], now: Momen
   }
 }
 
+// When work on the next frame began. On a break or off the set, it can't begin before now.
+pub spec fn posing_since(log: [Entry], is_on_set: Bool, now: Moment) -> Moment {
+  if is_on_set { rolling_since(log) else now } else { now }
+}
+
 // When this many more frames will have been taken, in microseconds.
-pub spec fn Forecast.due(self, frames: Int, log: [Entry], now: Moment) -> Int {
+pub spec fn Forecast.due(self, frames: Int, began: Moment, now: Moment) -> Int {
   each_frame = @pace?.micros() else 0
-  began = rolling_since(log) else now
   max(began.micros() + each_frame, now.micros()) + (frames - 1) * each_frame
 }
 
 // A director who takes the cut at once isn't asked for another, and one who takes less is.
-pub proof fn the_cut_is_just_enough(plan: Plan, shorter: Plan, log: [Entry], now: Moment) {
+pub proof fn the_cut_is_just_enough(
+  plan: Plan,
+  shorter: Plan,
+  log: [Entry],
+  is_on_set: Bool,
+  now: Moment,
+) {
   require is_in_order(log) and plan.cutoff.micros() < latest_micros
   require shorter.cutoff == plan.cutoff
-  claim if of(plan, log, now).outlook is :behind(_, cut) {
-    (of(shorter, log, now).outlook is :in_time(_) | :finished(_))
+  claim if of(plan, log, is_on_set, now).outlook is :behind(_, cut) {
+    (of(shorter, log, is_on_set, now).outlook is :in_time(_) | :finished(_))
       == (shorter.target <= plan.target - cut)
   }
 }
@@ -98,12 +115,12 @@ type Schedule { next: Moment, pace: Pace }
 
 // The time already spent on the next frame counts toward it. So the finishing time holds still
 // while the crew keep their pace, and slips only once a frame is overdue.
-fn Schedule.new(log: [Entry], each_frame: Pace, now: Moment) -> Schedule {
+fn Schedule.new(log: [Entry], is_on_set: Bool, each_frame: Pace, now: Moment) -> Schedule {
   claim result.pace == each_frame
-  claim result.next == max((rolling_since(log) else now) + each_frame, now)
+  claim result.next == max(posing_since(log, is_on_set, now) + each_frame, now)
 
   began = match log.last_where(entry => entry.kind is :frame) {
-    some(latest) if frame_log.is_rolling(log) => latest.at
+    some(latest) if is_on_set and frame_log.is_rolling(log) => latest.at
     else => now
   }
 

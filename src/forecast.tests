@@ -10,7 +10,7 @@ fn outlook_of(
   light: Duration = 1h,
   now: Duration = 2m,
 ) -> Outlook {
-  of(Plan { title: "Heron", target, cutoff: dawn + light }, log_of(steps), dawn + now).outlook
+  of(Plan { title: "Heron", target, cutoff: dawn + light }, log_of(steps), true, dawn + now).outlook
 }
 
 test "the finishing time holds still until a frame is overdue, and then slips" {
@@ -48,12 +48,17 @@ test "a shot was finished when its last frame was taken, until that's abandoned"
   expect outlook_of(kicked + [Step.frame(120)], target: 2, now: 5m) == :finished(dawn + 4m)
 }
 
-test "making the cut puts the crew back in time" (steps: List<Step>, light: u16, idle: u8) {
+test "making the cut puts the crew back in time" (
+  steps: List<Step>,
+  light: u16,
+  idle: u8,
+  is_on_set: Bool,
+) {
   log = log_of(steady + steps)
   now = log[log.size - 1].at + 1s * Int(idle)
   plan = Plan { title: "Heron", target: 500, cutoff: now + 1s * Int(light) }
-  if of(plan, log, now).outlook is :behind(_, cut) and cut < plan.target {
+  if of(plan, log, is_on_set, now).outlook is :behind(_, cut) and cut < plan.target {
     shorter = Plan { ..plan, target: plan.target - cut }
-    expect of(shorter, log, now).outlook is :in_time(_) | :finished(_)
+    expect of(shorter, log, is_on_set, now).outlook is :in_time(_) | :finished(_)
   }
 }
