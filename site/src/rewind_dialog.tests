@@ -43,6 +43,21 @@ test "the director is corrected on a frame that isn't there, and can start over"
   })
 }
 
+test "the steppers bring any number that's typed back to a frame that's there" {
+  play(() => {
+    shoot = beach()
+    shoot.take_frames(3)
+    tab = shoot.director.open_tab("/")
+    tab.click("Rewind")
+    tab.type("Last good frame", "{Int.max_value()}")
+    tab.click("One frame later")
+    expect tab.value("Last good frame") == "2"
+    tab.type("Last good frame", "{Int.min_value()}")
+    tab.click("One frame earlier")
+    expect tab.value("Last good frame") == "0"
+  })
+}
+
 test "an open dialog takes in new frames, but is refused after another rewind" {
   play(() => {
     shoot = beach()
