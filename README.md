@@ -32,7 +32,9 @@ One server is for one crew. Logging needs a connection: a tap is retried for 30 
 
 **Proved of someone who is waiting to be let in** (src/privacy.stet): every query and mutation about shots gives them the same refusal, whatever is saved. Those are listed by hand, and timing isn't covered.
 
-**Where the proofs stop.** They trust Stet's store, and that sign-in gives each call its real caller and role. They're about calls that end, so they don't rule out a panic, which saves nothing. Times that run to many thousands of years are capped. Nothing is proved of the page, which turns frames into seconds of film and words the summary.
+**Proved of the page** (site/src/app.stet): no sum, index or division in its own code can fail, whatever is typed. That doesn't cover Stet's parts, or a count that goes up by one.
+
+**Where the proofs stop.** They trust Stet's store, and that sign-in gives each call its real caller and role. They're about calls that end, so they don't rule out a panic, which saves nothing. Times that run to many thousands of years are capped. Nothing else is proved of the page, which turns frames into seconds of film and words the summary.
 
 **Checked as it runs,** and not proved:
 - Only a director sets someone else's name.

@@ -9,7 +9,8 @@ const right = 356
 const top = 22
 const bottom = 152
 
-type Scale { start: Moment, span: Duration, most_frames: Int }
+type Span = Duration where it > 0s
+type Scale { start: Moment, span: Span, most_frames: Size }
 
 fn Scale.new(board: Board, start: Moment, finish: Moment?) -> Scale {
   latest = max(board.plan.cutoff, finish else board.progress.last()?.at else start)
@@ -23,11 +24,13 @@ fn Scale.new(board: Board, start: Moment, finish: Moment?) -> Scale {
   }
 }
 
-fn Scale.x(self, at: Moment) -> Int {
+fn Scale.x(self, at: Moment) -> Size {
   (left + (at - @start) * (right - left) / @span).clamp(left, right)
 }
 
-fn Scale.y(self, frames: Int) -> Int { bottom - frames * (bottom - top) / @most_frames }
+fn Scale.y(self, frames: Size) -> Int {
+  bottom - (F64(frames) * F64(bottom - top) / F64(@most_frames)).to_int_clamped(0, bottom - top)
+}
 
 pub view DayChart(board: Board) {
   start = board.progress.first()?.at else return
@@ -68,7 +71,7 @@ pub view DayChart(board: Board) {
   </section>
 }
 
-view Dusk(x: Int, label: Str) {
+view Dusk(x: Size, label: Str) {
   <rect class="dusk" x={x} y={top} width={right - x} height={bottom - top}/>
   <line class="cutoff" x1={x} x2={x} y1={top - 16} y2={bottom}/>
   if x > right / 2 {

@@ -12,8 +12,9 @@ pub view RewindDialog(board: Board, suggested: Int, on.close) {
   var rewinds_seen = board.next.rewinds_seen
   live made = board.forecast.made
 
-  fn step(by: Int) {
-    @last_good = ((@last_good else suggested) + by).clamp(0, max(@made - 1, 0))
+  fn step(by: i8) {
+    typed = (@last_good else suggested).clamp(-1, @made)
+    @last_good = (typed + by).clamp(0, max(@made - 1, 0))
   }
 
   <dialog.Dialog aria-label="Rewind the shot" on.close={on.close()}>
@@ -55,7 +56,7 @@ pub view RewindDialog(board: Board, suggested: Int, on.close) {
   </dialog.Dialog>
 }
 
-fn cost(last_good: Int, made: Int, frame_rate: Int) -> Text {
+fn cost(last_good: Size, made: Size, frame_rate: Int) -> Text {
   next = last_good + 1
   lost = if next == made { "Frame {made}" } else { "Frames {next} to {made}" }
   length = words.film_length(made - last_good, frame_rate)

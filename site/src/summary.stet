@@ -48,7 +48,7 @@ fn verdict_on(board: Board) -> (Text, Text) {
   }
 }
 
-pub fn frames_to_cut(board: Board) -> Int {
+pub fn frames_to_cut(board: Board) -> Size {
   match board.forecast.outlook {
     :behind(_, cut) => cut
     :out_of_light => board.forecast.needed
