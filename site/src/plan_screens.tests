@@ -47,6 +47,19 @@ test "a change of plan reaches the crew, who aren't offered one" {
   })
 }
 
+test "a cutoff with a mistyped year can't pass for this evening's" {
+  play(() => {
+    shoot = beach()
+    shoot.take_frames(3)
+    tab = shoot.director.open_tab("/")
+    tab.click("Change the plan")
+    tab.type("The light goes at", "2207-03-01T17:40")
+    tab.click("Save")
+    expect figures(tab)[2] == "Likely finish 9:23 AM light until Mar 1, 2207, 5:40 PM"
+    expect tab.attribute(css(".dusk"), "x") == "324"
+  })
+}
+
 test "the director takes the suggested cut, and the crew is back in time" {
   play(() => {
     shoot = beach(heron(light: 17m + 30s))
