@@ -16,7 +16,8 @@ fn Scale.new(board: Board, start: Moment, finish: Moment?) -> Scale {
   latest = max(board.plan.cutoff, finish else board.progress.last()?.at else start)
 
   // The extra tenth leaves some dusk in view, even for a crew that will finish well before it.
-  span = max(latest - start, 1m) * 11 / 10
+  length = max(latest - start, 1m)
+  span = length + length / 10
   Scale {
     start,
     span,
@@ -25,7 +26,9 @@ fn Scale.new(board: Board, start: Moment, finish: Moment?) -> Scale {
 }
 
 fn Scale.x(self, at: Moment) -> Size {
-  (left + (at - @start) * (right - left) / @span).clamp(left, right)
+  // Multiplying a Duration would stop at its largest value, which a mistyped year can reach.
+  across = i128((at - @start).micros()) * (right - left) / @span.micros()
+  left + Int(across.clamp(0, right - left))
 }
 
 fn Scale.y(self, frames: Size) -> Int {

@@ -25,8 +25,11 @@ pub fn frame_time(length: Duration) -> Text {
   if seconds < 100 { "{seconds} s" } else { "{seconds / 60} min {seconds % 60} s" }
 }
 
-// A time on any other day has its date, so that tomorrow morning can't pass for today's.
+// A time on any other day has its date, so that tomorrow morning can't pass for today's. Nor can a
+// mistyped year.
 pub fn clock(at: Moment, now: Moment) -> Text {
-  if locale.local_date(at) == locale.local_date(now) { return locale.moment_time(at) }
+  (day, today) = (locale.local_date(at), locale.local_date(now))
+  if day == today { return locale.moment_time(at) }
+  if day?.year != today?.year { return locale.date_time(at) }
   "{locale.moment_date(at, :month_and_day)}, {locale.moment_time(at)}"
 }
