@@ -1,7 +1,7 @@
 // What the scenes share.
-import calls { ExportCall }
+import calls { Edit, ExportCall }
 import server/scenarios { TestClient, wait }
-import ./account { signed_in }
+import ./account { UserName, signed_in }
 import ./frame_log { Tap }
 import ./log_lines
 import ./people { crew_member }
@@ -48,6 +48,10 @@ pub fn Beach.take_frames(self, count: Int) {
 
 pub fn Beach.next_shot(self) -> Beach {
   Beach { ..self, id: @director.send(Server.shots.start(Plan { ..heron(), title: "Crab" })) }
+}
+
+pub fn Beach.rename_ann(self, name: UserName) {
+  _ = @ann.send(Server.account.rename(Edit.of("Ann", name)))
 }
 
 pub fn Beach.load_sample(self) { @director.send(Server.sample.load()) }

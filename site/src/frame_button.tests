@@ -194,3 +194,18 @@ test "a break ends with the next frame, which has no time" {
     expect tab.count(css(".took")) == 0
   })
 }
+
+test "on a small phone, who got there first can be read even if their name is one long word" {
+  set_time_limit(2m)
+  play(() => {
+    shoot = beach()
+    shoot.rename_ann("annemarie.lindqvist@driftwoodanimation.example")
+    bo = shoot.bo.open_tab("/")
+    bo.resize(360, 660)
+    shoot.ann.send(shoot.tap(1))
+    wait(1s)
+    tap_button(bo)
+    expect bo.has_text(css(".toast"), "got there first")
+    expect not bo.overflows_horizontally(css(".toast, .shutter"))
+  })
+}
