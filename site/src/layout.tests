@@ -1,0 +1,43 @@
+import test_tabs { BrowserTab, css, wait }
+import server/scenarios
+import /src/helpers { beach, heron }
+import /src/main { play }
+import /src/plan { Plan }
+import ./frame_button { tap_button }
+
+with scenarios, test_tabs
+
+// A table scrolls inside its own frame, and the page around it mustn't.
+fn fits(tab: BrowserTab) -> Bool {
+  not tab.overflows_horizontally(css("html, main, dialog, .toast, .shutter, .log"))
+}
+
+test "the longest name and title fit a small phone, wherever they're shown" {
+  set_time_limit(3m)
+  play(() => {
+    shoot = beach(Plan { ..heron(), title: "W".repeat(80) })
+    shoot.rename_ann("W".repeat(100))
+    tab = shoot.director.open_tab("/")
+    tab.resize(360, 660)
+
+    shoot.ann.send(shoot.tap(1))
+    wait(1s)
+    tap_button(tab)
+    expect tab.has_text(css(".toast"), "got there first") and fits(tab)
+
+    wait(10s)
+    _ = shoot.next_shot()
+    wait(1s)
+    tap_button(tab)
+    expect tab.has_text(css(".toast"), "no longer on set") and fits(tab)
+
+    shot: Text = "/shots/{shoot.id}"
+    screens: List<Text> = ["/shots", "/people", copy shot, "{shot}/log", "{shot}/plan"]
+    expect screens
+      .filter(address => {
+        tab.visit(address)
+        not fits(tab)
+      })
+      .is_empty()
+  })
+}
