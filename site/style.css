@@ -21,7 +21,7 @@
 
 /* At the top, a toast never covers the big button. */
 .toasts { --toasts-inset: .5rem .5rem auto auto }
-.toast { font-size: 1.125rem; font-weight: 600 }
+.toast { font-size: 1.125rem; font-weight: 600; overflow-wrap: anywhere }
 
 del { text-decoration: line-through 2px var(--dusk) }
 

@@ -21,4 +21,4 @@
 
 .verb { font-size: 1.5rem; font-weight: 600 }
 strong { font-size: clamp(4.5rem, 14svh, 7.5rem); font-weight: 700; line-height: 1; letter-spacing: -.03em }
-.hint { font-size: 1.0625rem; font-weight: 500 }
+.hint { font-size: 1.0625rem; font-weight: 500; overflow-wrap: anywhere }

@@ -33,11 +33,9 @@ test "the longest name and title fit a small phone, wherever they're shown" {
 
     shot: Text = "/shots/{shoot.id}"
     screens: List<Text> = ["/shots", "/people", copy shot, "{shot}/log", "{shot}/plan"]
-    expect screens
-      .filter(address => {
-        tab.visit(address)
-        not fits(tab)
-      })
-      .is_empty()
+    for address in screens {
+      tab.visit(address)
+      expect fits(tab)
+    }
   })
 }
