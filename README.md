@@ -9,7 +9,7 @@ Open http://127.0.0.1:8081 and sign in with those details, as the director. Star
 
 Joining, invitations and password resets need mail. With no mail settings, `stet run` prints each code and link that it would send. A built server doesn't, and refuses those with "This site can't send email yet." Give it a relay, as below, or set SMTP=log to have it print them.
 
-One server is for one crew. Logging needs a connection: a tap is retried for 30 seconds, and then the page says that it failed. Any director can demote or disable another.
+One server is for one crew. Logging needs a connection: a tap is retried for 30 seconds, and then the page says that it failed. Tap the missed frames in once the signal is back. Any director can demote or disable another.
 
 ## What's proved, and what's tested
 **Proved of every change,** including any mutation that's added later (src/state.stet):
@@ -24,7 +24,7 @@ One server is for one crew. Logging needs a connection: a tap is retried for 30 
 - A director's rewind is accepted just when it's to an earlier frame or the start, from a screen that has seen every rewind. It saves the count that was chosen, and nothing else.
 - Any of the crew can call a break. It adds nothing before the first frame, or during another break.
 
-**Proved of what the crew are sent.** The board has the shot's saved plan, the tap that would be accepted next, and the forecast and newest 20 lines of its saved log (src/board.stet). The whole log has every line.
+**Proved of what the crew are sent.** The board has the shot's saved plan, whether it's on set, the tap that would be accepted next, and the forecast and newest 20 lines of its saved log (src/board.stet). The whole log has every line.
 - The film has exactly one frame of each number up to its count, and a frame is marked as abandoned just when a later rewind went back to before it (src/frame_log.stet, src/log_lines.stet).
 - The pace is the mean of the last 20 frames that have a time, abandoned or not, and is at least a millisecond. If the oldest of them took under five seconds, it's the slower of that and the mean back to the nearest one that didn't. Making a rewind doesn't move it, and nor does a break (src/pace.stet).
 - The frames still needed are the target less the count, or none once it's reached. The likely finish is when the last of them is due at that pace, and it's called in time just when that's by the cutoff (src/forecast.stet).
@@ -44,7 +44,8 @@ One server is for one crew. Logging needs a connection: a tap is retried for 30 
 **Only tested,** by `stet test --thorough --scripts`:
 - Accounts, roles and invitations, that a visitor sees no shot, and that the crew see no email addresses.
 - That a director's plan is accepted and saved as given, the list of shots, the chart, and the break that a shot starts on when it's put back on set.
-- The wording of other refusals, and all that the page shows.
+- That a steady crew's pace survives tapping frames in late. NOTES.md says when it doesn't.
+- The wording of other refusals, all that the page shows, and the button's two seconds. The proofs are about the tap that's sent, and can't tell whether a photo was taken.
 - People acting at once, lost replies and crashes. src/board.tests also compares the server with a paper log, over generated days.
 - On the built server, a shot of 10,000 frames, and joining with no mail relay.
 
