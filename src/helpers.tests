@@ -54,6 +54,8 @@ pub fn Beach.rename_ann(self, name: UserName) {
   _ = @ann.send(Server.account.rename(Edit.of("Ann", name)))
 }
 
+pub fn Beach.call_break(self) { @director.send(Server.shooting.call_break(@id)) }
+
 pub fn Beach.load_sample(self) { @director.send(Server.sample.load()) }
 
 pub fn Beach.put_back_on_set(self) { @director.send(Server.shots.put_back_on_set(@id)) }

@@ -1,6 +1,6 @@
 import test_tabs { BrowserTab, becomes_true, css, wait }
 import server/scenarios { kill, start }
-import /src/helpers { beach }
+import /src/helpers { Beach, beach }
 import /src/main { play }
 
 with scenarios, test_tabs
@@ -207,5 +207,82 @@ test "on a small phone, who got there first can be read even if their name is on
     tap_button(bo)
     expect bo.has_text(css(".toast"), "got there first")
     expect not bo.overflows_horizontally(css(".toast, .shutter"))
+  })
+}
+
+// ## One photo, one frame
+
+// Ann has logged five frames, a minute apart, and the sixth is due.
+fn five_frames_in() -> Beach {
+  shoot = beach()
+  shoot.take_frames(5)
+  wait(1m)
+  shoot
+}
+
+// Taps, and returns the warning that the tap is given, if any.
+fn warning_for_tap(tab: BrowserTab) -> Text? {
+  for _ in 0..tab.count(css(".toast")) { tab.click(css(".toast:last-child button")) }
+  tap_button(tab)
+  tab.texts(css(".toast")).first()
+}
+
+test "for five seconds after someone else's frame, a tap is for that frame" {
+  play(() => {
+    shoot = five_frames_in()
+    bo = shoot.bo.open_tab("/")
+    shoot.ann.send(shoot.tap(6))
+    for pause in [3s, 1500ms] {
+      wait(pause)
+      expect button_text(bo) == "Frame 6 Ann has logged frame 6"
+      expect warning_for_tap(bo) == "Ann got there first, so frame 6 is logged once."
+      expect shoot.log()[5..] == ["kept 6 Ann"]
+    }
+
+    wait(1500ms)
+    expect warning_for_tap(bo) is none
+    expect shoot.log()[5..] == ["kept 6 Ann", "kept 7 Bo"]
+  })
+}
+
+test "a screen that has just been opened has the same five seconds" {
+  play(() => {
+    shoot = five_frames_in()
+    shoot.ann.send(shoot.tap(6))
+    wait(1s)
+    bo = shoot.bo.open_tab("/")
+    expect button_text(bo) == "Frame 6 Ann has logged frame 6"
+    expect warning_for_tap(bo) == "Ann got there first, so frame 6 is logged once."
+    wait(4200ms)
+    expect button_text(bo) == "Log frame 7 Tap once it's taken"
+    expect shoot.log()[5..] == ["kept 6 Ann"]
+  })
+}
+
+test "a break doesn't end the five seconds, and a tap in them doesn't end the break" {
+  play(() => {
+    shoot = five_frames_in()
+    shoot.ann.send(shoot.tap(6))
+    bo = shoot.bo.open_tab("/")
+    wait(1s)
+    shoot.call_break()
+    wait(1s)
+    expect warning_for_tap(bo) == "Ann got there first, so frame 6 is logged once."
+    expect shoot.log()[5..] == ["kept 6 Ann", "pause 6 Director"]
+    wait(4s)
+    expect button_text(bo) == "Log frame 7 On a break until this frame"
+  })
+}
+
+test "someone's own frames don't hold their button" {
+  play(() => {
+    shoot = five_frames_in()
+    ann = shoot.ann.open_tab("/")
+    for _ in 6..=8 {
+      expect warning_for_tap(ann) is none
+      wait(1s)
+    }
+
+    expect shoot.log()[5..] == ["kept 6 Ann", "kept 7 Ann", "kept 8 Ann"]
   })
 }
