@@ -56,6 +56,24 @@ pub fn two_taps_make_one_frame(
   false
 }
 
+// Nor does anything call this. It proves that two people who tap within five seconds don't make two
+// frames, whichever numbers their phones send.
+pub fn one_photo_makes_one_frame(
+  edit db: State,
+  edit first: Tx,
+  edit second: Tx,
+  id: Text,
+  first_tap: Tap,
+  second_tap: Tap,
+) -> Bool fails nothing {
+  require first.user_id != second.user_id and first.now <= second.now < first.now + 5s
+  claim if (old db).is_valid() { result }
+
+  log_frame(edit db, edit first, id, first_tap) catch _ { return true }
+  log_frame(edit db, edit second, id, second_tap) catch _ { return true }
+  false
+}
+
 fn explain(db: State, crew: Crew, log: [Entry], tap: Tap, clash: Clash) -> Text {
   match clash {
     :taken(first) if log[first].author == :member(crew.id) =>

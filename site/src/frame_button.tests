@@ -286,3 +286,42 @@ test "someone's own frames don't hold their button" {
     expect shoot.log()[5..] == ["kept 6 Ann", "kept 7 Ann", "kept 8 Ann"]
   })
 }
+
+type Screen = in_view | opened | reloaded
+type Meanwhile = nothing | break_called | rewound
+type TenthsLate = Int where 0 <= it <= 47
+
+test "on any screen, the five seconds after a frame are that frame's, and then they end" (
+  screen: Screen,
+  meanwhile: Meanwhile,
+  delay: TenthsLate,
+) {
+  set_time_limit(2m)
+  play(() => {
+    shoot = beach()
+    var bo = shoot.bo.open_tab("/")
+    shoot.ann.send(shoot.tap(1))
+    logged_at = Clock.now()
+    match meanwhile {
+      :nothing => {}
+      :break_called => shoot.call_break()
+      :rewound => shoot.director.send(shoot.rewind_to(0))
+    }
+
+    lines = shoot.log().size
+    wait(100ms * delay)
+    match screen {
+      :in_view => {}
+      :opened => bo = shoot.bo.open_tab("/", browser: "phone")
+      :reloaded => bo.reload()
+    }
+
+    expect becomes_true(300ms, () => button_text(bo).starts_with("Frame 1 Ann has logged frame 1"))
+    expect warning_for_tap(bo)?.contains("Ann got there first") == true
+    expect shoot.log().size == lines
+
+    wait(logged_at + 5200ms - Clock.now())
+    expect warning_for_tap(bo) is none
+    expect shoot.log().size == lines + 1
+  })
+}
