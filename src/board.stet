@@ -1,19 +1,24 @@
 // All that a shot's screen shows. It's one query, so the button, the summary and the log agree.
+import time
 import server/backend { Now, User }
 import ./forecast
 import ./forecast { Forecast }
 import ./frame_log
-import ./frame_log { Tap }
+import ./frame_log { Entry, Tap }
 import ./log_lines
 import ./log_lines { Line }
 import ./plan { Plan }
 import ./progress
 import ./progress { Point }
 import ./roles
-import ./state { State, as_viewer }
+import ./state { Crew, State, as_viewer }
 
 // The rest are on the log's own screen, so that a weak signal has little to carry.
 const lines_shown = 20
+
+// Someone else's frame, which any tap is for until `time_left` has passed. That's a length of time,
+// since a phone's clock may be wrong. `tap` is the one that made the frame.
+pub data JustLogged { tap: Tap, author: Text, time_left: time.Milliseconds }
 
 pub data Board {
   id: Text,
@@ -25,6 +30,7 @@ pub data Board {
   may_direct: Bool,
   forecast: Forecast,
   next: Tap,
+  just_logged: JustLogged?,
   lines: List<Line>,  // newest first
   progress: List<Point>,
 }
@@ -51,6 +57,7 @@ export query show(user: User, db: State, now: Now, shot_id: Text?) -> Board? {
         number: frame_log.frame_count(saved) + 1,
         rewinds_seen: frame_log.rewind_count(saved),
       }
+      and board.just_logged == just_logged(db, as_viewer(user), saved, now)
       and board.lines.size == min(saved.size, 20)
       and log_lines.are_newest(board.lines, saved)
   }
@@ -69,7 +76,26 @@ export query show(user: User, db: State, now: Now, shot_id: Text?) -> Board? {
     may_direct: crew.is_director,
     forecast: forecast.of(shot.plan, log, is_on_set, now),
     next: frame_log.next_tap(log),
+    just_logged: just_logged(db, crew, log, now),
     lines: log_lines.newest(db, crew, log, lines_shown),
     progress: progress.points(log),
+  }
+}
+
+fn just_logged(db: State, crew: Crew, log: [Entry], now: Moment) -> JustLogged? {
+  spec first = frame_log.just_logged(log, :member(crew.id), now)
+  claim (result is none) == (first is none)
+  claim if frame_log.is_in_order(log) and first is some(at) and result is some(shown) {
+    shown.tap.number == log[at].count
+      and shown.author == db.name_of(crew, log[at].author)
+      and shown.time_left.micros() == log[at].at.micros() + 5_000_000 - now.micros()
+  }
+
+  position = try frame_log.just_logged(log, :member(crew.id), now)
+  frame = log[position]
+  JustLogged {
+    tap: frame_log.next_tap(log[..position]),
+    author: db.name_of(crew, frame.author),
+    time_left: frame_log.same_photo_time - (now - frame.at),
   }
 }

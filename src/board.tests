@@ -36,7 +36,14 @@ data Paper {
   lines: List<PaperLine> = [],
   target: Int = 24,
   is_on_set: Bool = true,
-  stopwatch: Int? = none,  // the seconds since the last frame, unless there's been a break
+  stopwatch: Int? = none,        // the seconds since the last frame, unless there's been a break
+  last_tap: (Who, Int)? = none,  // who logged the last frame, and how many seconds ago
+}
+
+// Whoever has logged a frame in the last five seconds, if that's someone else.
+fn Paper.got_there_before(self, who: Who) -> Who? {
+  (author, seconds) = try @last_tap
+  if author != who and seconds < 5 { author } else { none }
 }
 
 fn Paper.count(self, status: Status) -> Int { @lines.count(line => line.status == status) }
@@ -64,18 +71,20 @@ fn Paper.act(edit self, shoot: Beach, action: Action) {
     :dawdle(seconds) => {
       wait(1s * Int(seconds))
       @stopwatch = @stopwatch.map(so_far => so_far + seconds)
+      @last_tap = @last_tap.map(((who, ago)) => (who, ago + seconds))
     }
     :take_frames(who, frames, seconds) => for _ in 0..=frames {
       @act(shoot, :dawdle(seconds))
       @act(shoot, :tap(who, 0, false))
     }
     :tap(who, behind, is_stale) => {
-      is_allowed = @is_on_set and behind == 0 and not is_stale
+      is_allowed = @is_on_set and behind == 0 and not is_stale and @got_there_before(who) is none
       expect accepts(shoot, who, shoot.tap(made + 1 - behind, rewinds - Int(is_stale)))
         == is_allowed
       if not is_allowed { return }
       @lines.push(PaperLine { status: :kept, number: made + 1, who, seconds: @stopwatch })
       @stopwatch = 0
+      @last_tap = (who, 0)
     }
     :kick_tripod(back) => @act(shoot, :rewind(:director, back, false))
     :rewind(who, back, is_stale) => {
@@ -122,6 +131,7 @@ fn Paper.compare(self, shoot: Beach, viewer: Who) {
   posing_for = if @is_on_set { @stopwatch } else { none }
   expect board.is_on_set == @is_on_set and board.is_rolling == (posing_for is not none)
   expect board.may_direct == (viewer is :director)
+  expect board.just_logged?.author == @got_there_before(viewer).map(who => Text(who.label))
 
   newest = @lines.reversed()
   expect board.lines.size == min(newest.size, 20)

@@ -111,3 +111,36 @@ pub fn clash(log: [Entry], tap: Tap) -> Clash? {
   if tap.number != frame_count(log) + 1 { return :out_of_turn }
   none
 }
+
+// Nobody can tell which photo a tap was for. So for this long after a frame, anyone else's tap is
+// taken to be for that same one.
+pub const same_photo_time = 5s
+
+// Returns the position of the newest frame, if a tap by `who` would still be for its photo. A break
+// or a rewind since then makes no difference.
+pub fn just_logged(log: [Entry], who: Author, now: Moment) -> Size? {
+  claim if result is some(at) { is_just_logged(log, at, who, now) }
+  claim every at in 0..log.size {
+    if is_just_logged(log, at, who, now) { result == at }
+  }
+
+  position = try log.find_last_where(entry => entry.kind is :frame)
+  age = now - log[position].at
+
+  // A query may find a frame that's slightly later than its `now`. But if the server's clock is set
+  // back an hour, the others mustn't have to wait that long.
+  if log[position].author == who or age >= same_photo_time or age <= -same_photo_time {
+    return none
+  }
+
+  position
+}
+
+// Whether this is the newest frame, is someone else's, and is within five seconds of `now`.
+pub spec fn is_just_logged(log: [Entry], at: Int, who: Author, now: Moment) -> Bool {
+  frame = log.get(at) else return false
+  frame.kind is :frame
+    and frame.author != who
+    and -5_000_000 < now.micros() - frame.at.micros() < 5_000_000
+    and every later in at + 1..log.size { log[later].kind is not :frame }
+}

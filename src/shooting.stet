@@ -6,13 +6,18 @@ import ./frame_log { Clash, Entry, Kind, Tap, frame_count, rewind_count, rolling
 import ./roles
 import ./state { Crew, State, as_crew, as_director }
 
-// A tap names its frame, so that two people who log the same one can't make two.
+// A tap names its frame, so that two people who log the same one can't make two. But just after
+// someone else's frame it's for that one, whichever it names.
 export mutation log_frame(edit db: State, edit tx: Tx, id: Text, tap: Tap) {
   spec may_log = roles.is_crew((old tx).role) and (old db).is_on_set(id)
   claim every saved: List<Entry> {
     if (old db).is_valid() and (old db).has_log(id, saved) {
       is_next = tap.number == frame_count(saved) + 1 and tap.rewinds_seen == rewind_count(saved)
-      succeeds == (may_log and is_next)
+      is_too_soon = any at in 0..saved.size {
+        frame_log.is_just_logged(saved, at, :member(tx.user_id), tx.now)
+      }
+
+      succeeds == (may_log and is_next and not is_too_soon)
     }
   }
 
@@ -30,12 +35,23 @@ export mutation log_frame(edit db: State, edit tx: Tx, id: Text, tap: Tap) {
     }
   }
 
-  crew = as_crew(tx)
-  log = log_on_set(db, crew, id)
-  if frame_log.clash(log, tap) is some(clash) {
-    fail calls.invalid(explain(db, crew, log, tap, clash))
+  // Within five seconds of someone else's frame, they're told that name, whichever number they
+  // send.
+  claim if may_log and as_crew(old tx) returns caller and (old db).log(caller, id) returns saved {
+    if frame_log.just_logged(saved, :member(tx.user_id), tx.now) is some(first) {
+      name = (old db).name_of(caller, saved[first].author)
+      fails calls.CallError(refusal) and refusal.message.contains("{name} got there first")
+    }
   }
 
+  crew = as_crew(tx)
+  log = log_on_set(db, crew, id)
+  clash = frame_log.clash(log, tap)
+  if frame_log.just_logged(log, :member(crew.id), tx.now) is some(first) {
+    fail calls.invalid(explain_too_soon(db, crew, log, tap, clash, first))
+  }
+
+  if clash is some(reason) { fail calls.invalid(explain(db, crew, log, tap, reason)) }
   db.add_frame(crew, id, tx.now)
 }
 
@@ -78,11 +94,33 @@ fn explain(db: State, crew: Crew, log: [Entry], tap: Tap, clash: Clash) -> Text 
   match clash {
     :taken(first) if log[first].author == :member(crew.id) =>
       "You've already logged frame {tap.number}."
-    :taken(first) =>
-      "{db.name_of(crew, log[first].author)} got there first, so frame {tap.number} is logged once."
+    :taken(first) => got_there_first(db, crew, log[first])
     :rewound => "Your tap wasn't logged, because the director rewound the shot. Check the number."
     :out_of_turn => "Your tap wasn't logged, because frame {tap.number} isn't the next one."
   }
+}
+
+// `first` is the frame that has just been logged. A phone that's behind is told why as well.
+fn explain_too_soon(
+  db: State,
+  crew: Crew,
+  log: [Entry],
+  tap: Tap,
+  clash: Clash?,
+  first: Size,
+) -> Text {
+  frame = log[first]
+  if clash is some(reason) and reason != :taken(first) {
+    name = db.name_of(crew, frame.author)
+    why = explain(db, crew, log, tap, reason)
+    return "{why} Just now, {name} got there first with frame {frame.count}."
+  }
+
+  got_there_first(db, crew, frame)
+}
+
+fn got_there_first(db: State, crew: Crew, frame: Entry) -> Text {
+  "{db.name_of(crew, frame.author)} got there first, so frame {frame.count} is logged once."
 }
 
 // Frames that were logged while the director was choosing are abandoned too, since they come after

@@ -1,6 +1,6 @@
 // These scenes call the server directly, as anyone could.
 import tasks
-import server/scenarios { anonymous, kill, start, wait }
+import server/scenarios { anonymous, kill, move_clock, start, wait }
 import ./account { joined }
 import ./helpers { beach, heron }
 import ./log_lines
@@ -13,7 +13,9 @@ test "the second person to log a frame is told who got there first" {
   play(() => {
     shoot = beach()
     shoot.ann.send(shoot.tap(1))
+    wait(5s)
     shoot.director.send(shoot.tap(2))
+    wait(5s)
     expect shoot.bo.send(shoot.tap(1)) fails e
       and e.message == "Ann got there first, so frame 1 is logged once."
     expect shoot.ann.send(shoot.tap(1)) fails e and e.message == "You've already logged frame 1."
@@ -29,6 +31,40 @@ test "three people tap at once and make one frame, and two are told whose it is"
     winner = ["Ann", "Bo", "Director"][replies.find_where(it => it.status() == 200) else never]
     expect shoot.log() == ["kept 1 {winner}"]
     expect replies.count(reply => reply.contains("{winner} got there first")) == 2
+  })
+}
+
+test "for five seconds after a frame, anyone else is told whose it is, whichever number they send" {
+  play(() => {
+    shoot = beach()
+    shoot.ann.send(shoot.tap(1))
+    wait(4900ms)
+    for number in [1, 2, 3] {
+      expect shoot.bo.send(shoot.tap(number)) fails e and e.message.contains("Ann got there first")
+    }
+
+    wait(100ms)
+    shoot.bo.send(shoot.tap(2))
+    expect shoot.log() == ["kept 1 Ann", "kept 2 Bo"]
+  })
+}
+
+test "two people tap at once for different numbers, and make one frame" {
+  play(() => {
+    shoot = beach()
+    crew = [copy shoot.ann, copy shoot.bo]
+    _ = simulate(only: [], () => tasks.map_index(2, i => crew[i].post_call(shoot.tap(i + 1))))
+    expect shoot.log() == ["kept 1 Ann"]
+  })
+}
+
+test "a server's clock that's set back doesn't lock the others out" {
+  play(() => {
+    shoot = beach()
+    shoot.ann.send(shoot.tap(1))
+    move_clock(-10m)
+    shoot.bo.send(shoot.tap(2))
+    expect shoot.log() == ["kept 1 Ann", "kept 2 Bo"]
   })
 }
 
@@ -91,6 +127,7 @@ test "a rewind returns the count to the last good frame, and keeps the rest in t
     shoot = beach()
     for number in 1..=3 { shoot.ann.send(shoot.tap(number)) }
     shoot.director.send(shoot.rewind_to(1))
+    wait(5s)
     shoot.bo.send(shoot.tap(2, rewinds_seen: 1))
     expect shoot.log()
       == ["kept 1 Ann", "abandoned 2 Ann", "abandoned 3 Ann", "rewind 1 Director", "kept 2 Bo"]
@@ -131,6 +168,7 @@ test "a rewind from a screen that's behind doesn't abandon the frames that were 
     shoot = beach()
     shoot.ann.send(shoot.tap(1))
     shoot.director.send(shoot.rewind_to(0))
+    wait(5s)
     shoot.bo.send(shoot.tap(1, rewinds_seen: 1))
     expect shoot.director.send(shoot.rewind_to(0)) fails e
       and e.message.contains("has been rewound")
@@ -142,6 +180,7 @@ test "if a tap and a rewind race, the film ends at the last good frame either wa
   play(() => {
     shoot = beach()
     for number in 1..=2 { shoot.ann.send(shoot.tap(number)) }
+    wait(5s)
     racers = [(copy shoot.bo, shoot.tap(3)), (copy shoot.director, shoot.rewind_to(1))]
     _ = simulate(only: [], () => tasks.map_index(2, i => racers[i].0.post_call(racers[i].1)))
     expect shoot.log().filter(line => line.starts_with("kept")) == ["kept 1 Ann"]

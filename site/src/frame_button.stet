@@ -4,10 +4,9 @@ import ../../src/board { Board }
 import ../../src/frame_log { Tap }
 import ../../src/shooting
 
-// Two people rarely log one frame at the very same instant. If the button moved on as soon as the
-// first tap arrived, the second would log a frame that was never taken. So after someone else's
-// frame, rewind or change of shot it stays behind for this long, and the server refuses its tap and
-// says why.
+// A finger may already be on its way when the screen hears of someone else's frame, rewind or
+// change of shot, however late that news is. So the button stays behind for this long, and the
+// server refuses its tap and says why.
 const hold_time = 2s
 
 // The frame that a tap is for.
@@ -16,17 +15,36 @@ pub data Aim { shot_id: Text, tap: Tap }
 // `settled` is the aim that the person has had time to see. The screen keeps it, since the button
 // starts over with each shot.
 pub view FrameButton(board: Board, edit settled: Aim?) {
+  claim never uses Clock.now  // A phone's clock may be wrong.
+
+  // The tap of the last frame whose five seconds have run out. The server is slower to say so.
+  var lapsed: Tap? = none
+  live just_logged = if board.just_logged?.tap == @lapsed { none } else { board.just_logged }
+
   live next = Aim { shot_id: board.id, tap: board.next }
   live before = @settled else @next
   live latest = board.lines.first_where(line => line.status is not :pause)
   live is_new_shot = @before.shot_id != board.id
-  live is_held = @is_new_shot or (@before != @next and @latest?.is_mine == false)
-  live aim = if @is_held { @before } else { @next }
+  live is_behind = @is_new_shot or (@before != @next and @latest?.is_mine == false)
+  live is_held = @just_logged is not none or @is_behind
+  live aim = match @just_logged {
+    some(frame) => Aim { shot_id: board.id, tap: frame.tap }
+    none if @is_behind => @before
+    none => @next
+  }
+
+  task count_down {
+    restart on @just_logged
+
+    frame = @just_logged else return
+    await sleep(frame.time_left)
+    @lapsed = frame.tap
+  }
 
   task settle {
     restart on @next
 
-    if @is_held { await sleep(hold_time) }
+    if @is_behind { await sleep(hold_time) }
     @settled = @next
   }
 
@@ -37,10 +55,14 @@ pub view FrameButton(board: Board, edit settled: Aim?) {
     <strong>"{@aim.tap.number}"</strong>
     <span class="hint">
       match @latest {
+        _ if @just_logged is some(frame) => {
+          " {frame.author} has logged frame {frame.tap.number}"
+          if frame.tap.rewinds_seen != board.next.rewinds_seen { ", and it's been rewound" }
+        }
         _ if @is_new_shot => " The director has changed shots"
         some(line) if line.status is :rewind and line.number == 0 => " Rewound to the start"
         some(line) if line.status is :rewind => " Rewound. Match the set to frame {line.number}."
-        some(line) if @is_held => " {line.author} has logged frame {line.number}"
+        some(line) if @is_behind => " {line.author} has logged frame {line.number}"
         some(_) if not board.is_rolling => " On a break until this frame"
         else => " Tap once it's taken"
       }

@@ -19,7 +19,7 @@ test "two people take turns, and each sees who took what, when, and in how long"
     tap_button(ann)
     wait(70s)
     tap_button(bo)
-    wait(3s)
+    wait(6s)
     for tab in [ann, bo] {
       expect log_texts(tab) == ["Frame 2 Bo", "Frame 1 Ann"]
       expect tab.texts(css(".log .took, .log time")) == ["70 s", "9:01 AM", "9:00 AM"]
@@ -49,17 +49,20 @@ test "a tap just after someone else's is for the same frame, even if theirs has 
     wait(1s)
     tap_button(bo)
     expect bo.is_visible("Ann got there first, so frame 1 is logged once.")
-    wait(2s)
+    wait(4s)
     tap_button(bo)
     expect shoot.log() == ["kept 1 Ann", "kept 2 Bo"]
   })
 }
 
-test "the button keeps its old number for two seconds" {
+test "a screen that hears late of a frame keeps its old number for two seconds from then" {
   play(() => {
     shoot = beach()
     bo = shoot.bo.open_tab("/")
+    bo.set_network(:offline)
     shoot.ann.send(shoot.tap(1))
+    wait(each(4s, 1m))
+    bo.set_network(:ok)
     wait(1900ms)
     expect button_text(bo) == "Frame 1 Ann has logged frame 1"
     wait(400ms)
@@ -71,6 +74,7 @@ test "a tap just after a rewind isn't taken for the first frame to be shot again
   play(() => {
     shoot = beach()
     for number in 1..=3 { shoot.ann.send(shoot.tap(number)) }
+    wait(5s)
     bo = shoot.bo.open_tab("/")
     shoot.director.send(shoot.rewind_to(1))
     wait(1s)
@@ -111,6 +115,7 @@ test "whatever someone else does, a tap that was on its way logs nothing, and a 
     earlier.take_frames(2)  // Both shots are at frame 3, so the number can't tell them apart.
     shoot = earlier.next_shot()
     shoot.take_frames(2)
+    wait(5s)
     bo = shoot.bo.open_tab("/")
     match surprise {
       :frame => shoot.ann.send(shoot.tap(3))
@@ -126,7 +131,7 @@ test "whatever someone else does, a tap that was on its way logs nothing, and a 
     expect shoot.frames_in_all_shots() == frames_made
     expect bo.count(css(".toast")) == 1
 
-    wait(3s)
+    wait(if surprise is :frame { 5200ms } else { 3s })
     tap_button(bo)
     expect shoot.frames_in_all_shots() == frames_made + 1
   })
@@ -224,7 +229,7 @@ fn five_frames_in() -> Beach {
 fn warning_for_tap(tab: BrowserTab) -> Text? {
   for _ in 0..tab.count(css(".toast")) { tab.click(css(".toast:last-child button")) }
   tap_button(tab)
-  tab.texts(css(".toast")).first()
+  Text(try tab.texts(css(".toast")).first()?.strip_suffix(" ×"))
 }
 
 test "for five seconds after someone else's frame, a tap is for that frame" {
@@ -289,12 +294,12 @@ test "someone's own frames don't hold their button" {
 
 type Screen = in_view | opened | reloaded
 type Meanwhile = nothing | break_called | rewound
-type TenthsLate = Int where 0 <= it <= 47
+type HalfSeconds = Int where 0 <= it <= 9
 
 test "on any screen, the five seconds after a frame are that frame's, and then they end" (
   screen: Screen,
   meanwhile: Meanwhile,
-  delay: TenthsLate,
+  delay: HalfSeconds,
 ) {
   set_time_limit(2m)
   play(() => {
@@ -309,13 +314,16 @@ test "on any screen, the five seconds after a frame are that frame's, and then t
     }
 
     lines = shoot.log().size
-    wait(100ms * delay)
+
+    // The simulated browser spends 0.7 s on loading a page that has a timer about to go off.
+    wait(min(500ms * delay, 4s))
     match screen {
       :in_view => {}
       :opened => bo = shoot.bo.open_tab("/", browser: "phone")
       :reloaded => bo.reload()
     }
 
+    wait(max(logged_at + 500ms * delay - Clock.now(), 0s))
     expect becomes_true(300ms, () => button_text(bo).starts_with("Frame 1 Ann has logged frame 1"))
     expect warning_for_tap(bo)?.contains("Ann got there first") == true
     expect shoot.log().size == lines

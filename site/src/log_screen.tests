@@ -1,4 +1,4 @@
-import test_tabs { css }
+import test_tabs { css, wait }
 import server/scenarios
 import /src/helpers { beach }
 import /src/main { play }
@@ -10,11 +10,12 @@ test "the whole log and the frame sheet have every photo, and say which were aba
     shoot = beach()
     shoot.take_frames(2)
     shoot.director.send(shoot.rewind_to(1))
+    wait(7s)
     shoot.bo.send(shoot.tap(2, rewinds_seen: 1))
     tab = shoot.bo.open_tab("/")
     tab.click("Whole log")
     expect tab.texts(css("tbody tr")) == [
-      "2 In the film Bo 9:01:00 AM under 1 s",
+      "2 In the film Bo 9:01:07 AM 7 s",
       "1 Rewind Director 9:01:00 AM –",
       "2 Abandoned Ann 9:01:00 AM 60 s",
       "1 In the film Ann 9:00:00 AM –",

@@ -12,6 +12,7 @@ test "the director picks the last good frame in the log, and every phone's count
   play(() => {
     shoot = beach()
     shoot.take_frames(6)
+    wait(5s)
     (director, bo) = (shoot.director.open_tab("/"), shoot.bo.open_tab("/"))
     expect not bo.is_visible("Rewind") and not bo.is_visible("Rewind to frame 3")
     director.click("Rewind to frame 3")
@@ -30,6 +31,7 @@ test "the director is corrected on a frame that isn't there, and can start over"
   play(() => {
     shoot = beach()
     shoot.take_frames(2)
+    wait(5s)
     tab = shoot.director.open_tab("/")
     tab.click("Rewind")
     expect tab.has_text(css("output"), "Frame 2 will be struck through, which is 0.08 s")
@@ -64,6 +66,7 @@ test "an open dialog takes in new frames, but is refused after another rewind" {
     shoot.take_frames(2)
     tab = shoot.director.open_tab("/")
     tab.click("Rewind")
+    wait(5s)
     shoot.bo.send(shoot.tap(3))
     wait(1s)
     expect tab.has_text(css("output"), "Frames 2 to 3")
