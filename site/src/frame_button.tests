@@ -292,6 +292,43 @@ test "someone's own frames don't hold their button" {
   })
 }
 
+// Ann logs frames 6, 7 and 8, a minute apart, while Bo's phone is in his pocket.
+fn pocketed_phone(shoot: Beach) -> BrowserTab {
+  bo = shoot.bo.open_tab("/")
+  bo.hide()
+  for number in 6..=8 {
+    wait(1m)
+    shoot.ann.send(shoot.tap(number))
+  }
+
+  bo
+}
+
+test "a phone that wakes offers the next frame at once" {
+  play(() => {
+    shoot = five_frames_in()
+    bo = pocketed_phone(shoot)
+    wait(1m)
+    bo.show()
+    wait(1s)
+    expect button_text(bo) == "Log frame 9 Tap once it's taken"
+    expect warning_for_tap(bo) is none
+    expect shoot.log()[8..] == ["kept 9 Bo"]
+  })
+}
+
+test "a phone that wakes just after a frame has the same five seconds" {
+  play(() => {
+    shoot = five_frames_in()
+    bo = pocketed_phone(shoot)
+    wait(1s)
+    bo.show()
+    wait(1s)
+    expect warning_for_tap(bo) == "Ann got there first, so frame 8 is logged once."
+    expect shoot.log()[7..] == ["kept 8 Ann"]
+  })
+}
+
 type Screen = in_view | opened | reloaded
 type Meanwhile = nothing | break_called | rewound
 type HalfSeconds = Int where 0 <= it <= 9
