@@ -329,7 +329,7 @@ test "a phone that wakes just after a frame has the same five seconds" {
   })
 }
 
-type Screen = in_view | opened | reloaded
+type Screen = in_view | opened | reloaded | woken
 type Meanwhile = nothing | break_called | rewound
 type HalfSeconds = Int where 0 <= it <= 9
 
@@ -342,6 +342,7 @@ test "on any screen, the five seconds after a frame are that frame's, and then t
   play(() => {
     shoot = beach()
     var bo = shoot.bo.open_tab("/")
+    if screen is :woken { bo.hide() }
     shoot.ann.send(shoot.tap(1))
     logged_at = Clock.now()
     match meanwhile {
@@ -358,6 +359,7 @@ test "on any screen, the five seconds after a frame are that frame's, and then t
       :in_view => {}
       :opened => bo = shoot.bo.open_tab("/", browser: "phone")
       :reloaded => bo.reload()
+      :woken => bo.show()
     }
 
     wait(max(logged_at + 500ms * delay - Clock.now(), 0s))
@@ -365,8 +367,110 @@ test "on any screen, the five seconds after a frame are that frame's, and then t
     expect warning_for_tap(bo)?.contains("Ann got there first") == true
     expect shoot.log().size == lines
 
-    wait(logged_at + 5200ms - Clock.now())
+    // A phone that wakes to a rewind holds for that too.
+    if screen is :woken and meanwhile is :rewound { wait(2100ms) }
+    wait(max(logged_at + 5200ms - Clock.now(), 0s))
     expect warning_for_tap(bo) is none
     expect shoot.log().size == lines + 1
+  })
+}
+
+// Every way that a phone can come back to the shot.
+type Comeback = woken | woken_before_the_signal | woken_twice | reloaded | by_link | by_back
+type FramesMissed = Int where 0 <= it <= 2
+
+test "however a phone comes back, no frame that's five seconds old holds its button" (
+  comeback: Comeback,
+  missed: FramesMissed,
+  is_long_ago: Bool,
+) {
+  set_time_limit(2m)
+  play(() => {
+    shoot = beach()
+    bo = shoot.bo.open_tab("/")
+    if comeback is :by_link | :by_back { bo.click("Your account") } else { bo.hide() }
+    for number in 1..=missed { shoot.ann.send(shoot.tap(number)) }
+    wait(if is_long_ago { 1m } else { 5s })
+    match comeback {
+      :woken => bo.show()
+      :woken_before_the_signal => {
+        bo.set_network(:offline)
+        bo.show()
+        wait(10s)
+        bo.set_network(:ok)
+      }
+      :woken_twice => {
+        bo.show()
+        bo.hide()
+        bo.show()
+      }
+      :reloaded => {
+        bo.show()
+        bo.reload()
+      }
+      :by_link => bo.click("On set")
+      :by_back => bo.back()
+    }
+
+    wait_for_log(bo, missed)
+    expect button_text(bo) == "Log frame {missed + 1} Tap once it's taken"
+    wait(1s)
+    expect warning_for_tap(bo) is none
+    expect shoot.log()[missed..] == ["kept {missed + 1} Bo"]
+  })
+}
+
+fn wait_for_log(tab: BrowserTab, lines: Int) {
+  expect becomes_true(1s, () => log_texts(tab).size == lines)
+}
+
+test "once it has the log, a woken phone holds for a frame that it hears of late" {
+  play(() => {
+    shoot = beach()
+    bo = shoot.bo.open_tab("/")
+    bo.hide()
+    wait(each(0s, 1m))  // After no time at all, waking brings nothing new.
+    bo.show()
+    wait(1s)
+    bo.set_network(:offline)
+    shoot.ann.send(shoot.tap(1))
+    wait(20s)
+    bo.set_network(:ok)
+    wait_for_log(bo, 1)
+    expect button_text(bo) == "Frame 1 Ann has logged frame 1"
+    wait(2100ms)
+    expect button_text(bo) == "Log frame 2 Tap once it's taken"
+  })
+}
+
+type Missed = rewind | rewind_and_retake | new_shot
+
+test "a phone that wakes to a rewind or a change of shot holds for two seconds, and says so" (
+  missed: Missed,
+) {
+  play(() => {
+    shoot = five_frames_in()
+    bo = shoot.bo.open_tab("/")
+    bo.hide()
+    if missed is :new_shot {
+      _ = shoot.next_shot()
+    } else {
+      shoot.director.send(shoot.rewind_to(3))
+    }
+
+    if missed is :rewind_and_retake { shoot.ann.send(shoot.tap(4, rewinds_seen: 1)) }
+    frames_made = shoot.frames_in_all_shots()
+    wait(1m)
+    bo.show()
+    wait(1500ms)
+    expect button_text(bo) == match missed {
+      :rewind => "Frame 6 Rewound. Match the set to frame 3."
+      :rewind_and_retake => "Frame 6 The director has rewound the shot"
+      :new_shot => "Frame 6 The director has changed shots"
+    }
+
+    expect warning_for_tap(bo) is not none and shoot.frames_in_all_shots() == frames_made
+    wait(1s)
+    expect warning_for_tap(bo) is none and shoot.frames_in_all_shots() == frames_made + 1
   })
 }
