@@ -1,4 +1,5 @@
 // The one huge button.
+import tab
 import widgets/toasts
 import ../../src/board { Board }
 import ../../src/frame_log { Tap }
@@ -17,28 +18,22 @@ pub data Aim { shot_id: Text, tap: Tap }
 pub view FrameButton(board: Board, edit settled: Aim?) {
   claim never uses Clock.now  // A phone's clock may be wrong.
 
-  // The tap of the last frame whose five seconds have run out. The server is slower to say so.
-  var lapsed: Tap? = none
-  live just_logged = if board.just_logged?.tap == @lapsed { none } else { board.just_logged }
+  live same_photo = five_seconds(board)
+  live just_logged = @same_photo.frame
+  live waking = catching_up(board)
 
   live next = Aim { shot_id: board.id, tap: board.next }
   live before = @settled else @next
   live latest = board.lines.first_where(line => line.status is not :pause)
   live is_new_shot = @before.shot_id != board.id
-  live is_behind = @is_new_shot or (@before != @next and @latest?.is_mine == false)
+  live is_rewound = @before.tap.rewinds_seen != board.next.rewinds_seen
+  live is_news = @is_rewound or (@before != @next and not @waking.is_old_news)
+  live is_behind = @is_new_shot or (@is_news and @latest?.is_mine == false)
   live is_held = @just_logged is not none or @is_behind
   live aim = match @just_logged {
     some(frame) => Aim { shot_id: board.id, tap: frame.tap }
     none if @is_behind => @before
     none => @next
-  }
-
-  task count_down {
-    restart on @just_logged
-
-    frame = @just_logged else return
-    await sleep(frame.time_left)
-    @lapsed = frame.tap
   }
 
   task settle {
@@ -62,12 +57,47 @@ pub view FrameButton(board: Board, edit settled: Aim?) {
         _ if @is_new_shot => " The director has changed shots"
         some(line) if line.status is :rewind and line.number == 0 => " Rewound to the start"
         some(line) if line.status is :rewind => " Rewound. Match the set to frame {line.number}."
+        _ if @is_behind and @is_rewound => " The director has rewound the shot"
         some(line) if @is_behind => " {line.author} has logged frame {line.number}"
         some(_) if not board.is_rolling => " On a break until this frame"
         else => " Tap once it's taken"
       }
     </span>
   </button>
+}
+
+// Someone else's frame, until its five seconds are over. The next board may be slower to say so.
+helper five_seconds(board: Board) {
+  var lapsed: Tap? = none
+  pub live frame = if board.just_logged?.tap == @lapsed { none } else { board.just_logged }
+
+  task count_down {
+    restart on @frame
+
+    counting = @frame else return
+    await sleep(counting.time_left)
+    @lapsed = counting.tap
+  }
+}
+
+// Frames that were logged while the screen was hidden are no surprise to a finger.
+helper catching_up(board: Board) {
+  // What was next when the screen was last shown. It's none until the server has said.
+  var woke_to: Tap? = board.next
+  pub live is_old_news = @woke_to is none or @woke_to == board.next
+
+  // The page refreshes the board by itself, but gives no sign of that if nothing has changed.
+  task ask_on_waking {
+    restart on tab.visible
+
+    if not tab.visible { @woke_to = none }
+    while tab.visible and @woke_to is none {
+      @woke_to = (await Server.board.show(board.id))?.next catch _ {
+        await sleep(2s)
+        none
+      }
+    }
+  }
 }
 
 fn log_frame(aim: Aim) {
