@@ -23,6 +23,18 @@ test "the second person to log a frame is told who got there first" {
   })
 }
 
+test "a tap for an old number is told that it wasn't logged, and which frame is next" {
+  play(() => {
+    shoot = beach()
+    shoot.take_frames(8)
+    wait(1m)
+    expect shoot.bo.send(shoot.tap(6)) fails e
+      and e.message
+        == "Ann got there first, so frame 6 is logged once. This tap wasn't logged, and frame 9 is next."
+    expect shoot.log().size == 8
+  })
+}
+
 test "three people tap at once and make one frame, and two are told whose it is" {
   play(() => {
     shoot = beach()
