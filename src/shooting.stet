@@ -44,6 +44,15 @@ export mutation log_frame(edit db: State, edit tx: Tx, id: Text, tap: Tap) {
     }
   }
 
+  // A tap for an older number than the newest may have been for a new photo, so it's told what to
+  // do.
+  claim if may_log and as_crew(old tx) returns caller and (old db).log(caller, id) returns saved {
+    if frame_log.is_in_order(saved) and 1 <= tap.number < frame_count(saved) {
+      advice = "This tap wasn't logged, and frame {frame_count(saved) + 1} is next."
+      fails calls.CallError(refusal) and refusal.message.contains(advice)
+    }
+  }
+
   crew = as_crew(tx)
   log = log_on_set(db, crew, id)
   clash = frame_log.clash(log, tap)
