@@ -100,10 +100,21 @@ pub fn one_photo_makes_one_frame(
 }
 
 fn explain(db: State, crew: Crew, log: [Entry], tap: Tap, clash: Clash) -> Text {
+  claim if clash is :taken(_) and tap.number < frame_count(log) {
+    result.ends_with("This tap wasn't logged, and frame {frame_count(log) + 1} is next.")
+  }
+
   match clash {
-    :taken(first) if log[first].author == :member(crew.id) =>
-      "You've already logged frame {tap.number}."
-    :taken(first) => got_there_first(db, crew, log[first])
+    :taken(first) => {
+      whose = if log[first].author == :member(crew.id) {
+        "You've already logged frame {tap.number}."
+      } else {
+        got_there_first(db, crew, log[first])
+      }
+
+      if tap.number == frame_count(log) { return whose }
+      "{whose} This tap wasn't logged, and frame {frame_count(log) + 1} is next."
+    }
     :rewound => "Your tap wasn't logged, because the director rewound the shot. Check the number."
     :out_of_turn => "Your tap wasn't logged, because frame {tap.number} isn't the next one."
   }
@@ -118,6 +129,10 @@ fn explain_too_soon(
   clash: Clash?,
   first: Size,
 ) -> Text {
+  claim if clash is some(:taken(at)) and at != first and tap.number < frame_count(log) {
+    result.contains("This tap wasn't logged, and frame {frame_count(log) + 1} is next.")
+  }
+
   frame = log[first]
   if clash is some(reason) and reason != :taken(first) {
     name = db.name_of(crew, frame.author)

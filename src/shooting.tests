@@ -16,9 +16,15 @@ test "the second person to log a frame is told who got there first" {
     wait(5s)
     shoot.director.send(shoot.tap(2))
     wait(5s)
+    advice = "This tap wasn't logged, and frame 3 is next."
     expect shoot.bo.send(shoot.tap(1)) fails e
-      and e.message == "Ann got there first, so frame 1 is logged once."
-    expect shoot.ann.send(shoot.tap(1)) fails e and e.message == "You've already logged frame 1."
+      and e.message == "Ann got there first, so frame 1 is logged once. {advice}"
+    expect shoot.ann.send(shoot.tap(1)) fails e
+      and e.message == "You've already logged frame 1. {advice}"
+    expect shoot.ann.send(shoot.tap(2)) fails e
+      and e.message == "Director got there first, so frame 2 is logged once."
+    expect shoot.director.send(shoot.tap(2)) fails e
+      and e.message == "You've already logged frame 2."
     expect shoot.log() == ["kept 1 Ann", "kept 2 Director"]
   })
 }
@@ -32,6 +38,19 @@ test "a tap for an old number is told that it wasn't logged, and which frame is 
       and e.message
         == "Ann got there first, so frame 6 is logged once. This tap wasn't logged, and frame 9 is next."
     expect shoot.log().size == 8
+  })
+}
+
+test "a tap for an old number, just after a frame, is told whose both are" {
+  play(() => {
+    shoot = beach()
+    shoot.director.send(shoot.tap(1))
+    wait(1m)
+    shoot.ann.send(shoot.tap(2))
+    expect shoot.bo.send(shoot.tap(1)) fails e
+      and e.message
+        == "Director got there first, so frame 1 is logged once. "
+          + "This tap wasn't logged, and frame 3 is next. Just now, Ann got there first with frame 2."
   })
 }
 
