@@ -1,4 +1,4 @@
-import test_tabs { open_tab }
+import test_tabs { css, open_tab, wait }
 import server/scenarios { TestClient, anonymous, becomes_true, checkpoint, stored_rows }
 import ./account { join_by_form, joined, mailed_code, signed_in }
 import ./main { play }
@@ -98,5 +98,22 @@ test "only a director withdraws an invitation, and only until it's accepted" wit
     anonymous().send(Server.reset.set_password(code, "a-password"))
     expect signed_in("director").send(Server.people.withdraw(id)) fails e and e.code == "in_use"
     expect signed_in("ann").send(Server.account.my_name()) == "ann"
+  })
+}
+
+test "an open menu's “Make crew” stays so when another director gets there first"
+    with scenarios, test_tabs {
+  play(() => {
+    ((ann, _), (_, bo_id)) = (invited("Ann", :director), invited("Bo", :director))
+    office = signed_in("director").open_tab("/people")
+    office.click("Change bo@example.com")
+    ann.send(Server.people.set_role(bo_id, :crew))
+    wait(2s)
+    expect office.texts(css("[role=menuitem]")) == ["Make crew", "Disable"]
+    office.click("Make crew")
+    expect ann.send(Server.people.list()).first_where(it => it.id == bo_id)?.role == :crew
+    wait(1s)
+    office.click("Change bo@example.com")
+    expect office.texts(css("[role=menuitem]")) == ["Make director", "Disable"]
   })
 }
