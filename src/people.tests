@@ -117,3 +117,56 @@ test "an open menu's “Make crew” stays so when another director gets there f
     expect office.texts(css("[role=menuitem]")) == ["Make director", "Disable"]
   })
 }
+
+data Standing { role: Role, is_disabled: Bool }
+
+fn Standing.give(self, director: TestClient, id: Str) {
+  director.send(Server.people.set_role(id, @role))
+  director.send(Server.people.set_disabled(id, @is_disabled))
+}
+
+test "whatever happens to someone while their menu is open, its items say and do the same" (
+  at_opening: Standing,
+  meanwhile: Standing,
+  is_first_item: Bool,
+) with scenarios, test_tabs {
+  set_time_limit(2m)
+  play(() => {
+    ((ann, _), (_, bo_id)) = (invited("Ann", :director), invited("Bo"))
+    at_opening.give(ann, bo_id)
+    office = signed_in("director").open_tab("/people")
+    office.click("Change bo@example.com")
+    items = office.texts(css("[role=menuitem]"))
+    meanwhile.give(ann, bo_id)
+    wait(3s)
+    expect office.texts(css("[role=menuitem]")) == items
+
+    pressed = items[if is_first_item { 0 } else { 1 }]
+    office.click(pressed)
+    asked = match pressed {
+      "Make crew" => Standing { ..meanwhile, role: :crew }
+      "Make director" => Standing { ..meanwhile, role: :director }
+      "Disable" => Standing { ..meanwhile, is_disabled: true }
+      "Enable" => Standing { ..meanwhile, is_disabled: false }
+      else => never
+    }
+
+    bo = ann.send(Server.people.list()).first_where(it => it.id == bo_id) else never
+    expect Standing { role: bo.role, is_disabled: bo.is_disabled } == asked
+    expect office.texts(css("[role=alert]")).all(alert => alert.is_empty())
+  })
+}
+
+test "an open menu still offers to withdraw an invitation that's accepted, and is then refused"
+    with scenarios, test_tabs {
+  play(() => {
+    (_, code) = invitation("ann")
+    office = signed_in("director").open_tab("/people")
+    office.click("Change ann@example.com")
+    anonymous().send(Server.reset.set_password(code, "a-password"))
+    wait(3s)
+    office.click("Withdraw the invitation")
+    expect office.texts(css("[role=alert]")).any(alert => not alert.is_empty())
+    expect signed_in("ann").send(Server.account.my_name()) == "ann"
+  })
+}
