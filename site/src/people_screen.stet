@@ -47,22 +47,29 @@ view PersonRow(person: Person) {
 }
 
 view PersonMenu(person: Person) {
-  live other_role = if person.role is :crew { Role.director } else { Role.crew }
-
   <menus.Menu class="ghost icon" aria-label="Change {person.email}">
     view label() { <Icon name={icons.ellipsis}/> }
-    <menus.MenuItem on.click={await Server.people.set_role(person.id, @other_role)}>
-      "Make {@other_role.name}"
-    </menus.MenuItem>
-    <menus.MenuItem on.click={await Server.people.set_disabled(person.id, not person.is_disabled)}>
-      if person.is_disabled { "Enable" } else { "Disable" }
-    </menus.MenuItem>
-    if person.is_invited {
-      <menus.MenuItem on.click={await Server.people.withdraw(person.id)}>
-        "Withdraw the invitation"
-      </menus.MenuItem>
-    }
+    <PersonMenuItems person={person} key={person.id}/>
   </menus.Menu>
+}
+
+// These appear as the menu opens, and don't follow the list after that. Otherwise another director's
+// change could turn an item into its opposite just as it's pressed.
+view PersonMenuItems(person: Person) {
+  var opened = person
+  live other_role = if @opened.role is :crew { Role.director } else { Role.crew }
+
+  <menus.MenuItem on.click={await Server.people.set_role(@opened.id, @other_role)}>
+    "Make {@other_role.name}"
+  </menus.MenuItem>
+  <menus.MenuItem on.click={await Server.people.set_disabled(@opened.id, not @opened.is_disabled)}>
+    if @opened.is_disabled { "Enable" } else { "Disable" }
+  </menus.MenuItem>
+  if @opened.is_invited {
+    <menus.MenuItem on.click={await Server.people.withdraw(@opened.id)}>
+      "Withdraw the invitation"
+    </menus.MenuItem>
+  }
 }
 
 view InviteForm() {
