@@ -1,5 +1,5 @@
 import test_tabs { BrowserTab, becomes_true, css, wait }
-import server/scenarios { kill, start }
+import server/scenarios { kill, move_clock, start }
 import /src/helpers { Beach, beach }
 import /src/main { play }
 
@@ -326,6 +326,23 @@ test "a phone that wakes just after a frame has the same five seconds" {
     wait(1s)
     expect warning_for_tap(bo) == "Ann got there first, so frame 8 is logged once."
     expect shoot.log()[7..] == ["kept 8 Ann"]
+  })
+}
+
+test "a phone that slept through a frame's five seconds doesn't finish them when it wakes" {
+  play(() => {
+    shoot = five_frames_in()
+    bo = shoot.bo.open_tab("/")
+    shoot.ann.send(shoot.tap(6))
+    wait(1s)
+    bo.hide()
+    move_clock(1m)  // A sleeping phone's timers may stand still.
+    bo.set_network(:offline)
+    bo.show()
+    expect button_text(bo) == "Log frame 7 Tap once it's taken"
+    tap_button(bo)
+    bo.set_network(:ok)
+    expect becomes_true(5s, () => shoot.log()[5..] == ["kept 6 Ann", "kept 7 Bo"])
   })
 }
 
