@@ -1,7 +1,7 @@
 // The one huge button.
 import tab
 import widgets/toasts
-import ../../src/board { Board }
+import ../../src/board { Board, JustLogged }
 import ../../src/frame_log { Tap }
 import ../../src/shooting
 
@@ -68,15 +68,16 @@ pub view FrameButton(board: Board, edit settled: Aim?) {
 
 // Someone else's frame, until its five seconds are over. The next board may be slower to say so.
 helper five_seconds(board: Board) {
-  var lapsed: Tap? = none
-  pub live frame = if board.just_logged?.tap == @lapsed { none } else { board.just_logged }
+  var lapsed: JustLogged? = none
+  pub live frame = if board.just_logged == @lapsed { none } else { board.just_logged }
 
+  // A sleeping phone's timers may stand still, so one that wakes goes by its next board.
   task count_down {
-    restart on @frame
+    restart on @frame, tab.visible
 
     counting = @frame else return
-    await sleep(counting.time_left)
-    @lapsed = counting.tap
+    if tab.visible { await sleep(counting.time_left) }
+    @lapsed = counting
   }
 }
 

@@ -346,6 +346,19 @@ test "a phone that slept through a frame's five seconds doesn't finish them when
   })
 }
 
+test "a phone that's put away and woken within the five seconds has the rest of them" {
+  play(() => {
+    shoot = five_frames_in()
+    bo = shoot.bo.open_tab("/")
+    shoot.ann.send(shoot.tap(6))
+    wait(1s)
+    bo.hide()
+    wait(each(0s, 2s))
+    bo.show()
+    expect button_text(bo) == "Frame 6 Ann has logged frame 6"
+  })
+}
+
 type Screen = in_view | opened | reloaded | woken
 type Meanwhile = nothing | break_called | rewound
 type HalfSeconds = Int where 0 <= it <= 9
