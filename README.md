@@ -1,6 +1,6 @@
 # Frames Before Dusk
 
-A shared frame log for an outdoor stop motion crew. Each person taps one huge button after taking a frame. Every phone shows the film made, the frames to go and the likely finish against the director's cutoff, and says how much shorter the action must be if they're behind. When the tripod is kicked, the director rewinds to the last good frame. NOTES.md has the rules, and the questions that the brief left open.
+A shared frame log for an outdoor stop motion crew. Each person taps one huge button after taking a frame. Every phone shows the film made, the frames to go and the likely finish against the director's cutoff, and says how much shorter the action must be if they're behind. When the tripod is kicked, the director rewinds to the last good frame. NOTES.md has the rules, and the questions that are still open.
 
 ## Starting it
     ADMIN_EMAIL=you@example.com ADMIN_PASSWORD=a-long-password stet run --watch
@@ -9,7 +9,12 @@ Open http://127.0.0.1:8081 and sign in with those details, as the director. Star
 
 Joining, invitations and password resets need mail. With no mail settings, `stet run` prints each code and link that it would send. A built server doesn't, and refuses those with "This site can't send email yet." Give it a relay, as below, or set SMTP=log to have it print them.
 
-One server is for one crew. Logging needs a connection: a tap is retried for 30 seconds, and then the page says that it failed. Tap the missed frames in once the signal is back. Any director can demote or disable another.
+One server is for one crew. It may have several directors, and any of them can demote or disable another.
+
+## Logging frames
+For five seconds after a frame is logged, a tap by anyone else is for that same frame. It logs nothing, and they're told who got there first. The page can't know which photo a tap was for, so a second tap for one photo that's five seconds late or more is a new frame, and only a rewind removes it.
+
+Logging needs a connection: a tap is retried for 30 seconds, and then the page says that it failed. The phone doesn't keep it. Once the signal is back, have one person tap the missed frames in, about a second apart. The taps have to be under five seconds apart to count as catching up, and two within half a second count as one. If they're slower than that, or the missed frames were the first of a shot or came just after a break, the forecast is too hopeful for up to 20 frames. It may then say that you'll finish in daylight when you won't.
 
 ## What's proved, and what's tested
 **Proved of every change,** including any mutation that's added later (src/state.stet):
@@ -19,12 +24,14 @@ One server is for one crew. Logging needs a connection: a tap is retried for 30 
 - Only the crew add to a log, under their own accounts and at the server's time. The one exception is the made-up past of a sample shoot, which a director adds as it's created.
 
 **Proved of taps, rewinds and breaks** (src/shooting.stet). Each needs its shot to be on set.
-- A tap by one of the crew is accepted just when it's for the next frame, from a phone that has seen every rewind. It saves one frame, with the number that was tapped, and nothing else.
+- A tap by one of the crew is accepted just when it's for the next frame, from a phone that has seen every rewind, and the shot's newest frame isn't someone else's from within five seconds. It saves one frame, with the number that was tapped, and nothing else.
 - Two taps in a row for one number never make two frames. Whoever taps a number that someone else has in the film is refused with that person's name. Looking up a name is only tested.
+- Nor do two people's taps in a row for one shot, whichever numbers they send, if they reach the server within five seconds. In that time anyone else is refused with the name on that frame.
+- A tap for an older frame than the newest is told that it wasn't logged, and which frame is next.
 - A director's rewind is accepted just when it's to an earlier frame or the start, from a screen that has seen every rewind. It saves the count that was chosen, and nothing else.
 - Any of the crew can call a break. It adds nothing before the first frame, or during another break.
 
-**Proved of what the crew are sent.** The board has the shot's saved plan, whether it's on set, the tap that would be accepted next, and the forecast and newest 20 lines of its saved log (src/board.stet). The whole log has every line.
+**Proved of what the crew are sent.** The board has the shot's saved plan, whether it's on set, the tap for its next frame, and the forecast and newest 20 lines of its saved log (src/board.stet). During the five seconds after someone else's frame, and only then, it has that frame's number, who logged it and the time that's left. The whole log has every line.
 - The film has exactly one frame of each number up to its count, and a frame is marked as abandoned just when a later rewind went back to before it (src/frame_log.stet, src/log_lines.stet).
 - The pace is the mean of the last 20 frames that have a time, abandoned or not, and is at least a millisecond. If the oldest of them took under five seconds, it's the slower of that and the mean back to the nearest one that didn't. Making a rewind doesn't move it, and nor does a break (src/pace.stet).
 - The frames still needed are the target less the count, or none once it's reached. The likely finish is when the last of them is due at that pace, and it's called in time just when that's by the cutoff (src/forecast.stet).
@@ -32,7 +39,7 @@ One server is for one crew. Logging needs a connection: a tap is retried for 30 
 
 **Proved of someone who is waiting to be let in** (src/privacy.stet): every query and mutation about shots gives them the same refusal, whatever is saved. Those are listed by hand, and timing isn't covered.
 
-**Proved of the page** (site/src/app.stet): no sum, index or division in its own code can fail, whatever is typed. That doesn't cover Stet's parts, or a count that goes up by one.
+**Proved of the page** (site/src/app.stet): no sum, index or division in its own code can fail, whatever is typed. That doesn't cover Stet's parts, or a count that goes up by one. The compiler also checks that the big button never reads the time of day from the phone.
 
 **Where the proofs stop.** They trust Stet's store, and that sign-in gives each call its real caller and role. They're about calls that end, so they don't rule out a panic, which saves nothing. Times that run to many thousands of years are capped. Nothing else is proved of the page, which turns frames into seconds of film and words the summary.
 
@@ -44,12 +51,12 @@ One server is for one crew. Logging needs a connection: a tap is retried for 30 
 **Only tested,** by `stet test --thorough --scripts`:
 - Accounts, roles and invitations, that a visitor sees no shot, and that the crew see no email addresses.
 - That a director's plan is accepted and saved as given, the list of shots, the chart, and the break that a shot starts on when it's put back on set.
-- That a steady crew's pace survives tapping frames in late. NOTES.md says when it doesn't.
-- The wording of other refusals, all that the page shows, and the button's two seconds. The proofs are about the tap that's sent, and can't tell whether a photo was taken.
+- That a steady crew's pace survives tapping frames in late. "Logging frames" says when it doesn't.
+- The wording of other refusals, and all that the page shows. That includes how long the button holds, on a screen that's in view, opened or woken, and that an open menu keeps its items. The proofs are about the tap that's sent, and can't tell whether a photo was taken.
 - People acting at once, lost replies and crashes. src/board.tests also compares the server with a paper log, over generated days.
 - On the built server, a shot of 10,000 frames, and joining with no mail relay.
 
-No test reads the page's colors. Keeping the screen on hasn't been tried on a real phone, and needs https.
+No test reads the page's colors, or gives a phone a wrong clock. Waking a phone and keeping its screen on haven't been tried on a real one, and the second needs https.
 
 ## Finding your way
 src/ is the server. Start with frame_log.stet, pace.stet and forecast.stet, which are plain functions, and then state.stet and access.stet. site/src/ is the page, and its main screen is shot_screen.stet.
