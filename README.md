@@ -31,7 +31,7 @@ Logging needs a connection: a tap is retried for 30 seconds, and then the page s
 - A director's rewind is accepted just when it's to an earlier frame or the start, from a screen that has seen every rewind. It saves the count that was chosen, and nothing else.
 - Any of the crew can call a break. It adds nothing before the first frame, or during another break.
 
-**Proved of what the crew are sent.** The board has the shot's saved plan, whether it's on set, the tap for its next frame, and the forecast and newest 20 lines of its saved log (src/board.stet). During the five seconds after someone else's frame, and only then, it has that frame's number, who logged it and the time that's left. The whole log has every line.
+**Proved of what the crew are sent.** The board has the shot's saved plan, whether it's on set, the tap for its next frame, and the forecast and newest 20 lines of its saved log (src/board.stet). Just when the newest frame is someone else's and is within five seconds, it has that frame's number, who logged it and the time that's left. The whole log has every line.
 - The film has exactly one frame of each number up to its count, and a frame is marked as abandoned just when a later rewind went back to before it (src/frame_log.stet, src/log_lines.stet).
 - The pace is the mean of the last 20 frames that have a time, abandoned or not, and is at least a millisecond. If the oldest of them took under five seconds, it's the slower of that and the mean back to the nearest one that didn't. Making a rewind doesn't move it, and nor does a break (src/pace.stet).
 - The frames still needed are the target less the count, or none once it's reached. The likely finish is when the last of them is due at that pace, and it's called in time just when that's by the cutoff (src/forecast.stet).

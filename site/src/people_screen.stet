@@ -53,8 +53,8 @@ view PersonMenu(person: Person) {
   </menus.Menu>
 }
 
-// These appear as the menu opens, and don't follow the list after that. Otherwise another director's
-// change could turn an item into its opposite just as it's pressed.
+// These appear as the menu opens, and don't follow the list after that. Otherwise another
+// director's change could turn an item into its opposite just as it's pressed.
 view PersonMenuItems(person: Person) {
   var opened = person
   live other_role = if @opened.role is :crew { Role.director } else { Role.crew }
