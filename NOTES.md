@@ -1,12 +1,13 @@
 # Notes
 
 ## Open questions
-- **Should a rewind or a change of shot end a frame's five seconds?** We say that a rewind doesn't, or
-  a second tap for the spoiled photo would be logged as its retake. They belong to one shot's log,
-  though, so after a change of shot only the button's two seconds stop a second tap.
-- **Should a late tap for the newest frame be told that it wasn't logged?** Only a tap for an older
-  number is. One for the newest is told just who got there first, however old that frame is. That's
-  right for a slow tap for the same photo, but a phone that's one frame behind can lose a new one.
+- **Has a shot "left the set" if it's back by the time that a kept tap arrives?** We go by the shot
+  that's on set then, as for any tap, so it's logged. One that has been refused stays refused.
+- **Should a kept break be dropped for a frame that its caller had already tapped?** That frame can
+  have the later time, if it was slow to arrive. We start the break at that frame, since dropping it
+  would change the pace though nobody else did anything. Any other later frame drops it.
+- **What if the server's clock has been set back to before the newest frame?** No time is then both
+  after that frame and not in the future, so a kept tap or break isn't logged, and is told why.
 
 ## Rules that always hold
 Who may do what:
@@ -20,18 +21,30 @@ Who may do what:
 
 The log:
 - Two people who log the same frame number make one frame, and the second is told who was first.
-- So do two people who tap for one photo within five seconds, whichever numbers their phones send.
+- So do two people who tap for one photo within five seconds, whichever numbers their phones send,
+  unless a tap was kept. A kept tap is matched by its number alone.
 - Waking or opening a phone never makes it refuse a tap because of an old frame that it has heard of.
 - The film's frames are numbered from 1, with no gap and no number used twice.
 - A rewind returns the count to the last good frame, and abandons just the frames after it.
 - Nothing in a log is ever changed or removed. Abandoned frames stay there, struck through.
-- Nobody logs under someone else's account, or at a time of their own choosing. The sample shoot's
-  past is the work of made-up people.
+- Nobody logs under someone else's account. The sample shoot's past is the work of made-up people.
+- Entries get the server's time, apart from kept taps and breaks, which are marked as sent late.
+
+Kept taps and breaks:
+- Every kept tap makes exactly one frame, or whoever tapped is told that it made none, however often
+  it's resent or the page is reloaded.
+- They're sent in order, and only under the account that tapped them.
+- Once they've arrived, and if nobody else did anything meanwhile, the count and the pace are what
+  they'd have been with a signal, apart from the time that sending takes.
+- A late frame is never dated in the future, or before the frame before it, whatever a phone sends.
+- Nothing is logged that missed a rewind, is for a shot that has left the set, or is over 24 hours old.
 
 The summary:
 - Abandoned frames add nothing to the film, and the time that they took still counts toward the pace.
 - When the crew is behind, the cut that they're told is enough at that moment to finish by the
   cutoff at their pace, and is no more than that takes.
+- A phone that's out of touch gives the figures and the cut that the server would, if its taps had
+  been logged.
 
 ## Other rules that a user would notice
 - The pace is the mean time of the last 20 frames that have one. A frame's time runs from the frame
@@ -42,15 +55,27 @@ The summary:
   the pace is no quicker than the mean all the way back to the wait before that run of taps.
 - The cut has no margin, so a crew that takes it and then loses a few seconds may be asked for more.
 - The likely finish holds still while the crew keep their pace, and slips once a frame is overdue.
-- A break lasts until the next frame. During one, and for a shot that's set aside, the forecast is
-  for starting again now.
+- A break lasts until the next frame that's tapped after it. Late frames from before it don't end it,
+  and are listed before it. During one, and for a shot that's set aside, the forecast is for starting
+  again now.
 - For five seconds from a frame's time in the log, everyone else's button shows its number and who
-  logged it, even on a screen that has just been opened or woken. A break doesn't end them.
+  logged it, even on a screen that has just been opened or woken. A break or a rewind doesn't
+  end them. They belong to one shot, so after a change of shot only the two seconds below apply.
 - A screen that has stayed in view keeps its old number for two seconds after it hears of someone
   else's frame, however late. So does any that hears of someone else's rewind, or a change of shot.
   Otherwise a screen that's opened or woken offers the next number as soon as it has the log.
 - A tap for an older number than the newest frame is told whose that frame is, that the tap wasn't
-  logged, and which frame is next.
+  logged, and which frame is next. One for the newest is told only who got there first.
+- A tap or a break that can't be sent, or has no answer after two seconds, is kept. So is any that's
+  pressed while others are waiting. Rewinds and changes of plan need a signal.
+- A kept tap is dated when it was tapped, within the limits above. One whose number is in the film
+  makes no frame, and the later ones carry on. One that would leave a gap makes none either.
+- A kept break starts when it was called. It's dropped if the log has a later frame, and adds nothing
+  if the crew were already on a break by then.
+- If all that was kept is logged, a brief notice says how many. Otherwise one notice says which
+  weren't and why, and stays until it's dismissed, even after a reload. A tap that had arrived, and
+  whose reply was lost, counts as logged.
+- What's kept stays on the phone through a sign-out, until that account signs in there again.
 - The crew can't undo a tap. Only a director's rewind takes a frame out of the film.
 - A tap or a rewind from a screen that missed a rewind is refused.
 - A rewind can't be undone. It also abandons frames that were logged while the director was choosing.
