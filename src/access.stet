@@ -123,6 +123,8 @@ pub fn State.log(self, _crew: Crew, id: Str) -> List<Entry> {
   log
 }
 
+pub fn State.timeline(self, crew: Crew, id: Str) -> List<Entry> { timeline.of(@log(crew, id)) }
+
 pub fn State.frame_count(self, _crew: Crew, id: Str) -> Size {
   @count_before(id, @entries.count_under(id))
 }

@@ -49,7 +49,7 @@ export query show(user: User, db: State, now: Now, shot_id: Text?) -> Board? {
   claim if succeeds
       and result is some(board)
       and db.is_valid()
-      and db.log(as_viewer(user), board.id) returns saved {
+      and db.timeline(as_viewer(user), board.id) returns saved {
     board.plan == db.plan_of(board.id)
       and board.is_on_set == db.is_on_set(board.id)
       and board.forecast == forecast.of(board.plan, saved, board.is_on_set, now)
@@ -64,7 +64,7 @@ export query show(user: User, db: State, now: Now, shot_id: Text?) -> Board? {
 
   crew = as_viewer(user)
   id = shot_id else try db.shot_on_set(crew)
-  (shot, log) = (db.shot(crew, id), db.log(crew, id))
+  (shot, log) = (db.shot(crew, id), db.timeline(crew, id))
   is_on_set = db.shot_on_set(crew) == id
   Board {
     id,

@@ -17,17 +17,18 @@ pub data Line {
   author: Text,
   is_mine: Bool,
   at: Moment,
+  is_late: Bool,
   took: time.Milliseconds?,
 }
 
 export query all(user: User, db: State, id: Text) -> List<Line> {
   claim succeeds == roles.is_crew(user.role)
-  claim if succeeds and db.is_valid() and db.log(as_viewer(user), id) returns saved {
+  claim if succeeds and db.is_valid() and db.timeline(as_viewer(user), id) returns saved {
     result.size == saved.size and are_newest(result, saved)
   }
 
   crew = as_viewer(user)
-  log = db.log(crew, id)
+  log = db.timeline(crew, id)
   newest(db, crew, log, log.size)
 }
 
@@ -51,6 +52,7 @@ pub fn newest(db: State, crew: Crew, log: [Entry], count: Size) -> List<Line> {
       author: db.name_of(crew, entry.author),
       is_mine: entry.author == :member(crew.id),
       at: entry.at,
+      is_late: entry.is_late,
       took: pace.time_taken(log, position),
     })
   }
@@ -82,5 +84,6 @@ pub spec fn Line.is_true_to(self, log: [Entry]) -> Bool {
   has_status
     and @number == entry.count
     and @at == entry.at
+    and @is_late == entry.is_late
     and @took?.micros() == pace.micros_taken(log[..@position], entry)
 }

@@ -5,6 +5,7 @@ import ./frame_log
 import ./frame_log { Clash, Entry, Kind, Tap, frame_count, rewind_count, rolling_since }
 import ./roles
 import ./state { Crew, State, as_crew, as_director }
+import ./timeline
 
 // A tap names its frame, so that two people who log the same one can't make two. But just after
 // someone else's frame it's for that one, whichever it names.
@@ -174,7 +175,7 @@ export mutation call_break(edit db: State, edit tx: Tx, id: Text) {
   claim succeeds == (roles.is_crew(tx.role) and (old db).is_on_set(id))
   claim every saved: List<Entry> {
     if (old db).is_valid() and (old db).has_log(id, saved) and succeeds {
-      if rolling_since(saved) is none {
+      if rolling_since(timeline.of(saved)) is none {
         identical(db, old db)
       } else {
         db.has_added(old db, id, signed(tx, :pause, frame_count(saved)))
@@ -183,7 +184,7 @@ export mutation call_break(edit db: State, edit tx: Tx, id: Text) {
   }
 
   crew = as_crew(tx)
-  if frame_log.is_rolling(log_on_set(db, crew, id)) { db.add_pause(crew, id, tx.now) }
+  if frame_log.is_rolling(timeline.of(log_on_set(db, crew, id))) { db.add_pause(crew, id, tx.now) }
 }
 
 // A phone may still be showing a shot that the director has moved on from.

@@ -40,7 +40,7 @@ export mutation put_back_on_set(edit db: State, edit tx: Tx, id: Text) {
   if db.shot_on_set(crew) == id { return }
 
   // The time that went on other shots mustn't count toward this one's pace.
-  if frame_log.is_rolling(db.log(crew, id)) { db.add_pause(crew, id, tx.now) }
+  if frame_log.is_rolling(db.timeline(crew, id)) { db.add_pause(crew, id, tx.now) }
   db.put_on_set(director, id)
 }
 

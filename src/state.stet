@@ -11,6 +11,7 @@ import ./frame_log { Author, Entry }
 import ./plan { Plan }
 import ./roles
 import ./roles { Role }
+import ./timeline
 
 pub type UserName = Text
   where not it.is_blank() and it.char_count() <= 100, "Enter a name of up to 100 characters."
