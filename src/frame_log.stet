@@ -23,6 +23,11 @@ pub fn Entry.follows(self, count: Size) -> Bool {
 
 pub fn frame_count(log: [Entry]) -> Size { log.last()?.count else 0 }
 
+// Whether that frame was kept or not.
+pub fn newest_frame_time(log: [Entry]) -> Moment? {
+  log.last_where(entry => entry.kind is :frame)?.at
+}
+
 // Whether a frame has been taken, with no break since.
 pub fn is_rolling(log: [Entry]) -> Bool {
   claim result == (rolling_since(log) is not none)

@@ -1,0 +1,43 @@
+// What a kept tap or break adds to the log when it arrives.
+import ../share/press { Fate, KeptPress, longest_wait }
+import ./frame_log
+import ./frame_log { Author, Entry, frame_count }
+import ./timeline
+
+// `taken` has the position of the frame that got there first.
+pub type Ruling = add(Entry) | on_a_break | taken(position: Size) | refuse(Fate)
+
+// The shot is on set, and `log` is its timeline.
+pub fn rule_on(log: [Entry], kept: KeptPress, who: Author, now: Moment) -> Ruling {
+  press = kept.press
+  if press.rewinds_seen != frame_log.rewind_count(log) { return :refuse(:rewound) }
+  if now - kept.at > longest_wait { return :refuse(:too_old) }
+
+  pressed = min(kept.at, now)
+  at = max(pressed, frame_log.newest_frame_time(log) else pressed)
+  count = frame_count(log)
+  match press.button {
+    :frame => {
+      if 1 <= press.number <= count { return :taken(frame_log.film(log)[press.number - 1]) }
+      if press.number != count + 1 { return :refuse(:out_of_turn) }
+      if at > now { return :refuse(:clock_set_back) }
+      :add(Entry { kind: :frame, count: count + 1, author: who, at, is_late: true })
+    }
+    :pause => {
+      if log.is_empty() { return :refuse(:out_of_turn) }
+      if at > now { return :refuse(:clock_set_back) }
+      if log.any(entry => overtakes(entry, who, press.number, pressed)) {
+        return :refuse(:overtaken)
+      }
+
+      if not frame_log.is_rolling(log[..timeline.place_for(log, at)]) { return :on_a_break }
+      :add(Entry { kind: :pause, count, author: who, at, is_late: true })
+    }
+  }
+}
+
+// Whether this is a frame from after a break that `who` called while frame `next` was on offer.
+// Their own earlier frames aren't, though one that was slow to arrive may have a later time.
+fn overtakes(entry: Entry, who: Author, next: Int, called: Moment) -> Bool {
+  entry.kind is :frame and entry.at > called and not (entry.author == who and entry.count < next)
+}
