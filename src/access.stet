@@ -61,6 +61,8 @@ pub fn State.shot_ids(self, _crew: Crew) -> List<Text> { @shots.all().reversed()
 
 pub fn State.shot_on_set(self, _crew: Crew) -> Text? { @on_set }
 
+pub fn State.has_on_set(self, _crew: Crew, id: Str) -> Bool { @on_set == id and @shots.has(id) }
+
 pub spec fn State.plan_of(self, id: Str) -> Plan? { @shots.row(id)?.plan }
 
 pub spec fn State.is_on_set(self, id: Str) -> Bool { @on_set == id and @shots.row(id) is not none }
@@ -155,6 +157,8 @@ pub fn State.add_pause(edit self, crew: Crew, id: Str, at: Moment) {
   @append(id, Entry { kind: :pause, count: @frame_count(crew, id), author: :member(crew.id), at })
 }
 
+pub fn State.add_late(edit self, _crew: Crew, id: Str, take entry: Entry) { @append(id, entry) }
+
 pub fn State.add_sample(edit self, _director: Director, id: Str, take plan: Plan, log: [Entry]) {
   @shots.insert(id, Shot { plan, is_sample: true })
   for entry in log {
@@ -175,4 +179,15 @@ pub fn State.add_sample(edit self, _director: Director, id: Str, take plan: Plan
 
 fn State.append(edit self, id: Str, take entry: Entry) {
   @entries.insert((id, @entries.count_under(id)), entry)
+}
+
+// ## Receipts
+
+// Someone's presses are their own, even if another's phone has made up the same id.
+pub fn State.receipt(self, crew: Crew, press_id: Str) -> Fate? {
+  @receipts.get((crew.id, press_id))
+}
+
+pub fn State.add_receipt(edit self, crew: Crew, press_id: Str, take fate: Fate) {
+  @receipts.insert((crew.id, press_id), fate)
 }

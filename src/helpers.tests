@@ -1,6 +1,7 @@
 // What the scenes share.
 import calls { Edit, ExportCall }
 import server/scenarios { TestClient, wait }
+import ../share/press { Button, KeptPress, Press }
 import ./account { UserName, signed_in }
 import ./frame_log { Tap }
 import ./log_lines
@@ -26,6 +27,14 @@ pub fn beach(plan: Plan? = none) -> Beach {
 
 pub fn Beach.tap(self, number: Int, rewinds_seen: Int = 0) -> ExportCall<()> {
   Server.shooting.log_frame(@id, Tap { number, rewinds_seen })
+}
+
+pub fn Beach.press(self, button: Button, number: Int) -> Press {
+  Press { id: "{button.name}-{number}", shot_id: @id, button, number, rewinds_seen: 0 }
+}
+
+pub fn Beach.kept(self, button: Button, number: Int, ago: Duration) -> KeptPress {
+  KeptPress { press: @press(button, number), at: Clock.now() - ago }
 }
 
 pub fn Beach.rewind_to(self, last_good: Int, rewinds_seen: Int = 0) -> ExportCall<()> {

@@ -2,10 +2,12 @@
 // Nothing calls this code.
 import calls { CallError, Edit, Seen }
 import server/backend { Now, Tx, User }
+import ../share/press { Batch, Press }
 import ./board
 import ./frame_log { Tap }
 import ./log_lines
 import ./plan { FrameTarget, Plan }
+import ./presses
 import ./sample
 import ./shooting
 import ./shots
@@ -20,6 +22,9 @@ pub type Request =
   | log_frame(id: Text, tap: Tap)
   | rewind(id: Text, last_good: Int, rewinds_seen: Int)
   | call_break(id: Text)
+  | send(press: Press)
+  | send_kept(batch: Batch)
+  | server_time(now: Now)
   | start(plan: Plan)
   | put_back_on_set(id: Text)
   | change_plan(id: Text, change: Edit<Plan>)
@@ -47,6 +52,9 @@ pub fn outsiders_get_one_refusal(user: User, edit db: State, edit tx: Tx, reques
     :log_frame(id, tap) => shooting.log_frame(edit db, edit tx, id, tap)
     :rewind(id, last_good, seen) => shooting.rewind(edit db, edit tx, id, last_good, seen)
     :call_break(id) => shooting.call_break(edit db, edit tx, id)
+    :send(press) => presses.take_fresh(edit db, edit tx, press)
+    :send_kept(batch) => _ = presses.take_batch(edit db, edit tx, batch)
+    :server_time(now) => _ = presses.server_time(user, now)
     :start(plan) => _ = shots.start(edit db, edit tx, plan)
     :put_back_on_set(id) => shots.put_back_on_set(edit db, edit tx, id)
     :change_plan(id, change) => _ = shots.change_plan(edit db, edit tx, id, change)

@@ -6,6 +6,7 @@ import ./account_mail
 import ./board
 import ./log_lines
 import ./people
+import ./presses
 import ./reset
 import ./sample
 import ./shooting
@@ -25,6 +26,7 @@ pub fn add(edit router: backend.Router) {
   board.add_routes(edit router)
   log_lines.add_routes(edit router)
   people.add_routes(edit router)
+  presses.add_routes(edit router)
   reset.add_routes(edit router)
   sample.add_routes(edit router)
   shooting.add_routes(edit router)

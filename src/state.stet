@@ -7,6 +7,7 @@ import server/backend { Staff, Tx, User }
 import server/members
 import server/saved_state
 import server/store
+import ../share/press { Fate }
 import ./frame_log { Author, Entry }
 import ./plan { Plan }
 import ./roles
@@ -26,6 +27,9 @@ pub type State {
 
   // Each shot's log, by the shot's id and the entry's position, which counts from 0.
   entries: store.Table<(Text, Int), Entry> = store.Table(),
+
+  // What became of each press, by the ids of whoever pressed and of the press.
+  receipts: store.Table<(Text, Text), Fate> = store.Table(),
 }
 
 pub State is store.Tables
@@ -49,7 +53,7 @@ pub State is saved_state.Stored {
   // This runs after every change, and nothing is saved if a rule is broken. Each `proved require`
   // has `stet prove` show that no mutation can break that rule.
   fn rules(before: State, after: State, edit tx: saved_state.Tx) {
-    State { names, shots, on_set, entries } = after
+    State { names, shots, on_set, entries, receipts } = after
     is_director = roles.is_director(tx.role)
 
     only_own_name = names.all_changes(before.names, (id, _, _) => id == tx.user_id)
@@ -89,13 +93,28 @@ pub State is saved_state.Stored {
     proved require kept_order
 
     is_signed = entries.all_changes(before.entries, ((id, _), _, entry) => match entry?.author {
-      some(:member(author)) =>
-        roles.is_crew(tx.role) and author == tx.user_id and entry?.at == tx.now
+      some(:member(author)) => roles.is_crew(tx.role) and author == tx.user_id
       else => is_director and shots.get(id)?.is_sample == true and not before.shots.has(id)
     })
 
-    kept_authors = tx.keeps_rule("the crew log in their own names, at the server's time", is_signed)
+    kept_authors = tx.keeps_rule("the crew log in their own names", is_signed)
     proved require kept_authors
+
+    is_dated = entries.all_changes(before.entries, (_, _, row) => match row {
+      some(entry) if entry.is_late => entry.kind is not :rewind and 0s <= tx.now - entry.at <= 24h
+      some(entry) => entry.at == tx.now or entry.author is :made_up(_)
+      none => false
+    })
+
+    kept_times = tx.keeps_rule("an entry has the server's time, or is up to a day late", is_dated)
+    proved require kept_times
+
+    is_own_and_new = receipts.all_changes(before.receipts, ((id, _), earlier, _) => {
+      id == tx.user_id and earlier is none
+    })
+
+    kept_receipts = tx.keeps_rule("a receipt is its caller's, and is final", is_own_and_new)
+    proved require kept_receipts
   }
 
   // The rules only see this build's changes, so a new release also tests the logs that it finds.

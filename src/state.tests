@@ -18,6 +18,7 @@ fn is_allowed(role: Role, make_edit: fn(edit State)) -> Bool {
   before.shots.insert("heron", shot_of(24))
   before.shots.insert("sample", Shot { ..shot_of(24), is_sample: true })
   for number in 1..=2 { before.append("heron", anns(:frame, number)) }
+  before.receipts.insert(("ann", "old"), :off_set)
   var after = copy before, tx = saved_state.fake_tx("ann", noon, role.rank())
   make_edit(edit after)
   saved_state.run_rules(before, after, edit tx)
@@ -79,6 +80,25 @@ test "the crew log in their own names, at the server's time" {
 
   author = each(Author.member("bo"), Author.made_up("Bo"))
   expect not is_allowed(:director, db => db.append("heron", Entry { ..next, author }))
+}
+
+test "a late frame or break is from the last 24 hours, and no rewind is late" {
+  (kind, count) = each((Kind.frame, 3), (Kind.pause, 2), (Kind.rewind, 1))
+  age = each(-1ms, 0s, 24h, 24h + 1ms)
+  late = Entry { ..anns(kind, count), at: noon - age, is_late: true }
+  expect is_allowed(:director, db => db.append("heron", late))
+    == (kind is not :rewind and (age == 0s or age == 24h))
+  expect not is_allowed(:director, db => db.append("heron", Entry {
+    ..late,
+    author: :member("bo"),
+  }))
+}
+
+test "a receipt is its caller's, and is final" {
+  expect is_allowed(:crew, db => db.receipts.put(("ann", "new"), :logged))
+  expect not is_allowed(:director, db => db.receipts.put(("bo", "new"), :logged))
+  expect not is_allowed(:director, db => db.receipts.put(("ann", "old"), :logged))
+  expect not is_allowed(:director, db => db.receipts.remove(("ann", "old")))
 }
 
 test "only a director adds made-up entries, and only to a new sample" (
