@@ -1,17 +1,11 @@
 // Whether the shot will be finished before the light goes, and what to cut if it won't.
 import time
+import ../share/outlook
+import ../share/outlook { Outlook, latest_micros }
 import ./frame_log
 import ./frame_log { Entry, is_in_order, is_kept, rolling_since }
 import ./pace
-import ./pace { Pace }
 import ./plan { Plan }
-
-pub type Outlook =
-  | finished(at: Moment)
-  | out_of_light
-  | no_pace_yet
-  | in_time(finish: Moment)
-  | behind(finish: Moment, frames_to_cut: Size)
 
 pub data Forecast { made: Size, needed: Size, pace: time.Milliseconds?, outlook: Outlook }
 
@@ -27,7 +21,6 @@ pub fn of(plan: Plan, log: [Entry], is_on_set: Bool, now: Moment) -> Forecast {
     finish >= plan.cutoff and 1 <= cut <= result.needed
   }
 
-  // The latest Moment is 18,000 years away, and any later finish is given as that.
   claim if is_in_order(log) and plan.cutoff.micros() < latest_micros {
     result.has_true_outlook(plan, log, is_on_set, now)
   }
@@ -35,20 +28,23 @@ pub fn of(plan: Plan, log: [Entry], is_on_set: Bool, now: Moment) -> Forecast {
   made = frame_log.frame_count(log)
   needed = max(plan.target - made, 0)
   recent_pace = pace.recent(log)
-  outlook: Outlook = if needed == 0 {
+  prospect: Outlook = if needed == 0 {
     :finished(log[frame_log.film(log)[plan.target - 1]].at)
-  } else if now >= plan.cutoff {
-    :out_of_light
-  } else if recent_pace is some(each_frame) {
-    Schedule(log, is_on_set, each_frame, now).outlook(needed, plan.cutoff)
   } else {
-    :no_pace_yet
+    outlook.of(needed, recent_pace, began_posing(log, is_on_set, now), plan.cutoff, now)
   }
 
-  Forecast { made, needed, pace: recent_pace, outlook }
+  Forecast { made, needed, pace: recent_pace, outlook: prospect }
 }
 
-const latest_micros = 1 << 59
+fn began_posing(log: [Entry], is_on_set: Bool, now: Moment) -> Moment {
+  claim result == posing_since(log, is_on_set, now)
+
+  match frame_log.newest_frame_time(log) {
+    some(at) if is_on_set and frame_log.is_rolling(log) => at
+    else => now
+  }
+}
 
 // What each outlook means. Just one fits any forecast.
 pub spec fn Forecast.has_true_outlook(
@@ -108,48 +104,4 @@ pub proof fn the_cut_is_just_enough(
     (of(shorter, log, is_on_set, now).outlook is :in_time(_) | :finished(_))
       == (shorter.target <= plan.target - cut)
   }
-}
-
-// The frames to come. The first is expected at `next`, and the rest follow at `pace`.
-type Schedule { next: Moment, pace: Pace }
-
-// The time already spent on the next frame counts toward it. So the finishing time holds still
-// while the crew keep their pace, and slips only once a frame is overdue.
-fn Schedule.new(log: [Entry], is_on_set: Bool, each_frame: Pace, now: Moment) -> Schedule {
-  claim result.pace == each_frame
-  claim result.next == max(posing_since(log, is_on_set, now) + each_frame, now)
-
-  began = match log.last_where(entry => entry.kind is :frame) {
-    some(latest) if is_on_set and frame_log.is_rolling(log) => latest.at
-    else => now
-  }
-
-  Schedule { next: max(began + each_frame, now), pace: each_frame }
-}
-
-fn Schedule.outlook(self, needed: Size, cutoff: Moment) -> Outlook {
-  require needed > 0
-
-  // The cut is enough, and one frame less wouldn't be.
-  claim if result is :behind(_, cut) {
-    @has_time_for(needed - cut, cutoff) and not @has_time_for(needed - cut + 1, cutoff)
-  } else {
-    result is :in_time(_) and @has_time_for(needed, cutoff)
-  }
-
-  claim if result is :in_time(finish) | :behind(finish, _) {
-    finish.micros() == min(@next.micros() + (needed - 1) * @pace.micros(), latest_micros)
-  }
-
-  finish = @next + @pace * (needed - 1)
-  frames_that_fit = if cutoff < @next { 0 } else { (cutoff - @next) / @pace + 1 }
-  if needed <= frames_that_fit {
-    :in_time(finish)
-  } else {
-    :behind(finish, needed - frames_that_fit)
-  }
-}
-
-spec fn Schedule.has_time_for(self, frames: Int, cutoff: Moment) -> Bool {
-  frames == 0 or @next.micros() + (frames - 1) * @pace.micros() <= cutoff.micros()
 }

@@ -1,15 +1,7 @@
 // How long frames are taking. Nothing here asks whether a frame was kept, so the time that an
 // abandoned one took counts like any other.
+import ../share/timings { Pace, Timings }
 import ./frame_log { Entry, rolling_since }
-
-// This is enough to smooth over one fiddly pose, and few enough to notice a crew that's tiring.
-const recent_frames = 20
-
-// Nobody poses and takes a frame in less time. A quicker tap is catching up on a frame that was
-// taken earlier, as after an outage, and its real time is in the wait before that run of taps.
-const quickest_pose = 5s
-
-pub type Pace = Duration where it > 0s
 
 // A frame's time runs from the frame before it. The first has none, and nor has one after a break.
 pub fn time_taken(log: [Entry], position: Size) -> Duration? {
@@ -48,22 +40,16 @@ pub fn recent(log: [Entry]) -> Pace? {
       == max(mean_micros(times, min(times.size, 20)), mean_micros(times, back_to_wait(times, 20)))
   }
 
-  var total = 0s, count = 0, mean = 1ms
-  for position in reverse 0..log.size {
-    invariant 0 <= count <= times.size
-    invariant times[count..] == frame_times(log[..position])
-    invariant total >= 0s and total.micros() == min(times[..count].sum(), 1 << 60)
-    invariant count == 0 or mean.micros() == mean_micros(times, min(count, 20))
-    invariant back_to_wait(times, 20) == back_to_wait(times, max(count + 1, 20))
+  timings_of(log).pace()
+}
 
-    time = time_taken(log, position) else continue
-    total += time
-    count += 1
-    if count <= recent_frames { mean = max(total / count, 1ms) }
-    if count >= recent_frames and time >= quickest_pose { return max(mean, total / count) }
+pub fn timings_of(log: [Entry]) -> Timings {
+  var so_far = Timings {}
+  for position in 0..log.size {
+    if time_taken(log, position) is some(took) { so_far.add(took) }
   }
 
-  if count == 0 { none } else { mean }
+  so_far
 }
 
 // The mean of the first `count` times is at least 1 ms. Their sum stops at the longest Duration,
