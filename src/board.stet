@@ -1,10 +1,12 @@
 // All that a shot's screen shows. It's one query, so the button, the summary and the log agree.
 import time
 import server/backend { Now, User }
+import ../share/standing { Standing }
 import ./forecast
 import ./forecast { Forecast }
 import ./frame_log
 import ./frame_log { Entry, Tap }
+import ./late_entries
 import ./log_lines
 import ./log_lines { Line }
 import ./plan { Plan }
@@ -33,6 +35,7 @@ pub data Board {
   just_logged: JustLogged?,
   lines: List<Line>,  // newest first
   progress: List<Point>,
+  standing: Standing,  // for carrying on without a signal
 }
 
 // Without an id this is for the shot on set, and is none if there isn't one.
@@ -79,6 +82,7 @@ export query show(user: User, db: State, now: Now, shot_id: Text?) -> Board? {
     just_logged: just_logged(db, crew, log, now),
     lines: log_lines.newest(db, crew, log, lines_shown),
     progress: progress.points(log),
+    standing: late_entries.standing_in(log, :member(crew.id)),
   }
 }
 

@@ -1,7 +1,9 @@
 // What a kept tap or break adds to the log when it arrives.
 import ../share/press { Fate, KeptPress, longest_wait }
+import ../share/standing { Standing }
 import ./frame_log
 import ./frame_log { Author, Entry, frame_count }
+import ./pace
 import ./timeline
 
 // `taken` has the position of the frame that got there first.
@@ -14,7 +16,8 @@ pub fn rule_on(log: [Entry], kept: KeptPress, who: Author, now: Moment) -> Rulin
   if now - kept.at > longest_wait { return :refuse(:too_old) }
 
   pressed = min(kept.at, now)
-  at = max(pressed, frame_log.newest_frame_time(log) else pressed)
+  newest = frame_log.newest_frame_time(log)
+  at = max(pressed, newest else pressed)
   count = frame_count(log)
   match press.button {
     :frame => {
@@ -24,7 +27,7 @@ pub fn rule_on(log: [Entry], kept: KeptPress, who: Author, now: Moment) -> Rulin
       :add(Entry { kind: :frame, count: count + 1, author: who, at, is_late: true })
     }
     :pause => {
-      if log.is_empty() { return :refuse(:out_of_turn) }
+      if newest is none { return :refuse(:out_of_turn) }
       if at > now { return :refuse(:clock_set_back) }
       if log.any(entry => overtakes(entry, who, press.number, pressed)) {
         return :refuse(:overtaken)
@@ -40,4 +43,17 @@ pub fn rule_on(log: [Entry], kept: KeptPress, who: Author, now: Moment) -> Rulin
 // Their own earlier frames aren't, though one that was slow to arrive may have a later time.
 fn overtakes(entry: Entry, who: Author, next: Int, called: Moment) -> Bool {
   entry.kind is :frame and entry.at > called and not (entry.author == who and entry.count < next)
+}
+
+// What `who`'s phone is sent of this timeline, so that it can foresee those rulings.
+pub fn standing_in(log: [Entry], who: Author) -> Standing {
+  newest = log.find_last_where(entry => entry.kind is :frame) else 0
+  Standing {
+    made: frame_count(log),
+    rewinds: frame_log.rewind_count(log),
+    timings: pace.timings_of(log),
+    newest_frame: frame_log.newest_frame_time(log),
+    newest_by_others: log.last_where(entry => entry.kind is :frame and entry.author != who)?.at,
+    breaks: log[newest..].filter(entry => entry.kind is :pause).map(entry => entry.at),
+  }
 }

@@ -71,3 +71,99 @@ test "a kept break adds nothing during another, but does start before a later on
   expect ruling(steps, kept(:pause, 3, 100)) == :on_a_break
   expect seconds_in(ruling(steps, kept(:pause, 3, 99))) == 99
 }
+
+// ## Generated outages
+
+// Most waits are short, so that there are ties, and runs of quick taps.
+type Wait = quick(seconds: Few) | slow(seconds: u8)
+type Few = Int where 0 <= it <= 6
+type Run = Int where 1 <= it <= 25
+type Doing = frames(Run, Wait) | pause(Wait)
+
+// What someone presses, from `start`, on a phone that hears of nothing else.
+fn presses_for(doings: [Doing], log: [Entry], start: Moment) -> List<KeptPress> {
+  var presses = List<KeptPress>(), at = start, number = frame_count(log) + 1
+  rewinds_seen = frame_log.rewind_count(log)
+  for doing in doings {
+    (button, times, wait) = match doing {
+      :frames(count, each_one) => (Button.frame, Int(count), each_one)
+      :pause(before) => (Button.pause, 1, before)
+    }
+
+    for _ in 0..times {
+      at += match wait {
+        :quick(seconds) => 1s * seconds
+        :slow(seconds) => 1s * Int(seconds)
+      }
+
+      presses.push(KeptPress {
+        press: Press { id: "a", shot_id: "", button, number, rewinds_seen },
+        at,
+      })
+
+      if button is :frame { number += 1 }
+    }
+  }
+
+  presses
+}
+
+// Adds presses as the server does when it has them at once.
+fn with_a_signal(edit log: List<Entry>, presses: [KeptPress], author: Author) {
+  for kept in presses {
+    count = frame_count(log)
+    if kept.press.button is :frame {
+      log.push(Entry { kind: :frame, count: count + 1, author, at: kept.at })
+    } else if frame_log.is_rolling(log) {
+      log.push(Entry { kind: :pause, count, author, at: kept.at })
+    }
+  }
+}
+
+fn deliver(edit log: List<Entry>, kept: KeptPress, now: Moment) -> Moment? {
+  :add(entry) = rule_on(timeline.of(log), kept, :member("ann"), now) else return none
+  log.push(entry)
+  entry.at
+}
+
+type Outing = List<Doing> where it.size <= 6
+
+test "if nobody else does anything, kept presses make the log that a signal would have" (
+  before: List<Step>,
+  doings: Outing,
+  delay: u8,
+) {
+  var kept_log = log_of(before), signal_log = log_of(before)
+  presses = presses_for(doings, kept_log, kept_log.last()?.at else dawn)
+  with_a_signal(edit signal_log, presses, :member("ann"))
+  now = (presses.last()?.at else dawn) + 1s * Int(delay)
+  for press in presses { _ = deliver(edit kept_log, press, now) }
+  expect timeline.of(kept_log).map(entry => Entry { ..entry, is_late: false }) == signal_log
+}
+
+test "a phone foresees what the server makes of its presses, whatever else it has heard of" (
+  before: List<Step>,
+  anns: Outing,
+  meanwhile: Outing,
+  is_ann_meanwhile: Bool,
+  is_rewound: Bool,
+  delay: u8,
+) {
+  var log = log_of(before)
+  start = log.last()?.at else dawn
+  (presses, others) = (presses_for(anns, log, start), presses_for(meanwhile, log, start))
+  with_a_signal(edit log, others, :member(if is_ann_meanwhile { "ann" } else { "bo" }))
+  now = max(presses.last()?.at else start, log.last()?.at else start) + 1s * Int(delay)
+  if is_rewound and delay % 4 == 0 and frame_count(log) > 0 {
+    log.push(Entry { kind: :rewind, count: frame_count(log) - 1, author: :member("cy"), at: now })
+  }
+
+  var standing = standing_in(log, :member("ann"))
+  for press in presses {
+    expect standing.add(press, now) == deliver(edit log, press, now)
+    as_it_happened = timeline.of(log)
+    expect standing == standing_in(as_it_happened, :member("ann"))
+    expect standing.timings.pace() == pace.recent(as_it_happened)
+    expect (standing.rolling_since() is not none) == frame_log.is_rolling(as_it_happened)
+  }
+}
