@@ -13,7 +13,9 @@ pub data Standing {
 }
 
 // When work on the next frame began, or none before the first frame and on a break.
-pub fn Standing.rolling_since(self) -> Moment? { if @breaks.is_empty() { @newest_frame } else { none } }
+pub fn Standing.rolling_since(self) -> Moment? {
+  if @breaks.is_empty() { @newest_frame } else { none }
+}
 
 // Returns the time that the press's entry will have, or none if it adds nothing to the log.
 pub fn Standing.add(edit self, kept: KeptPress, now: Moment) -> Moment? {

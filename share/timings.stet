@@ -37,7 +37,8 @@ pub fn Timings.pace(self) -> Pace? {
   for took in @recent { total += took }
   mean = max(total / @recent.size, 1ms)
   match @run_up {
-    some(run) if oldest < quickest_pose => max(mean, (total + run.total) / (@recent.size + run.frames))
+    some(run) if oldest < quickest_pose =>
+      max(mean, (total + run.total) / (@recent.size + run.frames))
     else => mean
   }
 }

@@ -8,8 +8,8 @@ pub type Kind = frame | rewind | pause
 pub type Author = member(id: Text) | made_up(name: Text)
 
 // `count` is how many frames the film has once this entry is made. For a frame that's its number,
-// and for a rewind it's the number of the last good frame. A late entry was kept on a phone that had
-// no signal, and is dated when it was tapped.
+// and for a rewind it's the number of the last good frame. A late entry was kept on a phone that
+// had no signal, and is dated when it was tapped.
 pub data Entry { kind: Kind, count: Size, author: Author, at: Moment, is_late: Bool = false }
 
 // Whether this entry may come next, when the film has `count` frames.

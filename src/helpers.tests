@@ -4,7 +4,7 @@ import server/scenarios { TestClient, wait }
 import ../share/press { Button, KeptPress, Press }
 import ./account { UserName, signed_in }
 import ./frame_log { Tap }
-import ./log_lines
+import ./log_lines { Line }
 import ./people { crew_member }
 import ./plan { Plan }
 import ./sample
@@ -42,9 +42,10 @@ pub fn Beach.rewind_to(self, last_good: Int, rewinds_seen: Int = 0) -> ExportCal
 }
 
 // The oldest line comes first.
+pub fn Beach.lines(self) -> List<Line> { @director.send(Server.log_lines.all(@id)).reversed() }
+
 pub fn Beach.log(self) -> List<Text> {
-  lines = @director.send(Server.log_lines.all(@id))
-  lines.reversed().map(line => "{line.status.name} {line.number} {line.author}")
+  @lines().map(line => "{line.status.name} {line.number} {line.author}")
 }
 
 // Ann logs the first frames of the shot, a minute apart. A scene's clock starts at 9:00.

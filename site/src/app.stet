@@ -10,11 +10,14 @@ import ./log_screen
 import ./people_screen
 import ./plan_screens
 import ./reset_screens
+import ./server_clock { BrowserClock, PhoneClock }
 import ./shot_screen
 import ./shots_screen
 import ./sign_in { SignInForm }
 
 const config = site.Config {}
+
+with PhoneClock = BrowserClock {}
 
 // This takes a screen's place if there's no such address, or if a query that the screen awaits is
 // refused.

@@ -5,9 +5,9 @@ import router
 import widgets/dialog
 import ../../src/board { Board }
 import ../../src/plan { FrameTarget }
-import ../../src/shooting
 import ../../src/shots
 import ./frame_button { Aim, FrameButton }
+import ./outbox
 import ./stay_awake { StayAwakeSwitch }
 import ./summary { frames_to_cut }
 import ./words
@@ -17,7 +17,10 @@ pub view Controls(board: Board, edit settled: Aim?, on.rewind: Int) {
 
   <FrameButton board={board} settled={edit @settled}/>
   <div class="tools">
-    <button disabled={not board.is_rolling} on.click={await Server.shooting.call_break(board.id)}>
+    <button
+      disabled={not board.is_rolling}
+      on.click={await outbox.press(:pause, board.id, board.next)}
+    >
       <Icon name={icons.coffee}/>"Call a break"
     </button>
     if board.may_direct {

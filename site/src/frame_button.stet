@@ -1,9 +1,9 @@
 // The one huge button.
 import tab
-import widgets/toasts
 import ../../src/board { Board, JustLogged }
 import ../../src/frame_log { Tap }
-import ../../src/shooting
+import ../../src/log_lines { Line }
+import ./outbox
 
 // A finger may already be on its way when the screen hears of someone else's frame, rewind or
 // change of shot, however late that news is. So the button stays behind for this long, and the
@@ -16,7 +16,8 @@ pub data Aim { shot_id: Text, tap: Tap }
 // `settled` is the aim that the person has had time to see. The screen keeps it, since the button
 // starts over with each shot.
 pub view FrameButton(board: Board, edit settled: Aim?) {
-  claim never uses Clock.now  // A phone's clock may be wrong.
+  // A phone's clock may be wrong, so it only times a tap that has to be kept.
+  claim never uses Clock.now except [outbox.press]
 
   live same_photo = five_seconds(board)
   live just_logged = @same_photo.frame
@@ -24,11 +25,12 @@ pub view FrameButton(board: Board, edit settled: Aim?) {
 
   live next = Aim { shot_id: board.id, tap: board.next }
   live before = @settled else @next
-  live latest = board.lines.first_where(line => line.status is not :pause)
+  live latest = latest_line(board)
   live is_new_shot = @before.shot_id != board.id
   live is_rewound = @before.tap.rewinds_seen != board.next.rewinds_seen
   live is_news = @is_rewound or (@before != @next and not @waking.is_old_news)
   live is_behind = @is_new_shot or (@is_news and @latest?.is_mine == false)
+  live taps_waiting = outbox.waiting.count(item => item.press.button is :frame)
   live is_held = @just_logged is not none or @is_behind
   live aim = match @just_logged {
     some(frame) => Aim { shot_id: board.id, tap: frame.tap }
@@ -43,7 +45,11 @@ pub view FrameButton(board: Board, edit settled: Aim?) {
     @settled = @next
   }
 
-  <button class="plain shutter" class.held={@is_held} on.click={await log_frame(@aim)}>
+  <button
+    class="plain shutter"
+    class.held={@is_held}
+    on.click={await outbox.press(:frame, @aim.shot_id, @aim.tap)}
+  >
     <span class="verb">
       if @is_held { "Frame " } else { "Log frame " }
     </span>
@@ -59,11 +65,21 @@ pub view FrameButton(board: Board, edit settled: Aim?) {
         some(line) if line.status is :rewind => " Rewound. Match the set to frame {line.number}."
         _ if @is_behind and @is_rewound => " The director has rewound the shot"
         some(line) if @is_behind => " {line.author} has logged frame {line.number}"
-        some(_) if not board.is_rolling => " On a break until this frame"
+        _ if board.forecast.made > 0 and not board.is_rolling => " On a break until this frame"
+        _ if @taps_waiting > 0 => {}
         else => " Tap once it's taken"
       }
     </span>
+    if @taps_waiting > 0 {
+      <span class="hint">" {@taps_waiting.with_noun("tap is", "taps are")} waiting"</span>
+    }
   </button>
+}
+
+// The newest frame or rewind, unless this phone has kept a frame since.
+fn latest_line(board: Board) -> Line? {
+  line = try board.lines.first_where(it => it.status is not :pause)
+  if line.number == board.forecast.made { line } else { none }
 }
 
 // Someone else's frame, until its five seconds are over. The next board may be slower to say so.
@@ -98,13 +114,5 @@ helper catching_up(board: Board) {
         none
       }
     }
-  }
-}
-
-fn log_frame(aim: Aim) {
-  await Server.shooting.log_frame(aim.shot_id, aim.tap) catch error {
-    // A lost connection keeps the page's own notice, which stays until it's dealt with.
-    if error.kind is not :invalid { fail error }
-    toasts.show(error.message, kind: :warning, duration: 8s)
   }
 }

@@ -158,18 +158,18 @@ test "a frame is logged once, whatever the network does" {
   })
 }
 
-test "with no signal the page says so, and the frame can be logged when it's back" {
+test "with no signal a tap is kept, and it's logged when the signal is back" {
   play(() => {
     shoot = beach()
     tab = shoot.ann.open_tab("/")
     tab.set_network(:offline)
     tap_button(tab)
     wait(1m)
-    expect tab.has_text(css("body"), "The server can't be reached") and shoot.log().is_empty()
+    expect button_text(tab) == "Log frame 2 1 tap is waiting" and shoot.log().is_empty()
     tab.set_network(:ok)
     wait(5s)
     tap_button(tab)
-    expect log_texts(tab) == ["Frame 1 Ann"]
+    expect shoot.log() == ["kept 1 Ann", "kept 2 Ann"]
   })
 }
 

@@ -3,6 +3,7 @@ import icons { Icon }
 import ../../src/account
 import ../../src/board { Board }
 import ../../src/sample
+import ./carrying_on { carrying_on }
 import ./controls { Controls, OffSet }
 import ./day_chart { DayChart }
 import ./frame_button { Aim }
@@ -18,7 +19,7 @@ view OnSetScreen() at "/" in Shell {
   var settled: Aim? = none
 
   if @on_set is some(board) {
-    <ShotBoard board={board} settled={edit @settled} key={board.id}/>
+    <ShotBoard heard={board} settled={edit @settled} key={board.id}/>
   } else {
     <EmptySet is_director={@is_director}/>
   }
@@ -28,11 +29,16 @@ view ShotScreen(id: Text) at "/shots/{id}" in Shell {
   live found = await Server.board.show(id)
   var settled: Aim? = none
 
-  if @found is some(board) { <ShotBoard board={board} settled={edit @settled}/> }
+  if @found is some(board) {
+    <ShotBoard heard={board} settled={edit @settled} key={board.id}/>
+  }
 }
 
-view ShotBoard(board: Board, edit settled: Aim?) {
+view ShotBoard(heard: Board, edit settled: Aim?) {
   var rewinding_to: Int? = none
+  live ahead = carrying_on(heard)
+
+  board = @ahead.board
 
   <title>{board.plan.title}</title>
   <main class="board">

@@ -1,0 +1,82 @@
+// The board as it will be once this phone's kept presses have arrived.
+import tab
+import ../../share/outlook
+import ../../share/press { KeptPress }
+import ../../src/board { Board }
+import ../../src/forecast { Forecast }
+import ../../src/progress { Point }
+import ./outbox
+import ./server_clock
+import ./server_clock { PhoneClock }
+
+// The server sends a new board every ten seconds, since that has the time.
+const longest_silence = 15s
+
+pub helper carrying_on(heard: Board) {
+  var phone_time = PhoneClock.now()
+  var rough_offset = heard.now - @phone_time  // until the server has been asked
+  live offset = server_clock.offset else @rough_offset
+
+  pub live is_out_of_touch = not outbox.waiting.is_empty()
+
+  pub live waiting =
+    outbox.waiting.filter(item => item.press.shot_id == heard.id).map(item => item.as_kept(@offset))
+
+  pub live board = if @is_out_of_touch {
+    foresee(heard, @waiting, @phone_time + @offset)
+  } else {
+    heard
+  }
+
+  task keep_time {
+    run while @is_out_of_touch
+    restart on outbox.waiting, tab.visible
+
+    loop {
+      @phone_time = PhoneClock.now()
+      await sleep(1s)
+    }
+  }
+
+  // This asks again if the two clocks have come apart, as when the phone's is changed.
+  task set_clock {
+    restart on heard.now
+
+    age = PhoneClock.now() + @offset - heard.now
+    if server_clock.offset is none or age < -1s or age > longest_silence {
+      _ = await server_clock.measure() catch _ { return }
+    }
+  }
+}
+
+// The lines stay as they were heard. `time` is the phone's idea of the server's.
+fn foresee(heard: Board, waiting: [KeptPress], time: Moment) -> Board {
+  var board = copy heard
+  now = max(max(time, heard.now), heard.standing.newest_frame else time)
+  var finished_at = if heard.forecast.outlook is :finished(at) { some(at) } else { none }
+  for kept in waiting {
+    if not heard.is_on_set { break }
+    at = board.standing.add(kept, now) else continue
+    if finished_at is none and board.standing.made == heard.plan.target { finished_at = at }
+    board.progress.push(Point { at, count: board.standing.made })
+  }
+
+  (made, pace) = (board.standing.made, board.standing.timings.pace())
+  rolling_since = if heard.is_on_set { board.standing.rolling_since() } else { none }
+  needed = max(heard.plan.target - made, 0)
+  board.now = now.round_down(10s)
+  board.next.number = made + 1
+  board.is_rolling = rolling_since is not none
+  board.forecast = Forecast {
+    made,
+    needed,
+    pace,
+    outlook: if needed == 0 {
+      :finished(finished_at else now)
+    } else {
+      outlook.of(needed, pace, rolling_since else now, heard.plan.cutoff, now)
+    },
+  }
+
+  board
+}

@@ -1,0 +1,174 @@
+// Taps and breaks stay on the phone from the moment that they're pressed until they've been
+// answered. Every tab sends them, which is safe, since the server keeps a receipt for each.
+import calls
+import json { Json }
+import notices
+import page
+import storage
+import tab
+import widgets/toasts
+import ../../share/press { Batch, Button, Fate, KeptPress, Press, PressId, batch_size }
+import ../../src/frame_log { Tap }
+import ../../src/presses
+import ./server_clock
+import ./server_clock { PhoneClock }
+
+// A press that has no answer by then is kept.
+const patience = 2s
+
+const double_press_time = 500ms
+
+// A press is `trying` while it may still go through as an ordinary one.
+pub type Stage = trying | waiting | answered(Fate)
+
+// `pressed_at` is by the phone's clock. That may be changed, so it doesn't decide the order.
+pub data Stored { press: Press, order: Size, pressed_at: Moment, stage: Stage }
+
+pub Stage is Json
+pub Stored is Json { is_saved = true }
+
+pub fn Stored.as_kept(self, offset: Duration) -> KeptPress {
+  KeptPress { press: @press, at: @pressed_at + offset }
+}
+
+// ## Storage
+
+// Each press has its own key, so two tabs can't overwrite each other's. The area `:unsent` is the
+// account's own, and outlasts a sign-out.
+const prefix = "press/"
+
+var unstored = Map<Text, Stored>()  // those that the browser had no room for
+var all: List<Stored> = read_storage()
+live other_tabs = storage.watch(prefix, on.outside_change: read_again())
+
+pub live waiting = @all.filter(item => item.stage is :waiting)
+
+fn read_storage() -> List<Stored> {
+  Storage.keys(:unsent)
+    .filter(key => key.starts_with(prefix))
+    .filter_map(key => json.try_decode<Stored>(try Storage.get(:unsent, key)))
+    .sorted_by(item => item.order)
+}
+
+fn read_again() {
+  stored = read_storage().filter(item => not @unstored.has(item.press.id))
+  @all = (stored + @unstored.values()).sorted_by(item => item.order)
+}
+
+fn store(item: Stored) {
+  if Storage.set(:unsent, "{prefix}{item.press.id}", json.encode(item)) {
+    _ = @unstored.swap_remove(item.press.id)
+  } else {
+    @unstored[item.press.id] = item
+  }
+}
+
+fn forget(ids: [PressId]) {
+  for id in ids {
+    _ = Storage.set(:unsent, "{prefix}{id}", none)
+    _ = @unstored.swap_remove(id)
+  }
+
+  read_again()
+}
+
+// A tab that was frozen hasn't heard of the others' changes.
+task read_on_waking {
+  run while tab.visible
+
+  read_again()
+}
+
+// ## Pressing
+
+// Returns once the press has been answered or kept. Its button takes no other until then.
+pub fn press(button: Button, shot_id: Str, tap: Tap) {
+  read_again()
+  id = PressId.of(page.uuid()) else panic("a UUID has 36 characters")
+  pressed = Press { id, shot_id, button, number: tap.number, rewinds_seen: tap.rewinds_seen }
+
+  // A browser may call itself offline though it can reach the server, so that isn't enough.
+  is_kept = not @waiting.is_empty() or (not tab.online and @is_cut_off)
+  store(Stored {
+    press: pressed,
+    order: (@all.last()?.order else 0) + 1,
+    pressed_at: PhoneClock.now(),
+    stage: if is_kept { :waiting } else { :trying },
+  })
+
+  read_again()
+  began = Clock.monotonic()
+  if not is_kept { try_now(pressed) }
+  await until not is_trying(id)
+  if @all.any(item => item.press.id == id) {
+    await sleep(max(double_press_time - (Clock.monotonic() - began), 0s))
+  }
+}
+
+// Whether the page has found that its queries get no answer.
+pub live is_cut_off = notices.all.any(notice => notice.kind is :out_of_date)
+
+fn is_trying(id: PressId) -> Bool {
+  @all.any(item => item.press.id == id and item.stage is :trying)
+}
+
+action try_now(pressed: Press) {
+  queue if running
+
+  if not is_trying(pressed.id) { return }
+  await calls.with_timeout(patience, () => await Server.presses.send(pressed)) catch error {
+    // Once a press has been kept, it's what becomes of it as a kept one that counts.
+    if not is_trying(pressed.id) { return }
+    if error.kind is not :invalid | :forbidden | :not_found { return keep() }
+    forget([pressed.id])
+    if error.kind is not :invalid { fail error }
+    return toasts.show(error.message, kind: :warning, duration: 8s)
+  }
+
+  forget([pressed.id])
+}
+
+// Any press behind one that's kept is kept too, so that they stay in order.
+fn keep() {
+  read_again()
+  for item in @all {
+    if item.stage is :trying { store(Stored { ..item, stage: :waiting }) }
+  }
+
+  read_again()
+}
+
+live first_trying = @all.first_where(item => item.stage is :trying)?.press.id
+
+// A try may be stuck behind another call, or its tab may have been closed.
+task run_out_of_patience {
+  restart on @first_trying
+
+  if @first_trying is none { return }
+  await sleep(patience)
+  keep()
+}
+
+// ## Sending what was kept
+
+task send_waiting {
+  loop {
+    await until not @waiting.is_empty() and not Server.session_ended
+    await send_batch() catch _ { await sleep(1s) }
+  }
+}
+
+fn send_batch() {
+  offset = await server_clock.measure()
+  batch = Batch.of(@waiting[..min(@waiting.size, batch_size)].map(item => item.as_kept(offset)))
+    else panic("that's no more than a batch")
+  if batch.is_empty() { return }
+  fates = await calls.with_timeout(30s, () => await Server.presses.send_kept(batch))
+  read_again()
+  for at, fate in fates {
+    item = @waiting.first_where(it => it.press == batch.get(at)?.press) else continue
+    store(Stored { ..item, stage: :answered(fate) })
+  }
+
+  read_again()
+}

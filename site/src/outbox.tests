@@ -1,0 +1,174 @@
+import test_tabs { BrowserTab, becomes_true, css, wait }
+import server/scenarios
+import /src/helpers { Beach, beach, heron }
+import /src/main { play }
+import ./frame_button { button_text, tap_button }
+
+with scenarios, test_tabs
+
+// Ann has logged frames 1 to 5 a minute apart, from 9:00, and has her screen open.
+pub data Outage { shoot: Beach, ann: BrowserTab, nine: Moment }
+
+pub fn five_frames() -> Outage {
+  shoot = beach(heron(light: 30m))
+  nine = Clock.now()
+  shoot.take_frames(5)
+  Outage { ann: shoot.ann.open_tab("/"), shoot, nine }
+}
+
+// Waits until this long after 9:00.
+pub fn Outage.at(self, time: Duration) { wait(max(@nine + time - Clock.now(), 0s)) }
+
+pub fn Outage.tap_at(self, time: Duration) {
+  @at(time)
+  tap_button(@ann)
+}
+
+// Her signal goes at 9:04:10.
+pub fn signal_lost() -> Outage {
+  day = five_frames()
+  day.at(4m + 10s)
+  day.ann.set_network(:offline)
+  day
+}
+
+pub fn ann_keeps_three() -> Outage {
+  day = signal_lost()
+  for time in [5m, 6m, 7m] { day.tap_at(time) }
+  day
+}
+
+pub fn Outage.signal_returns(self, time: Duration) {
+  @at(time)
+  @ann.set_network(:ok)
+  wait(3s)
+}
+
+// The log after frame 5, with each time to the nearest second.
+pub fn Outage.news(self) -> List<Text> {
+  lines = @shoot.lines()
+  lines[5..].map(line => {
+    seconds = (line.at - @nine + 500ms) / 1s
+    time = "9:{(seconds / 60).zero_pad(2)}:{(seconds % 60).zero_pad(2)}"
+    took = line.took.map(it => Text(" {(it + 500ms) / 1s}s")) else ""
+    "{line.status.name} {line.number} {line.author} {time}{took}{if line.is_late { " late" } else { "" }}"
+  })
+}
+
+pub const anns_three: List<Text> = [
+  "kept 6 Ann 9:05:00 60s late",
+  "kept 7 Ann 9:06:00 60s late",
+  "kept 8 Ann 9:07:00 60s late",
+]
+
+test "kept taps are sent by themselves, and become frames at the times that they were tapped" {
+  set_time_limit(3m)
+  play(() => {
+    day = ann_keeps_three()
+    expect button_text(day.ann) == "Log frame 9 3 taps are waiting" and day.news().is_empty()
+    day.signal_returns(8m)
+    expect day.news() == anns_three
+    expect button_text(day.ann) == "Log frame 9 Tap once it's taken"
+    day.tap_at(9m)
+    expect day.news()[3..] == ["kept 9 Ann 9:09:00 120s"]
+  })
+}
+
+test "a tap that has no answer is kept after two seconds" {
+  set_time_limit(3m)
+  play(() => {
+    day = five_frames()
+    day.ann.set_network(:late_request(1m))
+    day.tap_at(5m)
+    day.at(5m + 1900ms)
+    expect button_text(day.ann) == "Log frame 6 Tap once it's taken" and day.news().is_empty()
+    wait(200ms)
+    expect day.news() == anns_three[..1]
+    day.tap_at(5m + 30s)
+    wait(1m)
+    expect day.news() == [copy anns_three[0], "kept 7 Ann 9:05:30 30s"]
+  })
+}
+
+test "with no signal a double press is one tap, but taps a second apart are two" {
+  set_time_limit(3m)
+  play(() => {
+    day = signal_lost()
+    wait(each(0s, 1m))
+    day.ann.double_click(css(".shutter"))
+    wait(2s)
+    expect button_text(day.ann) == "Log frame 7 1 tap is waiting"
+    tap_button(day.ann)
+    wait(400ms)
+    tap_button(day.ann)
+    wait(600ms)
+    tap_button(day.ann)
+    expect button_text(day.ann) == "Log frame 9 3 taps are waiting"
+  })
+}
+
+test "a kept press while the button shows someone else's frame is for that frame" {
+  set_time_limit(3m)
+  play(() => {
+    day = five_frames()
+    day.at(5m)
+    day.shoot.bo.send(day.shoot.tap(6))
+    wait(1s)
+    day.ann.set_network(:offline)
+    tap_button(day.ann)
+    wait(10s)
+    expect button_text(day.ann) == "Log frame 7 1 tap is waiting"
+    day.tap_at(6m)
+    expect button_text(day.ann) == "Log frame 8 2 taps are waiting"
+    day.signal_returns(7m)
+    expect day.news() == ["kept 6 Bo 9:05:00 60s", "kept 7 Ann 9:06:00 60s late"]
+  })
+}
+
+test "a kept tap is never earlier than the frame before it" {
+  set_time_limit(3m)
+  play(() => {
+    day = ann_keeps_three()
+    day.at(7m + 30s)
+    day.shoot.bo.send(day.shoot.tap(6))
+    day.signal_returns(8m)
+    expect day.news()
+      == ["kept 6 Bo 9:07:30 210s", "kept 7 Ann 9:07:30 0s late", "kept 8 Ann 9:07:30 0s late"]
+  })
+}
+
+test "a break goes on through taps from before it, whoever called it" {
+  set_time_limit(3m)
+  play(() => {
+    day = ann_keeps_three()
+    day.at(7m + 30s)
+    is_anns = each(false, true)
+    if is_anns { day.ann.click("Call a break") } else { day.shoot.call_break() }
+    expect day.ann.is_disabled("Call a break") == is_anns
+    day.signal_returns(15m)
+    pause = if is_anns { "pause 8 Ann 9:07:30 late" } else { "pause 8 Director 9:07:30" }
+    expect day.news() == anns_three + [Text(pause)]
+    expect button_text(day.ann) == "Log frame 9 On a break until this frame"
+    expect day.ann.has_text(css(".verdict"), "Starting now, at 60 s a frame")
+    day.tap_at(17m)
+    expect day.news()[4..] == ["kept 9 Ann 9:17:00"]
+  })
+}
+
+data WrongClock { by: Duration }
+
+WrongClock is PhoneClock {
+  fn now(self) -> Moment { Clock.now() + @by }
+}
+
+test "a phone whose clock is wrong gives the same times"
+    with PhoneClock = WrongClock { by: each(-10m, 10m) } {
+  set_time_limit(3m)
+  play(() => {
+    day = ann_keeps_three()
+    key = day.ann.stored_keys(:unsent).first_where(it => it.starts_with("press/")) else never
+    expect day.ann.stored(:unsent, key)?.contains("T09:0") == false
+    day.signal_returns(8m)
+    expect day.news() == anns_three
+  })
+}
