@@ -7,23 +7,20 @@ import ../../src/forecast { Forecast }
 import ../../src/progress { Point }
 import ./outbox
 import ./server_clock
-import ./server_clock { PhoneClock }
 
 // The server sends a new board every ten seconds, since that has the time.
 const longest_silence = 15s
 
 pub helper carrying_on(heard: Board) {
-  var phone_time = PhoneClock.now()
-  var rough_offset = heard.now - @phone_time  // until the server has been asked
-  live offset = server_clock.offset else @rough_offset
+  var now = heard.now
 
   pub live is_out_of_touch = not outbox.waiting.is_empty()
 
   pub live waiting =
-    outbox.waiting.filter(item => item.press.shot_id == heard.id).map(item => item.as_kept(@offset))
+    outbox.waiting.filter(item => item.press.shot_id == heard.id).map(item => item.as_kept(server_clock.offset))
 
   pub live board = if @is_out_of_touch {
-    foresee(heard, @waiting, @phone_time + @offset)
+    foresee(heard, @waiting, @now)
   } else {
     heard
   }
@@ -33,19 +30,15 @@ pub helper carrying_on(heard: Board) {
     restart on outbox.waiting, tab.visible
 
     loop {
-      @phone_time = PhoneClock.now()
+      @now = server_clock.now()
       await sleep(1s)
     }
   }
 
-  // This asks again if the two clocks have come apart, as when the phone's is changed.
   task set_clock {
     restart on heard.now
 
-    age = PhoneClock.now() + @offset - heard.now
-    if server_clock.offset is none or age < -1s or age > longest_silence {
-      _ = await server_clock.measure() catch _ { return }
-    }
+    await server_clock.check_against(heard.now, longest_silence)
   }
 }
 

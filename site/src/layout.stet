@@ -5,6 +5,7 @@ import router
 import widgets/dialog
 import widgets/toasts
 import ../../src/account
+import ./outbox
 import ./sign_in { SignInAgain }
 
 // Goes around every screen, including the sign-in form.
@@ -54,6 +55,7 @@ pub view Shell(children: view()) in Layout {
     children()
     <dialog.ConfirmDialog/>
     <toasts.ToastList/>
+    <outbox.Reports/>
   </div>
 }
 

@@ -10,6 +10,8 @@ import widgets/toasts
 import ../../share/press { Batch, Button, Fate, KeptPress, Press, PressId, batch_size }
 import ../../src/frame_log { Tap }
 import ../../src/presses
+import ./report
+import ./report { Outcome }
 import ./server_clock
 import ./server_clock { PhoneClock }
 
@@ -18,8 +20,9 @@ const patience = 2s
 
 const double_press_time = 500ms
 
-// A press is `trying` while it may still go through as an ordinary one.
-pub type Stage = trying | waiting | answered(Fate)
+// A press is `trying` while it may still go through as an ordinary one. It's `reported` while
+// it's in the notice that has to be dismissed.
+pub type Stage = trying | waiting | answered(Fate) | reported(Fate)
 
 // `pressed_at` is by the phone's clock. That may be changed, so it doesn't decide the order.
 pub data Stored { press: Press, order: Size, pressed_at: Moment, stage: Stage }
@@ -159,9 +162,10 @@ task send_waiting {
 }
 
 fn send_batch() {
-  offset = await server_clock.measure()
-  batch = Batch.of(@waiting[..min(@waiting.size, batch_size)].map(item => item.as_kept(offset)))
-    else panic("that's no more than a batch")
+  await server_clock.measure()
+  batch = Batch.of(
+    @waiting[..min(@waiting.size, batch_size)].map(item => item.as_kept(server_clock.offset))
+  ) else panic("that's no more than a batch")
   if batch.is_empty() { return }
   fates = await calls.with_timeout(30s, () => await Server.presses.send_kept(batch))
   read_again()
@@ -171,4 +175,56 @@ fn send_batch() {
   }
 
   read_again()
+}
+
+// ## Telling whoever pressed
+
+live doubt = notices.all.first_where(it => it.kind is :unsaved_work and it.quote.is_empty())
+
+// If the last page was closed during a call, this one opens by saying that a change may be lost.
+// A press isn't, and whoever checked and tapped again would log its photo twice.
+task drop_doubt {
+  if not @all.any(item => item.stage is :trying | :waiting) { return }
+  _ = await race(() => { await until @doubt is not none }, () => await sleep(1s))
+  if @doubt is some(notice) { notice.choose(:dismiss) }
+}
+
+// Draw this beside the toasts.
+pub view Reports() {
+  live answered = @all.filter_map(item => if item.stage is :answered(fate) {
+    Outcome { press: item.press, fate }
+  } else {
+    none
+  })
+
+  live reported = @all.filter_map(item => if item.stage is :reported(fate) {
+    Outcome { press: item.press, fate }
+  } else {
+    none
+  })
+
+  // There's one notice for all that was waiting, however many calls it took.
+  task report_answers {
+    run while tab.visible and @waiting.is_empty() and not @answered.is_empty()
+
+    if @answered.all(it => it.fate is :logged) {
+      toasts.show(report.of(@answered), kind: :success)
+      return forget(@answered.map(it => it.press.id))
+    }
+
+    for item in @all {
+      if item.stage is :answered(fate) { store(Stored { ..item, stage: :reported(fate) }) }
+    }
+
+    read_again()
+  }
+
+  task show_until_dismissed {
+    restart on @reported
+
+    shown = @reported
+    if shown.is_empty() { return }
+    _ = await toasts.show_with_button(report.of(shown), "OK", kind: :warning, duration: 0s)
+    forget(shown.map(it => it.press.id))
+  }
 }

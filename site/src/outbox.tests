@@ -1,5 +1,6 @@
-import test_tabs { BrowserTab, becomes_true, css, wait }
+import test_tabs { BrowserTab, becomes_true, css, open_blank_tab, wait }
 import server/scenarios
+import /src/account { sign_in_by_form }
 import /src/helpers { Beach, beach, heron }
 import /src/main { play }
 import ./frame_button { button_text, tap_button }
@@ -55,6 +56,13 @@ pub fn Outage.news(self) -> List<Text> {
   })
 }
 
+// The toasts, and the page's own notices.
+pub fn told(tab: BrowserTab) -> List<Text> {
+  tab.texts(css(".toast, [role=alert], [role=status]"))
+    .map(text => Text(text.replace(" OK ×", "").replace(" ×", "")))
+    .filter(text => not text.is_empty())
+}
+
 pub const anns_three: List<Text> = [
   "kept 6 Ann 9:05:00 60s late",
   "kept 7 Ann 9:06:00 60s late",
@@ -67,7 +75,9 @@ test "kept taps are sent by themselves, and become frames at the times that they
     day = ann_keeps_three()
     expect button_text(day.ann) == "Log frame 9 3 taps are waiting" and day.news().is_empty()
     day.signal_returns(8m)
-    expect day.news() == anns_three
+    expect day.news() == anns_three and told(day.ann) == ["3 taps were logged."]
+    wait(5s)
+    expect told(day.ann).is_empty()
     expect button_text(day.ann) == "Log frame 9 Tap once it's taken"
     day.tap_at(9m)
     expect day.news()[3..] == ["kept 9 Ann 9:09:00 120s"]
@@ -170,5 +180,133 @@ test "a phone whose clock is wrong gives the same times"
     expect day.ann.stored(:unsent, key)?.contains("T09:0") == false
     day.signal_returns(8m)
     expect day.news() == anns_three
+  })
+}
+
+// ## Being told
+
+test "whoever got there first is named, in a notice that stays until it's dismissed" {
+  set_time_limit(3m)
+  play(() => {
+    day = signal_lost()
+    for minute in 5..=7 {
+      day.tap_at(1m * minute)
+      wait(2s)
+      if minute < 7 { day.shoot.bo.send(day.shoot.tap(minute + 1)) }
+    }
+
+    day.signal_returns(8m)
+    expect day.news()
+      == ["kept 6 Bo 9:05:02 62s", "kept 7 Bo 9:06:02 60s", "kept 8 Ann 9:07:00 58s late"]
+    notice = "1 tap was logged. 2 taps (frames 6 and 7) weren't logged, because Bo got there first."
+    wait(1m)
+    expect told(day.ann) == [notice]
+
+    day.ann.reload()
+    second_tab = day.shoot.ann.open_tab("/account")
+    expect told(day.ann) == [notice] and told(second_tab) == [notice]
+    day.ann.click(each("OK", "Dismiss"))
+    day.ann.reload()
+    expect told(day.ann).is_empty() and told(second_tab).is_empty()
+  })
+}
+
+test "taps that missed a rewind aren't logged, and the button goes on from the rewind" {
+  set_time_limit(3m)
+  play(() => {
+    day = ann_keeps_three()
+    day.at(7m + 30s)
+    day.shoot.director.send(day.shoot.rewind_to(3))
+    day.signal_returns(8m)
+    expect day.news() == ["rewind 3 Director 9:07:30"]
+    expect told(day.ann)
+      == ["3 taps (frames 6 to 8) weren't logged, because the director rewound the shot."]
+    expect button_text(day.ann) == "Log frame 4 Rewound. Match the set to frame 3."
+  })
+}
+
+test "taps for a shot that has left the set are logged in neither shot" {
+  set_time_limit(3m)
+  play(() => {
+    day = ann_keeps_three()
+    day.at(7m + 30s)
+    next = day.shoot.next_shot()
+    day.signal_returns(8m)
+    expect day.news().is_empty() and next.log().is_empty()
+    expect told(day.ann)
+      == ["3 taps (frames 6 to 8) weren't logged, because the shot is no longer on set."]
+    expect button_text(day.ann) == "Log frame 1 Tap once it's taken"
+  })
+}
+
+test "a tap that's over 24 hours old isn't logged" {
+  set_time_limit(3m)
+  play(() => {
+    day = signal_lost()
+    day.tap_at(4m + 20s)
+    day.ann.visit("/")  // With no signal, there's no page.
+    wait(24h + 1m)
+    day.ann.set_network(:ok)
+    day.ann.visit("/")
+    wait(3s)
+    expect day.news().is_empty()
+    expect told(day.ann) == ["1 tap (frame 6) wasn't logged, because over 24 hours had passed."]
+  })
+}
+
+test "a tap whose reply was lost counts as logged, and two tabs log each kept one once" {
+  set_time_limit(3m)
+  play(() => {
+    day = five_frames()
+    day.at(5m)
+    day.ann.set_network(:lost_reply(1))
+    tap_button(day.ann)
+    day.ann.set_network(:offline)
+    for time in [6m, 7m] { day.tap_at(time) }
+    expect button_text(day.ann) == "Log frame 9 3 taps are waiting"
+    elsewhere = open_blank_tab(browser: "Ann")
+    day.ann.close()
+    day.at(10m)
+    elsewhere.set_network(:ok)
+    tabs = [day.shoot.ann.open_tab("/"), day.shoot.ann.open_tab("/")]
+    wait(1s)
+    expect day.news() == [Text("kept 6 Ann 9:05:00 60s")] + anns_three[1..]
+    expect told(tabs[0]) + told(tabs[1]) == ["3 taps were logged."]
+  })
+}
+
+test "a tap isn't lost or doubted if the page is reloaded before its answer" {
+  set_time_limit(3m)
+  play(() => {
+    day = five_frames()
+    day.ann.set_network(each(:late_request(1m), :late_reply(1m)))
+    day.tap_at(5m)
+    day.ann.reload()
+    wait(3s)
+    expect told(day.ann) == ["1 tap was logged."]
+    wait(1m)
+    expect day.news().size == 1 and day.news()[0].starts_with("kept 6 Ann 9:05:00")
+  })
+}
+
+test "kept taps wait for the account that tapped them" {
+  set_time_limit(3m)
+  play(() => {
+    day = ann_keeps_three()
+    phone = day.ann
+    phone.click("Your account")
+    phone.click("Sign out")
+    day.signal_returns(8m)
+    phone.visit("/")
+    sign_in_by_form(phone, "bo", "a-password")
+    wait(5s)
+    expect button_text(phone) == "Log frame 6 Tap once it's taken"
+    expect day.news().is_empty() and told(phone).is_empty()
+
+    phone.click("Your account")
+    phone.click("Sign out")
+    sign_in_by_form(phone, "ann", "a-password")
+    wait(1s)
+    expect day.news() == anns_three and told(phone) == ["3 taps were logged."]
   })
 }

@@ -12,16 +12,25 @@ pub BrowserClock is PhoneClock {
   fn now(self) -> Moment { Clock.now() }
 }
 
-// What to add to the phone's time. It's none until the server has been asked.
-pub var offset: Duration? = none
+pub var offset = 0s  // what to add to the phone's time
+var is_measured = false
+
+pub fn now() -> Moment { PhoneClock.now() + @offset }
 
 // The server read its clock between the question and the answer. On a weak signal that's a long
-// time, so an earlier offset is kept if it fits.
-pub fn measure() -> Duration {
+// time, so the offset moves no further than it has to.
+pub fn measure() {
   asked = PhoneClock.now()
   time = await Server.presses.server_time()
-  least = time - PhoneClock.now()
-  measured = max(least, min(@offset else least, time - asked))
-  @offset = measured
-  measured
+  @offset = max(time - PhoneClock.now(), min(@offset, time - asked))
+  @is_measured = true
+}
+
+// `time` has just come from the server, and may be up to `slack` old. This asks for the exact time
+// at first, and again if the clocks have come apart, as when the phone's is changed.
+pub fn check_against(time: Moment, slack: Duration) {
+  agrees = -1s <= now() - time <= slack
+  if agrees and @is_measured { return }
+  if not agrees and not @is_measured { @offset = time - PhoneClock.now() }
+  await measure() catch _ {}  // The next board tries again.
 }
