@@ -7,6 +7,7 @@ import ./frame_log { Tap }
 import ./log_lines { Line }
 import ./people { crew_member }
 import ./plan { Plan }
+import ./presses
 import ./sample
 import ./shooting
 import ./shots
@@ -36,6 +37,8 @@ pub fn Beach.press(self, button: Button, number: Int) -> Press {
 pub fn Beach.kept(self, button: Button, number: Int, ago: Duration) -> KeptPress {
   KeptPress { press: @press(button, number), at: Clock.now() - ago }
 }
+
+pub fn Beach.ann_sends(self, kept: KeptPress) { _ = @ann.send(Server.presses.send_kept([kept])) }
 
 pub fn Beach.rewind_to(self, last_good: Int, rewinds_seen: Int = 0) -> ExportCall<()> {
   Server.shooting.rewind(@id, last_good, rewinds_seen)

@@ -1,4 +1,5 @@
 hgroup { min-width: 0; overflow-wrap: anywhere }
+small { display: block; font-size: .875rem; font-style: italic; color: var(--foreground) }
 
 /* As cards, a log would be many screens long on a phone, so its columns are squeezed instead. */
 @media (max-width: 40rem) {

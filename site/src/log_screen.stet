@@ -18,6 +18,7 @@ data Row {
   at: Moment,
   took: Duration?,
   is_abandoned: Bool,
+  is_late: Bool,
 }
 
 Row is fields.Fields
@@ -55,7 +56,10 @@ view LogTable(lines: List<Line>) {
     view cell(row, field) {
       match field {
         "frame" if row.is_abandoned => <del>{@table.cell_text(row, field)}</del>
-        "at" => "{locale.moment_time(row.at, :medium)}"
+        "at" => {
+          "{locale.moment_time(row.at, :medium)}"
+          if row.is_late { " " <small>"sent late"</small> }
+        }
         "took" => "{row.took.map(words.frame_time) else "–"}"
         else => "{@table.cell_text(row, field)}"
       }
@@ -71,7 +75,7 @@ table label(status: Status) -> Str {
 }
 
 fn row_for(line: Line) -> Row {
-  Line { position, status, number, author, at, took, .. } = line
+  Line { position, status, number, author, at, took, is_late, .. } = line
   Row {
     position,
     frame: number,
@@ -80,6 +84,7 @@ fn row_for(line: Line) -> Row {
     at,
     took,
     is_abandoned: status is :abandoned,
+    is_late,
   }
 }
 

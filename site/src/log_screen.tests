@@ -38,3 +38,14 @@ test "the shot's screen has the last 20 lines, and the whole log has the rest" {
     expect tab.count(css("tbody tr")) == 22
   })
 }
+
+test "the whole log says which frames were sent late" {
+  play(() => {
+    shoot = beach()
+    shoot.take_frames(1)
+    wait(90s)
+    shoot.ann_sends(shoot.kept(:frame, 2, 30s))
+    expect shoot.bo.open_tab("/shots/{shoot.id}/log").texts(css("tbody tr"))
+      == ["2 In the film Ann 9:01:00 AM sent late 60 s", "1 In the film Ann 9:00:00 AM –"]
+  })
+}

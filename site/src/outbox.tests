@@ -3,7 +3,7 @@ import server/scenarios
 import /src/account { sign_in_by_form }
 import /src/helpers { Beach, beach, heron }
 import /src/main { play }
-import ./frame_button { button_text, tap_button }
+import ./frame_button { button_text, log_texts, tap_button }
 
 with scenarios, test_tabs
 
@@ -308,5 +308,35 @@ test "kept taps wait for the account that tapped them" {
     sign_in_by_form(phone, "ann", "a-password")
     wait(1s)
     expect day.news() == anns_three and told(phone) == ["3 taps were logged."]
+  })
+}
+
+// ## The log
+
+test "the log shows kept presses as waiting, and then every screen shows them as sent late" {
+  set_time_limit(3m)
+  play(() => {
+    day = ann_keeps_three()
+    day.at(7m + 30s)
+    day.ann.click("Call a break")
+    bo = day.shoot.bo.open_tab("/")
+    expect log_texts(day.ann)[..5] == [
+      "Your break waiting", "Frame 8 waiting", "Frame 7 waiting", "Frame 6 waiting", "Frame 5 Ann",
+    ]
+    times: List<Text> = ["9:07 AM", "9:07 AM", "9:06 AM", "9:05 AM", "9:04 AM"]
+    expect day.ann.texts(css(".log time"))[..5] == times and log_texts(bo).size == 5
+
+    day.signal_returns(8m)
+    for tab in [day.ann, bo] {
+      expect log_texts(tab)[..5] == [
+        "Ann called a break sent late",
+        "Frame 8 Ann sent late",
+        "Frame 7 Ann sent late",
+        "Frame 6 Ann sent late",
+        "Frame 5 Ann",
+      ]
+      expect tab.texts(css(".log time"))[..5] == times
+      expect tab.texts(css(".log .took")) == List.filled(7, Text("60 s"))
+    }
   })
 }

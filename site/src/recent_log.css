@@ -15,3 +15,5 @@ li button { flex: none; width: 2.5rem }
 .abandoned { background: #f1ede4 }
 .rewind { background: var(--pale-dusk); font-weight: 600 }
 .pause { background: var(--pale-sea); font-weight: 600 }
+.waiting { border-top-style: dashed; background: #fff }
+small { font-size: .875rem; font-style: italic; font-weight: 500; color: var(--foreground); white-space: nowrap }

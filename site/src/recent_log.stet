@@ -2,19 +2,21 @@
 import avatar { Avatar }
 import icons { Icon }
 import locale
+import ../../share/press { KeptPress }
 import ../../src/board { Board }
 import ../../src/log_lines { Line }
 import ./words
 
-pub view RecentLog(board: Board, on.rewind: Int) {
+pub view RecentLog(board: Board, waiting: [KeptPress], on.rewind: Int) {
   live may_rewind = board.may_direct and board.is_on_set
 
   <section aria-label="Log">
     <header><h2>"Log"</h2><a href="/shots/{board.id}/log">"Whole log"</a></header>
-    if board.lines.is_empty() {
+    if board.lines.is_empty() and waiting.is_empty() {
       <p class="empty">"No frames yet. Take the first one, and tap the button."</p>
     }
     <ol class="log" class.with-buttons={@may_rewind}>
+      for kept in waiting.reversed() key kept.press.id { <WaitingLine kept={kept}/> }
       for line in board.lines {
         <li class={line.status.name}>
           match line.status {
@@ -27,7 +29,7 @@ pub view RecentLog(board: Board, on.rewind: Int) {
             }
             :pause => {
               <Icon name={icons.coffee}/>
-              <span class="what">"{line.author} called a break"</span>
+              <span class="what">"{line.author} called a break" <LateMark line={line}/></span>
             }
           }
           <time>{locale.moment_time(line.at)}</time>
@@ -55,6 +57,22 @@ view FrameLine(line: Line) {
     } else {
       <b>"Frame {line.number}"</b> " {line.author}"
     }
+    <LateMark line={line}/>
   </span>
   if line.took is some(took) { <span class="took">{words.frame_time(took)}</span> }
+}
+
+view LateMark(line: Line) {
+  if line.is_late { " " <small>"sent late"</small> }
+}
+
+view WaitingLine(kept: KeptPress) {
+  <li class="waiting">
+    <Icon name={icons.hourglass}/>
+    <span class="what">
+      if kept.press.button is :frame { <b>"Frame {kept.press.number}"</b> } else { "Your break" }
+      " " <small>"waiting"</small>
+    </span>
+    <time>{locale.moment_time(kept.at)}</time>
+  </li>
 }
