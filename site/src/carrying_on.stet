@@ -13,16 +13,24 @@ const longest_silence = 15s
 
 pub helper carrying_on(heard: Board) {
   var now = heard.now
+  var is_silent = false
 
-  pub live is_out_of_touch = not outbox.waiting.is_empty()
+  pub live is_out_of_touch = outbox.is_cut_off or @is_silent or not outbox.waiting.is_empty()
 
-  pub live waiting =
-    outbox.waiting.filter(item => item.press.shot_id == heard.id).map(item => item.as_kept(server_clock.offset))
+  pub live waiting = outbox.waiting
+    .filter(item => item.press.shot_id == heard.id)
+    .map(item => item.as_kept(server_clock.offset))
 
-  pub live board = if @is_out_of_touch {
-    foresee(heard, @waiting, @now)
-  } else {
-    heard
+  pub live board = if @is_out_of_touch { foresee(heard, @waiting, @now) } else { heard }
+
+  // The page itself takes 40 seconds to notice a connection that has died with no sign.
+  task listen {
+    restart on heard.now, tab.visible
+
+    @is_silent = false
+    if not tab.visible { return }
+    await sleep(longest_silence)
+    @is_silent = true
   }
 
   task keep_time {

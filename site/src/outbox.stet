@@ -3,6 +3,7 @@
 import calls
 import json { Json }
 import notices
+import notices { Notice }
 import page
 import storage
 import tab
@@ -45,6 +46,7 @@ var all: List<Stored> = read_storage()
 live other_tabs = storage.watch(prefix, on.outside_change: read_again())
 
 pub live waiting = @all.filter(item => item.stage is :waiting)
+pub live is_unstored = @waiting.any(item => @unstored.has(item.press.id))
 
 fn read_storage() -> List<Stored> {
   Storage.keys(:unsent)
@@ -109,7 +111,13 @@ pub fn press(button: Button, shot_id: Str, tap: Tap) {
 }
 
 // Whether the page has found that its queries get no answer.
-pub live is_cut_off = notices.all.any(notice => notice.kind is :out_of_date)
+pub live is_cut_off = notices.all.any(means_cut_off)
+
+// A page that has to be reloaded is out of date for another reason.
+pub fn means_cut_off(notice: Notice) -> Bool {
+  notice.kind is :out_of_date | :saved_but_out_of_date
+    and not notice.choices.any(it => it.choice is :reload)
+}
 
 fn is_trying(id: PressId) -> Bool {
   @all.any(item => item.press.id == id and item.stage is :trying)

@@ -165,9 +165,9 @@ test "a break goes on through taps from before it, whoever called it" {
   })
 }
 
-data WrongClock { by: Duration }
+pub data WrongClock { by: Duration }
 
-WrongClock is PhoneClock {
+pub WrongClock is PhoneClock {
   fn now(self) -> Moment { Clock.now() + @by }
 }
 

@@ -51,7 +51,7 @@ view ShotBoard(heard: Board, edit settled: Aim?) {
         </a>
       }
     </header>
-    <Summary board={board}/>
+    <Summary board={board} heard_at={if @ahead.is_out_of_touch { heard.now } else { none }}/>
     <div class="halves">
       <div class="stack">
         if board.is_on_set {

@@ -35,6 +35,7 @@ dt { white-space: nowrap; font-weight: 600 }
 }
 .made { background: var(--sea) }
 .cut { background: repeating-linear-gradient(120deg, var(--dusk) 0 2px, var(--pale-dusk) 2px 6px) }
+.out-of-touch { grid-column: 1 / -1; margin: 0; font-size: .9375rem; line-height: 1.25 }
 
 @media (min-width: 56rem) {
   .summary { grid-template-columns: 1fr 1fr; gap: 1.25rem 2.5rem; padding: 1.5rem 1.75rem }

@@ -1,9 +1,12 @@
 // The answer to "will we make it?", and the three figures behind it.
 import icons { Icon }
+import notices { Notices }
 import ../../src/board { Board }
+import ./outbox
 import ./words
 
-pub view Summary(board: Board) {
+// `heard_at` is when the server was last heard from, if the phone is out of touch.
+pub view Summary(board: Board, heard_at: Moment?) {
   live verdict = verdict_on(board)
 
   <section class="summary" class.late={frames_to_cut(board) > 0} aria-label="Summary">
@@ -18,7 +21,26 @@ pub view Summary(board: Board) {
     </div>
     <Figures board={board}/>
     <FilmStrip board={board}/>
+    if heard_at is some(since) {
+      <p class="out-of-touch">
+        <b>"Out of touch since {words.clock(since, board.now)}."</b>
+        " This has only this phone's taps since then."
+        if outbox.is_unstored { " It can't store them, so keep this page open." }
+      </p>
+    }
+    <ConnectionNotices/>
   </section>
+}
+
+// The page would put its own notices of a bad connection over the buttons. The summary says more, so
+// they're left to screen readers. Any other notice is passed over, and is shown as usual.
+view ConnectionNotices() {
+  <Notices status class="sr-only">
+    view show(notice) {
+      is_sending = notice.kind is :waiting and not outbox.waiting.is_empty()
+      if outbox.means_cut_off(notice) or is_sending { "No signal." }
+    }
+  </Notices>
 }
 
 // Returns a headline, and a sentence to go under it.
