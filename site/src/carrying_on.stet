@@ -8,9 +8,6 @@ import ../../src/progress { Point }
 import ./outbox
 import ./server_clock
 
-// The server sends a new board every ten seconds, since that has the time.
-const longest_silence = 15s
-
 pub helper carrying_on(heard: Board) {
   var now = heard.now
   var is_silent = false
@@ -29,7 +26,7 @@ pub helper carrying_on(heard: Board) {
 
     @is_silent = false
     if not tab.visible { return }
-    await sleep(longest_silence)
+    await sleep(server_clock.longest_silence)
     @is_silent = true
   }
 
@@ -41,12 +38,6 @@ pub helper carrying_on(heard: Board) {
       @now = server_clock.now()
       await sleep(1s)
     }
-  }
-
-  task set_clock {
-    restart on heard.now
-
-    await server_clock.check_against(heard.now, longest_silence)
   }
 }
 

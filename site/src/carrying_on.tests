@@ -148,3 +148,23 @@ test "on a small phone that's out of touch, the summary and the whole button are
     expect not day.ann.overflows_horizontally(css("html, .summary, .shutter, .log"))
   })
 }
+
+test "with no signal, someone who leaves the shot's screen can come back and carry on" {
+  set_time_limit(3m)
+  play(() => {
+    day = signal_lost()
+    day.tap_at(4m + 20s)
+    day.ann.click(each("Your account", "Whole log"))
+    wait(10s)
+    if each(false, true) { day.ann.back() } else { day.ann.click("On set") }
+    day.tap_at(5m)
+    expect button_text(day.ann) == "Log frame 8 2 taps are waiting"
+    expect out_of_touch(day.ann) == [since_9_04]
+
+    // They're sent from any screen.
+    day.ann.click("Your account")
+    day.signal_returns(5m + 10s)
+    expect day.news() == ["kept 6 Ann 9:04:20 20s late", "kept 7 Ann 9:05:00 40s late"]
+    expect told(day.ann) == ["2 taps were logged."]
+  })
+}

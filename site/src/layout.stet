@@ -5,7 +5,9 @@ import router
 import widgets/dialog
 import widgets/toasts
 import ../../src/account
+import ../../src/board
 import ./outbox
+import ./server_clock
 import ./sign_in { SignInAgain }
 
 // Goes around every screen, including the sign-in form.
@@ -29,7 +31,17 @@ pub view Shell(children: view()) in Layout {
   live name = await Server.account.my_name()
   live is_director = await Server.account.is_director()
 
+  // A screen opens without a signal if its queries are already showing. Holding on to this one means
+  // that a stray tap on a link can't take the button away until the signal is back.
+  live on_set = Server.board.show(none)
+
   task live { await Server.follow_changes() }
+
+  task set_clock {
+    restart on @on_set
+
+    if @on_set is some(some(shot)) { await server_clock.check_against(shot.now) }
+  }
 
   <div class="shell">
     <header>

@@ -12,6 +12,9 @@ pub BrowserClock is PhoneClock {
   fn now(self) -> Moment { Clock.now() }
 }
 
+// The server sends a new board every ten seconds, with the time rounded down.
+pub const longest_silence = 15s
+
 pub var offset = 0s  // what to add to the phone's time
 var is_measured = false
 
@@ -26,10 +29,10 @@ pub fn measure() {
   @is_measured = true
 }
 
-// `time` has just come from the server, and may be up to `slack` old. This asks for the exact time
-// at first, and again if the clocks have come apart, as when the phone's is changed.
-pub fn check_against(time: Moment, slack: Duration) {
-  agrees = -1s <= now() - time <= slack
+// `time` is on a board that has just come. This asks for the exact time at first, and again if the
+// clocks have come apart, as when the phone's is changed.
+pub fn check_against(time: Moment) {
+  agrees = -1s <= now() - time <= longest_silence
   if agrees and @is_measured { return }
   if not agrees and not @is_measured { @offset = time - PhoneClock.now() }
   await measure() catch _ {}  // The next board tries again.
