@@ -23,6 +23,10 @@
 .toasts { --toasts-inset: .5rem .5rem auto auto }
 .toast { font-size: 1.125rem; font-weight: 600; overflow-wrap: anywhere }
 
+/* A long one scrolls, and one that has an OK needs no × as well. */
+.toast { max-height: 42svh; overflow-y: auto; align-items: safe center }
+.toast button + button { display: none }
+
 del { text-decoration: line-through 2px var(--dusk) }
 
 .account-link { color: inherit; text-decoration: none }

@@ -5,6 +5,7 @@ import ../../share/press { KeptPress }
 import ../../src/board { Board }
 import ../../src/forecast { Forecast }
 import ../../src/progress { Point }
+import ./connection
 import ./outbox
 import ./server_clock
 
@@ -12,7 +13,7 @@ pub helper carrying_on(heard: Board) {
   var now = heard.now
   var is_silent = false
 
-  pub live is_out_of_touch = outbox.is_cut_off or @is_silent or not outbox.waiting.is_empty()
+  pub live is_out_of_touch = connection.is_cut_off or @is_silent or not outbox.waiting.is_empty()
 
   pub live waiting = outbox.waiting
     .filter(item => item.press.shot_id == heard.id)

@@ -67,6 +67,7 @@ pub view Shell(children: view()) in Layout {
     children()
     <dialog.ConfirmDialog/>
     <toasts.ToastList/>
+    <outbox.Sender/>
     <outbox.Reports/>
   </div>
 }

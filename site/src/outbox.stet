@@ -1,9 +1,6 @@
 // Taps and breaks stay on the phone from the moment that they're pressed until they've been
 // answered. Every tab sends them, which is safe, since the server keeps a receipt for each.
-import calls
 import json { Json }
-import notices
-import notices { Notice }
 import page
 import storage
 import tab
@@ -11,6 +8,7 @@ import widgets/toasts
 import ../../share/press { Batch, Button, Fate, KeptPress, Press, PressId, batch_size }
 import ../../src/frame_log { Tap }
 import ../../src/presses
+import ./connection { call_within }
 import ./report
 import ./report { Outcome }
 import ./server_clock
@@ -45,7 +43,9 @@ var unstored = Map<Text, Stored>()  // those that the browser had no room for
 var all: List<Stored> = read_storage()
 live other_tabs = storage.watch(prefix, on.outside_change: read_again())
 
-pub live waiting = @all.filter(item => item.stage is :waiting)
+// A press stays here until this tab's own call is answered, since that brings its board up to date.
+// If another tab's answer were enough, the button could go back to a number that's been logged.
+pub var waiting = @all.filter(item => item.stage is :waiting)
 pub live is_unstored = @waiting.any(item => @unstored.has(item.press.id))
 
 fn read_storage() -> List<Stored> {
@@ -58,6 +58,8 @@ fn read_storage() -> List<Stored> {
 fn read_again() {
   stored = read_storage().filter(item => not @unstored.has(item.press.id))
   @all = (stored + @unstored.values()).sorted_by(item => item.order)
+  known = Set.of(@waiting.map(item => copy item.press.id))
+  @waiting.append(@all.filter(item => item.stage is :waiting and not known.has(item.press.id)))
 }
 
 fn store(item: Stored) {
@@ -93,10 +95,10 @@ pub fn press(button: Button, shot_id: Str, tap: Tap) {
   pressed = Press { id, shot_id, button, number: tap.number, rewinds_seen: tap.rewinds_seen }
 
   // A browser may call itself offline though it can reach the server, so that isn't enough.
-  is_kept = not @waiting.is_empty() or (not tab.online and @is_cut_off)
+  is_kept = not @waiting.is_empty() or (not tab.online and connection.is_cut_off)
   store(Stored {
     press: pressed,
-    order: (@all.last()?.order else 0) + 1,
+    order: max(@all.last()?.order else 0, @waiting.last()?.order else 0) + 1,
     pressed_at: PhoneClock.now(),
     stage: if is_kept { :waiting } else { :trying },
   })
@@ -110,15 +112,6 @@ pub fn press(button: Button, shot_id: Str, tap: Tap) {
   }
 }
 
-// Whether the page has found that its queries get no answer.
-pub live is_cut_off = notices.all.any(means_cut_off)
-
-// A page that has to be reloaded is out of date for another reason.
-pub fn means_cut_off(notice: Notice) -> Bool {
-  notice.kind is :out_of_date | :saved_but_out_of_date
-    and not notice.choices.any(it => it.choice is :reload)
-}
-
 fn is_trying(id: PressId) -> Bool {
   @all.any(item => item.press.id == id and item.stage is :trying)
 }
@@ -127,7 +120,7 @@ action try_now(pressed: Press) {
   queue if running
 
   if not is_trying(pressed.id) { return }
-  await calls.with_timeout(patience, () => await Server.presses.send(pressed)) catch error {
+  await call_within(patience, () => await Server.presses.send(pressed)) catch error {
     // Once a press has been kept, it's what becomes of it as a kept one that counts.
     if not is_trying(pressed.id) { return }
     if error.kind is not :invalid | :forbidden | :not_found { return keep() }
@@ -162,10 +155,13 @@ task run_out_of_patience {
 
 // ## Sending what was kept
 
-task send_waiting {
-  loop {
-    await until not @waiting.is_empty() and not Server.session_ended
-    await send_batch() catch _ { await sleep(1s) }
+// This is a view so that it starts once the first screen is drawn, which a call would hold up.
+pub view Sender() {
+  task send_waiting {
+    loop {
+      await until not @waiting.is_empty() and not Server.session_ended
+      await send_batch() catch _ { await sleep(1s) }
+    }
   }
 }
 
@@ -175,10 +171,12 @@ fn send_batch() {
     @waiting[..min(@waiting.size, batch_size)].map(item => item.as_kept(server_clock.offset))
   ) else panic("that's no more than a batch")
   if batch.is_empty() { return }
-  fates = await calls.with_timeout(30s, () => await Server.presses.send_kept(batch))
+  fates = await call_within(30s, () => await Server.presses.send_kept(batch))
   read_again()
-  for at, fate in fates {
-    item = @waiting.first_where(it => it.press == batch.get(at)?.press) else continue
+  for at, kept in batch {
+    fate = fates.get(at) else panic("each press has a fate")
+    @waiting.retain(item => item.press != kept.press)
+    item = @all.first_where(it => it.press == kept.press and it.stage is :waiting) else continue
     store(Stored { ..item, stage: :answered(fate) })
   }
 
@@ -186,16 +184,6 @@ fn send_batch() {
 }
 
 // ## Telling whoever pressed
-
-live doubt = notices.all.first_where(it => it.kind is :unsaved_work and it.quote.is_empty())
-
-// If the last page was closed during a call, this one opens by saying that a change may be lost.
-// A press isn't, and whoever checked and tapped again would log its photo twice.
-task drop_doubt {
-  if not @all.any(item => item.stage is :trying | :waiting) { return }
-  _ = await race(() => { await until @doubt is not none }, () => await sleep(1s))
-  if @doubt is some(notice) { notice.choose(:dismiss) }
-}
 
 // Draw this beside the toasts.
 pub view Reports() {

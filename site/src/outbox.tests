@@ -1,5 +1,6 @@
+import test_server { NetworkMode }
 import test_tabs { BrowserTab, becomes_true, css, open_blank_tab, wait }
-import server/scenarios
+import server/scenarios { kill, start }
 import /src/account { sign_in_by_form }
 import /src/helpers { Beach, beach, heron }
 import /src/main { play }
@@ -59,7 +60,7 @@ pub fn Outage.news(self) -> List<Text> {
 // The toasts, and the page's own notices.
 pub fn told(tab: BrowserTab) -> List<Text> {
   tab.texts(css(".toast, [role=alert], [role=status]"))
-    .map(text => Text(text.replace(" OK ×", "").replace(" ×", "")))
+    .map(text => Text(text.strip_suffix(" OK") else text.replace(" ×", "")))
     .filter(text => not text.is_empty())
 }
 
@@ -205,7 +206,7 @@ test "whoever got there first is named, in a notice that stays until it's dismis
     day.ann.reload()
     second_tab = day.shoot.ann.open_tab("/account")
     expect told(day.ann) == [notice] and told(second_tab) == [notice]
-    day.ann.click(each("OK", "Dismiss"))
+    day.ann.click("OK")
     day.ann.reload()
     expect told(day.ann).is_empty() and told(second_tab).is_empty()
   })
@@ -308,6 +309,160 @@ test "kept taps wait for the account that tapped them" {
     sign_in_by_form(phone, "ann", "a-password")
     wait(1s)
     expect day.news() == anns_three and told(phone) == ["3 taps were logged."]
+  })
+}
+
+test "a notice that hasn't been dismissed waits through a sign-out, and later taps don't change it" {
+  set_time_limit(3m)
+  play(() => {
+    day = signal_lost()
+    day.tap_at(4m + 20s)
+    day.shoot.bo.send(day.shoot.tap(6))
+    day.signal_returns(4m + 30s)
+    notice = "1 tap (frame 6) wasn't logged, because Bo got there first."
+    day.ann.set_network(:offline)
+    day.tap_at(4m + 40s)
+    day.signal_returns(4m + 50s)
+    expect told(day.ann) == ["1 tap was logged.", notice]
+
+    day.ann.click("Your account")
+    day.ann.click("Sign out")
+    sign_in_by_form(day.ann, "ann", "a-password")
+    expect told(day.ann) == [notice]
+  })
+}
+
+test "more taps than one call takes are all logged, with one notice" {
+  set_time_limit(3m)
+  play(() => {
+    day = signal_lost()
+    for second in 1..=55 { day.tap_at(4m + 20s + 1s * second) }
+    day.signal_returns(5m + 20s)
+    expect day.news().size == 55 and day.news()[54] == "kept 60 Ann 9:05:15 1s late"
+    expect told(day.ann) == ["55 taps were logged."]
+  })
+}
+
+test "on a small phone, a long notice doesn't cover the button" {
+  set_time_limit(3m)
+  play(() => {
+    shoot = beach()
+    shoot.rename_ann("W".repeat(100))
+    bo = shoot.bo.open_tab("/")
+    bo.resize(360, 660)
+    bo.set_network(:offline)
+    tap_button(bo)
+    wait(3s)
+    bo.click("Call a break")
+    shoot.ann.send(shoot.tap(1))
+    bo.set_network(:ok)
+    wait(3s)
+    expect not bo.bounding_box(css(".toast")).overlaps(bo.bounding_box(css(".shutter")))
+    expect not bo.overflows_horizontally(css("html, .toast"))
+    bo.click("OK")
+    expect told(bo).is_empty()
+  })
+}
+
+test "a page that's opened with taps waiting is drawn, even if they get no answer" {
+  set_time_limit(3m)
+  play(() => {
+    day = signal_lost()
+    day.tap_at(4m + 20s)
+    day.ann.set_network(:lost_reply(test_server.every_time))
+    day.ann.reload()
+    wait(5s)
+    expect button_text(day.ann) == "Log frame 7 1 tap is waiting"
+  })
+}
+
+test "the button doesn't go back when another tab is the first to get its taps through" {
+  set_time_limit(3m)
+  play(() => {
+    day = five_frames()
+    _ = day.shoot.ann.open_tab("/account")
+    day.ann.set_network(:offline)
+    day.tap_at(4m + 10s)
+    day.at(4m + 20s)
+    always(
+      () => button_text(day.ann).starts_with("Log frame 7 "),
+      () => {
+        day.ann.set_network(:late_reply(6s))
+        wait(10s)
+      },
+    )
+
+    expect day.news() == ["kept 6 Ann 9:04:10 10s late"]
+  })
+}
+
+// ## A generated signal
+
+type Trouble =
+  | nothing
+  | offline
+  | lost_requests
+  | lost_replies
+  | late_request
+  | late_reply
+  | repeated_request
+  | crash
+
+// Each turn is ten seconds long, and begins with a tap.
+data Turn { trouble: Trouble, calls_break: Bool, reloads: Bool }
+
+type Turns = List<Turn> where it.size <= 4
+
+table network(trouble: Trouble) -> NetworkMode {
+  :nothing or :crash => :ok
+  :offline           => :offline
+  :lost_requests     => :lost_request(test_server.every_time)
+  :lost_replies      => :lost_reply(test_server.every_time)
+  :late_request      => :late_request(6s)
+  :late_reply        => :late_reply(6s)
+  :repeated_request  => :repeat(6s)
+}
+
+test "whatever the signal does, each tap makes one frame, and the pace is the one that they shot at" (
+  turns: Turns,
+  has_second_tab: Bool,
+) {
+  set_time_limit(5m)
+  play(() => {
+    shoot = beach()
+    if has_second_tab { _ = shoot.ann.open_tab("/account") }
+    (ann, began) = (shoot.ann.open_tab("/"), Clock.now())
+    var expected = List<Text>()
+    for done, turn in turns {
+      wait(max(began + 10s * done - Clock.now(), 0s))
+      ann.set_network(network(turn.trouble), optional: true)
+      if turn.trouble is :crash { kill() }
+      expect button_text(ann).starts_with("Log frame {done + 1} ")
+      tap_button(ann)
+      expected.push("kept {done + 1} Ann")
+      if turn.reloads and turn.trouble is not :offline | :crash { ann.reload() }
+      wait(3s)
+      if turn.calls_break {
+        ann.click("Call a break")
+        expected.push("pause {done + 1} Ann")
+      }
+
+      if turn.trouble is :crash { start([]) }
+    }
+
+    ann.set_network(:ok)
+    expect becomes_true(45s, () => not button_text(ann).contains("waiting"))
+    wait(8s)
+    expect shoot.log() == expected and told(ann).is_empty()
+    expect button_text(ann).starts_with("Log frame {turns.size + 1} ")
+
+    // A first try that's held up on its way has the time of its arrival.
+    for line in shoot.lines().filter(it => it.status is :kept) {
+      is_held_up = turns[line.number - 1].trouble is :late_request and not line.is_late
+      delay = line.at - (began + 10s * (line.number - 1))
+      expect -1s < delay < (if is_held_up { 7s } else { 2s })
+      expect (line.took is none) == (line.number == 1 or turns[line.number - 2].calls_break)
+    }
   })
 }
 

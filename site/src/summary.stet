@@ -2,6 +2,7 @@
 import icons { Icon }
 import notices { Notices }
 import ../../src/board { Board }
+import ./connection
 import ./outbox
 import ./words
 
@@ -38,7 +39,7 @@ view ConnectionNotices() {
   <Notices status class="sr-only">
     view show(notice) {
       is_sending = notice.kind is :waiting and not outbox.waiting.is_empty()
-      if outbox.means_cut_off(notice) or is_sending { "No signal." }
+      if connection.means_cut_off(notice) or is_sending { "No signal." }
     }
   </Notices>
 }
