@@ -157,7 +157,13 @@ pub fn State.add_pause(edit self, crew: Crew, id: Str, at: Moment) {
   @append(id, Entry { kind: :pause, count: @frame_count(crew, id), author: :member(crew.id), at })
 }
 
-pub fn State.add_late(edit self, _crew: Crew, id: Str, take entry: Entry) { @append(id, entry) }
+pub fn State.add_late(edit self, crew: Crew, id: Str, button: Button, at: Moment) {
+  claim if (old self).is_valid() { @is_valid() }
+
+  made = @frame_count(crew, id)
+  (kind, count) = if button is :frame { (Kind.frame, made + 1) } else { (Kind.pause, made) }
+  @append(id, Entry { kind, count, author: :member(crew.id), at, is_late: true })
+}
 
 pub fn State.add_sample(edit self, _director: Director, id: Str, take plan: Plan, log: [Entry]) {
   @shots.insert(id, Shot { plan, is_sample: true })
@@ -190,4 +196,13 @@ pub fn State.receipt(self, crew: Crew, press_id: Str) -> Fate? {
 
 pub fn State.add_receipt(edit self, crew: Crew, press_id: Str, take fate: Fate) {
   @receipts.insert((crew.id, press_id), fate)
+}
+
+pub spec fn State.receipt_of(self, who: Str, press_id: Str) -> Fate? {
+  @receipts.row((who, press_id))
+}
+
+// Everything else that's saved, so that a claim can say what changed besides the receipts.
+pub spec fn State.with_receipts_of(self, other: State) -> State {
+  State { ..self, receipts: other.receipts }
 }

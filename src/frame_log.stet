@@ -25,6 +25,14 @@ pub fn frame_count(log: [Entry]) -> Size { log.last()?.count else 0 }
 
 // Whether that frame was kept or not.
 pub fn newest_frame_time(log: [Entry]) -> Moment? {
+  claim (result is none) == log.all(entry => entry.kind is not :frame)
+  claim every position, entry in log {
+    if entry.kind is :frame
+        and (every later in position + 1..log.size { log[later].kind is not :frame }) {
+      result == entry.at
+    }
+  }
+
   log.last_where(entry => entry.kind is :frame)?.at
 }
 

@@ -2,15 +2,50 @@
 import ../share/press { Fate, KeptPress, longest_wait }
 import ../share/standing { Standing }
 import ./frame_log
-import ./frame_log { Author, Entry, frame_count }
+import ./frame_log { Author, Entry, frame_count, is_in_order }
 import ./pace
 import ./timeline
 
 // `taken` has the position of the frame that got there first.
-pub type Ruling = add(Entry) | on_a_break | taken(position: Size) | refuse(Fate)
+pub type Ruling = add(at: Moment) | on_a_break | taken(position: Size) | refuse(Fate)
 
 // The shot is on set, and `log` is its timeline.
 pub fn rule_on(log: [Entry], kept: KeptPress, who: Author, now: Moment) -> Ruling {
+  spec age = now.micros() - kept.at.micros()
+  spec is_current = kept.press.rewinds_seen == log.count(entry => entry.kind is :rewind)
+    and age <= 24 * 3_600_000_000
+
+  // Whatever a phone sends, its entry isn't in the future, or before the frame before it.
+  claim if result is :add(time) { time <= now and is_after_newest_frame(log, time) }
+
+  // It has the time of its press if that's allowed, and otherwise the nearest one that is.
+  claim if result is :add(time) {
+    if kept.at > now {
+      time == now
+    } else if is_after_newest_frame(log, kept.at) {
+      time == kept.at
+    } else {
+      time == frame_log.newest_frame_time(log)
+    }
+  }
+
+  claim if result is :add(time) { is_current and 0s <= now - time <= 24h }
+  claim if kept.press.button is :frame {
+    is_next = kept.press.number == frame_count(log) + 1
+    (result is :add(_)) == (is_current and is_next and is_after_newest_frame(log, now))
+      and result is not :on_a_break
+  }
+
+  claim result != :refuse(:logged)
+  claim if is_in_order(log)
+      and kept.press.button is :frame
+      and is_current
+      and 1 <= kept.press.number <= frame_count(log) {
+    result is :taken(first)
+      and frame_log.is_kept(log, first)
+      and log[first].count == kept.press.number
+  }
+
   press = kept.press
   if press.rewinds_seen != frame_log.rewind_count(log) { return :refuse(:rewound) }
   if now - kept.at > longest_wait { return :refuse(:too_old) }
@@ -24,7 +59,7 @@ pub fn rule_on(log: [Entry], kept: KeptPress, who: Author, now: Moment) -> Rulin
       if 1 <= press.number <= count { return :taken(frame_log.film(log)[press.number - 1]) }
       if press.number != count + 1 { return :refuse(:out_of_turn) }
       if at > now { return :refuse(:clock_set_back) }
-      :add(Entry { kind: :frame, count: count + 1, author: who, at, is_late: true })
+      :add(at)
     }
     :pause => {
       if newest is none { return :refuse(:out_of_turn) }
@@ -34,8 +69,17 @@ pub fn rule_on(log: [Entry], kept: KeptPress, who: Author, now: Moment) -> Rulin
       }
 
       if not frame_log.is_rolling(log[..timeline.place_for(log, at)]) { return :on_a_break }
-      :add(Entry { kind: :pause, count, author: who, at, is_late: true })
+      :add(at)
     }
+  }
+}
+
+// Whether the newest frame, if there is one, is no later than `at`.
+pub spec fn is_after_newest_frame(log: [Entry], at: Moment) -> Bool {
+  every position, entry in log {
+    is_newest = entry.kind is :frame
+      and every later in position + 1..log.size { log[later].kind is not :frame }
+    not is_newest or entry.at <= at
   }
 }
 

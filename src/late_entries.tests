@@ -1,5 +1,5 @@
 import ../share/press { Button, Press }
-import ./frame_log { Step, dawn, log_of }
+import ./frame_log { Kind, Step, dawn, log_of }
 
 // Ann logs frames 1 and 2, at 0 and 60 seconds.
 const two_frames: List<Step> = [:frame(0), :frame(60)]
@@ -15,13 +15,12 @@ fn ruling(steps: [Step], press: KeptPress, who: Str = "bo") -> Ruling {
 }
 
 fn seconds_in(added: Ruling) -> Int? {
-  :add(entry) = added else return none
-  (entry.at - dawn) / 1s
+  :add(at) = added else return none
+  (at - dawn) / 1s
 }
 
 test "a kept tap is dated when it was tapped, between the frame before it and its arrival" {
-  expect ruling(two_frames, kept(:frame, 3, 61))
-    == :add(Entry { kind: :frame, count: 3, author: :member("bo"), at: dawn + 61s, is_late: true })
+  expect seconds_in(ruling(two_frames, kept(:frame, 3, 61))) == 61
   expect seconds_in(ruling(two_frames, kept(:frame, 3, 59))) == 60
   expect seconds_in(ruling(two_frames, kept(:frame, 3, 601))) == 600
   expect seconds_in(ruling([], kept(:frame, 1, -5))) == -5
@@ -54,8 +53,7 @@ test "nothing is logged while the server's clock is earlier than the newest fram
 }
 
 test "a kept break starts when it was called, unless the log has a later frame" {
-  expect ruling(two_frames, kept(:pause, 3, 70))
-    == :add(Entry { kind: :pause, count: 2, author: :member("bo"), at: dawn + 70s, is_late: true })
+  expect seconds_in(ruling(two_frames, kept(:pause, 3, 70))) == 70
   expect seconds_in(ruling(two_frames, kept(:pause, 2, 60))) == 60
   expect ruling(two_frames, kept(:pause, each(2, 3), 59)) == :refuse(:overtaken)
   expect ruling([], kept(:pause, 2, 59)) == :refuse(:out_of_turn)
@@ -121,9 +119,17 @@ fn with_a_signal(edit log: List<Entry>, presses: [KeptPress], author: Author) {
 }
 
 fn deliver(edit log: List<Entry>, kept: KeptPress, now: Moment) -> Moment? {
-  :add(entry) = rule_on(timeline.of(log), kept, :member("ann"), now) else return none
-  log.push(entry)
-  entry.at
+  :add(at) = rule_on(timeline.of(log), kept, :member("ann"), now) else return none
+  (kind, gain) = if kept.press.button is :frame { (Kind.frame, 1) } else { (Kind.pause, 0) }
+  log.push(Entry {
+    kind,
+    count: frame_count(log) + gain,
+    author: :member("ann"),
+    at,
+    is_late: true,
+  })
+
+  at
 }
 
 type Outing = List<Doing> where it.size <= 6

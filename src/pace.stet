@@ -40,16 +40,66 @@ pub fn recent(log: [Entry]) -> Pace? {
       == max(mean_micros(times, min(times.size, 20)), mean_micros(times, back_to_wait(times, 20)))
   }
 
-  timings_of(log).pace()
+  so_far = timings_of(log)
+  prove so_far.recent.map(time => time.micros()) == times[..min(times.size, 20)]
+  prove if back_to_wait(times, 21) > 0 {
+    times[..back_to_wait(times, 21)] == times[..20] + times[20..back_to_wait(times, 21)]
+  }
+
+  so_far.pace()
 }
 
 pub fn timings_of(log: [Entry]) -> Timings {
+  claim sums_up(result, frame_times(log))
+
   var so_far = Timings {}
   for position in 0..log.size {
-    if time_taken(log, position) is some(took) { so_far.add(took) }
+    invariant sums_up(so_far, frame_times(log[..position]))
+
+    took = time_taken(log, position) else continue
+    spec earlier = frame_times(log[..position])
+    spec before = so_far
+    prove frame_times(log[..position + 1]) == [took.micros()] + earlier
+    so_far.add(took)
+    proof adding_sums_up(before, so_far, took, earlier)
   }
 
   so_far
+}
+
+// Whether these are the newest 20 of the times, and the run before them.
+pub spec fn sums_up(timings: Timings, times: [Int]) -> Bool {
+  wait = back_to_wait(times, 21)
+  has_run = match timings.run_up {
+    some(run) => 21 <= wait <= times.size
+      and run.frames == wait - 20
+      and run.total.micros() == min(times[20..wait].sum(), 1 << 60)
+    none => wait == 0
+  }
+
+  has_run
+    and timings.recent.size == min(times.size, 20)
+    and (every at, took in timings.recent { took.micros() == times[at] })
+    and every time in times { time >= 0 }
+}
+
+proof fn adding_sums_up(before: Timings, after: Timings, took: Duration, earlier: [Int]) {
+  require sums_up(before, earlier) and took >= 0s and after.follows(before, took)
+  claim sums_up(after, [took.micros()] + earlier)
+
+  times = [took.micros()] + earlier
+  wait = back_to_wait(earlier, 20)
+  a_new_time_moves_the_wait(took.micros(), earlier, 20)
+  prove if wait > 0 { times[20..wait + 1] == [earlier[19]] + earlier[20..wait] }
+}
+
+proof fn a_new_time_moves_the_wait(time: Int, earlier: [Int], count: Int) {
+  require count >= 1
+  decreases max(earlier.size + 1 - count, 0)
+  claim back_to_wait([time] + earlier, count + 1)
+    == (if back_to_wait(earlier, count) == 0 { 0 } else { back_to_wait(earlier, count) + 1 })
+
+  if count <= earlier.size { a_new_time_moves_the_wait(time, earlier, count + 1) }
 }
 
 // The mean of the first `count` times is at least 1 ms. Their sum stops at the longest Duration,
@@ -62,6 +112,7 @@ pub spec fn mean_micros(times: [Int], count: Int) -> Int {
 // there's no such wait.
 pub spec fn back_to_wait(times: [Int], count: Int) -> Int {
   decreases max(times.size + 1 - count, 0)
+  claim result == 0 or count <= result <= times.size
 
   time = times.get(count - 1) else return 0
   if time >= 5_000_000 { count } else { back_to_wait(times, count + 1) }

@@ -5,10 +5,13 @@ import calls
 import server/backend
 import server/backend { After, Tx, User }
 import ../share/press { Batch, Fate, KeptPress, Press }
-import ./frame_log { Tap }
+import ./frame_log
+import ./frame_log { Entry, Tap }
 import ./late_entries
+import ./roles
 import ./shooting
 import ./state { Crew, State, as_crew, as_viewer }
+import ./timeline
 
 // A press's first try, which is judged like any other tap or break.
 export mutation send(_user: User, press: Press) -> After<Fresh, ()> { After(Fresh { press }) }
@@ -39,6 +42,18 @@ Kept is backend.Change {
 }
 
 pub fn take_fresh(edit db: State, edit tx: Tx, press: Press) {
+  spec earlier = (old db).receipt_of((old tx).user_id, press.id)
+  claim if succeeds { db.receipt_of(tx.user_id, press.id) == :logged }
+  claim if earlier is not none { identical(db, old db) }
+
+  // A new tap is accepted only as `log_frame` accepts one, and makes its frame.
+  claim if earlier is none and press.button is :frame and succeeds {
+    shooting.log_frame(id: press.shot_id, tap: Tap {
+      number: press.number,
+      rewinds_seen: press.rewinds_seen,
+    }) returned _
+  }
+
   crew = as_crew(tx)
 
   // This try was held up, and the phone has kept the press and sent it again.
@@ -57,13 +72,45 @@ pub fn take_fresh(edit db: State, edit tx: Tx, press: Press) {
 }
 
 pub fn take_batch(edit db: State, edit tx: Tx, batch: [KeptPress]) -> List<Fate> {
+  claim succeeds == roles.is_crew(tx.role)
+
+  // Each press is answered with what its receipt says.
+  claim if succeeds {
+    result.size == batch.size
+      and every at, kept in batch { db.receipt_of(tx.user_id, kept.press.id) == result[at] }
+  }
+
   crew = as_crew(tx)
   var fates = List<Fate>()
-  for kept in batch { fates.push(take_kept(edit db, crew, kept, tx.now)) }
+  for kept in batch {
+    invariant if (old db).is_valid() { db.is_valid() }
+
+    fates.push(take_kept(edit db, crew, kept, tx.now))
+  }
+
   fates
 }
 
 fn take_kept(edit db: State, crew: Crew, kept: KeptPress, now: Moment) -> Fate {
+  spec press = kept.press
+  spec earlier = (old db).receipt_of(crew.id, press.id)
+
+  // However often a press is sent, only the first does anything, and each gets the same answer.
+  claim db.receipt_of(crew.id, press.id) == result
+  claim if earlier is not none { identical(db, old db) }
+
+  // One that isn't logged leaves every log alone, and a tap that is makes one frame.
+  claim if result is not :logged { identical(db.with_receipts_of(old db), old db) }
+  claim every saved: List<Entry> {
+    if (old db).is_valid()
+        and (old db).has_log(press.shot_id, saved)
+        and earlier is none
+        and press.button is :frame
+        and result is :logged {
+      made_one_frame(old db, db.with_receipts_of(old db), saved, crew.id, kept, now)
+    }
+  }
+
   if db.receipt(crew, kept.press.id) is some(fate) { return fate }
   fate = log_late(edit db, crew, kept, now)
   db.add_receipt(crew, kept.press.id, fate)
@@ -71,12 +118,33 @@ fn take_kept(edit db: State, crew: Crew, kept: KeptPress, now: Moment) -> Fate {
 }
 
 fn log_late(edit db: State, crew: Crew, kept: KeptPress, now: Moment) -> Fate {
+  claim if (old db).timeline(crew, kept.press.shot_id) returns log {
+    ruling = late_entries.rule_on(log, kept, :member(crew.id), now)
+    (result is :logged)
+      == ((old db).is_on_set(kept.press.shot_id) and ruling is :add(_) | :on_a_break)
+  }
+
+  claim if result is not :logged { identical(db, old db) }
+  claim every saved: List<Entry> {
+    if (old db).is_valid()
+        and (old db).has_log(kept.press.shot_id, saved)
+        and kept.press.button is :frame
+        and result is :logged {
+      made_one_frame(old db, db, saved, crew.id, kept, now)
+    }
+  }
+
   id = kept.press.shot_id
   if not db.has_on_set(crew, id) { return :off_set }
-  log = db.timeline(crew, id)
+  saved = db.log(crew, id)
+  prove every other: List<Entry> {
+    if db.is_valid() and db.has_log(id, other) { other == saved }
+  }
+
+  log = timeline.of(saved)
   match late_entries.rule_on(log, kept, :member(crew.id), now) {
-    :add(entry) => {
-      db.add_late(crew, id, entry)
+    :add(at) => {
+      db.add_late(crew, id, kept.press.button, at)
       :logged
     }
     :on_a_break => :logged
@@ -84,4 +152,21 @@ fn log_late(edit db: State, crew: Crew, kept: KeptPress, now: Moment) -> Fate {
     :taken(first) => :taken(db.name_of(crew, log[first].author))
     :refuse(fate) => fate
   }
+}
+
+// Whether the only change is the tap's frame, at the end of the `saved` log of the shot on set. It
+// has the tap's time, except that it's never in the future, or before the frame before it.
+spec fn made_one_frame(
+  before: State,
+  after: State,
+  saved: [Entry],
+  who: Str,
+  kept: KeptPress,
+  now: Moment,
+) -> Bool {
+  (id, tapped) = (kept.press.shot_id, min(kept.at, now))
+  at = max(tapped, frame_log.newest_frame_time(saved) else tapped)
+  count = Size.of(kept.press.number) else return false
+  frame = Entry { kind: :frame, count, author: :member(who), at, is_late: true }
+  before.is_on_set(id) and at <= now and after.has_added(before, id, frame)
 }

@@ -184,7 +184,12 @@ export mutation call_break(edit db: State, edit tx: Tx, id: Text) {
   }
 
   crew = as_crew(tx)
-  if frame_log.is_rolling(timeline.of(log_on_set(db, crew, id))) { db.add_pause(crew, id, tx.now) }
+  log = log_on_set(db, crew, id)
+  prove every saved: List<Entry> {
+    if db.is_valid() and db.has_log(id, saved) { saved == log }
+  }
+
+  if frame_log.is_rolling(timeline.of(log)) { db.add_pause(crew, id, tx.now) }
 }
 
 // A phone may still be showing a shot that the director has moved on from.

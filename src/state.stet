@@ -7,8 +7,8 @@ import server/backend { Staff, Tx, User }
 import server/members
 import server/saved_state
 import server/store
-import ../share/press { Fate }
-import ./frame_log { Author, Entry }
+import ../share/press { Button, Fate }
+import ./frame_log { Author, Entry, Kind }
 import ./plan { Plan }
 import ./roles
 import ./roles { Role }
@@ -101,8 +101,9 @@ pub State is saved_state.Stored {
     proved require kept_authors
 
     is_dated = entries.all_changes(before.entries, (_, _, row) => match row {
+      some(entry) if entry.author is :made_up(_) => true
       some(entry) if entry.is_late => entry.kind is not :rewind and 0s <= tx.now - entry.at <= 24h
-      some(entry) => entry.at == tx.now or entry.author is :made_up(_)
+      some(entry) => entry.at == tx.now
       none => false
     })
 

@@ -1,6 +1,5 @@
 // These tests break each rule in `State.rules` on purpose. The mutations never do, so nothing else
 // would notice if a rule were weakened or removed.
-import ./frame_log { Kind }
 
 const noon = Moment.epoch() + 12h
 

@@ -31,8 +31,8 @@ pub view Shell(children: view()) in Layout {
   live name = await Server.account.my_name()
   live is_director = await Server.account.is_director()
 
-  // A screen opens without a signal if its queries are already showing. Holding on to this one means
-  // that a stray tap on a link can't take the button away until the signal is back.
+  // A screen opens without a signal if its queries are already showing. Holding on to this one
+  // means that a stray tap on a link can't take the button away until the signal is back.
   live on_set = Server.board.show(none)
 
   task live { await Server.follow_changes() }

@@ -24,7 +24,7 @@ const double_press_time = 500ms
 pub type Stage = trying | waiting | answered(Fate) | reported(Fate)
 
 // `pressed_at` is by the phone's clock. That may be changed, so it doesn't decide the order.
-pub data Stored { press: Press, order: Size, pressed_at: Moment, stage: Stage }
+pub data Stored { press: Press, order: u32, pressed_at: Moment, stage: Stage }
 
 pub Stage is Json
 pub Stored is Json { is_saved = true }
@@ -96,9 +96,10 @@ pub fn press(button: Button, shot_id: Str, tap: Tap) {
 
   // A browser may call itself offline though it can reach the server, so that isn't enough.
   is_kept = not @waiting.is_empty() or (not tab.online and connection.is_cut_off)
+  last_order = max(@all.last()?.order else 0, @waiting.last()?.order else 0)
   store(Stored {
     press: pressed,
-    order: max(@all.last()?.order else 0, @waiting.last()?.order else 0) + 1,
+    order: u32.of(Int(last_order) + 1) else panic("nobody presses that often"),
     pressed_at: PhoneClock.now(),
     stage: if is_kept { :waiting } else { :trying },
   })
@@ -167,8 +168,9 @@ pub view Sender() {
 
 fn send_batch() {
   await server_clock.measure()
+  queue = @waiting
   batch = Batch.of(
-    @waiting[..min(@waiting.size, batch_size)].map(item => item.as_kept(server_clock.offset))
+    queue[..min(queue.size, batch_size)].map(item => item.as_kept(server_clock.offset))
   ) else panic("that's no more than a batch")
   if batch.is_empty() { return }
   fates = await call_within(30s, () => await Server.presses.send_kept(batch))

@@ -60,7 +60,9 @@ view ShotBoard(heard: Board, edit settled: Aim?) {
           <OffSet board={board}/>
         }
       </div>
-      <div class="log-half"><RecentLog board={board} waiting={@ahead.waiting} on.rewind={@rewinding_to = value}/></div>
+      <div class="log-half">
+        <RecentLog board={board} waiting={@ahead.waiting} on.rewind={@rewinding_to = value}/>
+      </div>
       <DayChart board={board}/>
     </div>
     if @rewinding_to is some(suggested) {

@@ -33,8 +33,8 @@ pub view Summary(board: Board, heard_at: Moment?) {
   </section>
 }
 
-// The page would put its own notices of a bad connection over the buttons. The summary says more, so
-// they're left to screen readers. Any other notice is passed over, and is shown as usual.
+// The page would put its own notices of a bad connection over the buttons. The summary says more,
+// so they're left to screen readers. Any other notice is passed over, and is shown as usual.
 view ConnectionNotices() {
   <Notices status class="sr-only">
     view show(notice) {
