@@ -61,3 +61,22 @@ with server() as director:
 
     statuses = [line["status"] for line in director.call("log_lines/all", id=shot)]
     assert statuses == ["rewind"] + ["abandoned"] * 500 + ["kept"] * (FRAMES - 500)
+
+    # A phone that kept the 500 retakes sends them in the largest batches, and then sends them again.
+    tapped = director.call("presses/server_time")
+    taps = [
+        {"id": f"tap-{number}", "shot_id": shot, "button": "frame", "number": number, "rewinds_seen": 1}
+        for number in range(FRAMES - 499, FRAMES + 1)
+    ]
+    slowest = 0
+    for first in [*range(0, 500, 50)] * 2:
+        batch = [{"press": tap, "at": tapped} for tap in taps[first : first + 50]]
+        began = time.monotonic()
+        assert director.call("presses/send_kept", batch=batch) == ["logged"] * 50
+        slowest = max(slowest, time.monotonic() - began)
+
+    began = time.monotonic()
+    board = director.call("board/show", shot_id=None)
+    print(f"The slowest batch took {1000 * slowest:.0f} ms, and the board then took {1000 * (time.monotonic() - began):.0f} ms.")
+    assert board["forecast"]["made"] == FRAMES and board["forecast"]["outlook"] == {"finished": tapped}
+    assert len(json.dumps(board)) < 10_000
