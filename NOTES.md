@@ -70,11 +70,13 @@ The summary:
   pressed while others are waiting. Rewinds and changes of plan need a signal.
 - A kept tap is dated when it was tapped, within the limits above. One whose number is in the film
   makes no frame, and the later ones carry on. One that would leave a gap makes none either.
-- A kept break starts when it was called. It's dropped if the log has a later frame, and adds nothing
-  if the crew were already on a break by then.
+- A kept break starts when it was called. It's dropped if the log has a later frame. If the crew were
+  already on a break by then, it adds nothing and counts as logged.
 - If all that was kept is logged, a brief notice says how many. Otherwise one notice says which
   weren't and why, and stays until it's dismissed, even after a reload. A tap that had arrived, and
   whose reply was lost, counts as logged.
+- A phone is out of touch while it has presses waiting, once its queries fail, or after 15 seconds in
+  view with nothing from the server. With no signal it can leave the shot on set and come back.
 - What's kept stays on the phone through a sign-out, until that account signs in there again.
 - The crew can't undo a tap. Only a director's rewind takes a frame out of the film.
 - A tap or a rewind from a screen that missed a rewind is refused.

@@ -14,16 +14,24 @@ One server is for one crew. It may have several directors, and any of them can d
 ## Logging frames
 For five seconds after a frame is logged, a tap by anyone else is for that same frame. It logs nothing, and they're told who got there first. The page can't know which photo a tap was for, so a second tap for one photo that's five seconds late or more is a new frame, and only a rewind removes it.
 
-Logging needs a connection: a tap is retried for 30 seconds, and then the page says that it failed. The phone doesn't keep it. Once the signal is back, have one person tap the missed frames in, about a second apart. The taps have to be under five seconds apart to count as catching up, and two within half a second count as one. If they're slower than that, or the missed frames were the first of a shot or came just after a break, the forecast is too hopeful for up to 20 frames. It may then say that you'll finish in daylight when you won't.
+## With no signal
+Carry on tapping. A tap or a break that can't be sent, or has no answer after two seconds, is kept on the phone. The button offers the next number, and the summary says since when it's been out of touch and goes on with that phone's taps. What's kept is sent by itself when the signal is back, and is logged at the time that it was tapped and marked "sent late". A notice then says how many were logged, and which weren't and why. Rewinds and changes of plan need a signal.
+
+It has these limits:
+- **With no signal, one person should do the tapping.** Kept taps are matched by number alone, so two phones that give different photos one number make one frame.
+- **A phone's clock that's changed while taps wait can shift their times.** One that's just wrong doesn't.
+- Nothing is logged that missed a rewind, is for a shot that has left the set, or is over 24 hours old.
+- What's kept survives a reload, a closed tab or a sign-out, but the page doesn't open without a signal, so leave it open. It's only sent while the page is open in that browser, under the account that tapped it. Clearing the browser's data loses it.
 
 ## What's proved, and what's tested
 **Proved of every change,** including any mutation that's added later (src/state.stet):
 - Only a director rewinds, starts a shot, changes its plan or chooses the shot on set. No shot is deleted.
 - Nothing in a log is ever changed or removed, and only the log of the shot on set is added to.
 - Each frame takes the next number, a rewind only goes back, and a break leaves the count alone. So a log that's read from the store is whole and in order, as the proofs below need.
-- Only the crew add to a log, under their own accounts and at the server's time. The one exception is the made-up past of a sample shoot, which a director adds as it's created.
+- Only the crew add to a log, under their own accounts. An entry has the server's time, unless it's a frame or a break that's marked as late, which is from the last 24 hours. The one exception is the made-up past of a sample shoot, which a director adds as it's created.
+- A press's receipt, which says what became of it, is saved under its caller's account and is never changed or removed.
 
-**Proved of taps, rewinds and breaks** (src/shooting.stet). Each needs its shot to be on set.
+**Proved of rewinds, and of taps and breaks that weren't kept** (src/shooting.stet). Each needs its shot to be on set.
 - A tap by one of the crew is accepted just when it's for the next frame, from a phone that has seen every rewind, and the shot's newest frame isn't someone else's from within five seconds. It saves one frame, with the number that was tapped, and nothing else.
 - Two taps in a row for one number never make two frames. Whoever taps a number that someone else has in the film is refused with that person's name. Looking up a name is only tested.
 - Nor do two people's taps in a row for one shot, whichever numbers they send, if they reach the server within five seconds. In that time anyone else is refused with the name on that frame.
@@ -31,7 +39,13 @@ Logging needs a connection: a tap is retried for 30 seconds, and then the page s
 - A director's rewind is accepted just when it's to an earlier frame or the start, from a screen that has seen every rewind. It saves the count that was chosen, and nothing else.
 - Any of the crew can call a break. It adds nothing before the first frame, or during another break.
 
-**Proved of what the crew are sent.** The board has the shot's saved plan, whether it's on set, the tap for its next frame, and the forecast and newest 20 lines of its saved log (src/board.stet). Just when the newest frame is someone else's and is within five seconds, it has that frame's number, who logged it and the time that's left. The whole log has every line.
+**Proved of kept taps and breaks, once they reach the server** (src/presses.stet, src/late_entries.stet):
+- Each is answered with what its receipt says. One that has a receipt changes nothing when it's sent again, and that includes a first try that was logged.
+- A kept tap is logged just when its shot is on set, it's for the next frame, it has seen every rewind, it's no more than 24 hours old, and the server's clock isn't behind the newest frame. It then saves one frame, with the number that was tapped. A press that isn't logged leaves every log alone.
+- Whatever a phone sends, a late frame isn't dated in the future, or before the frame before it. Within those limits it has the time that was sent.
+- When a kept break is added or dropped, and the reason that's given for any refusal, are only tested.
+
+**Proved of what the crew are sent.** They read the saved log as a timeline, which has the same frames and rewinds in the same order, and is the saved log itself if nothing in it is late (src/timeline.stet). That a break is put after just the late frames from before it is only tested. The board has the shot's saved plan, whether it's on set, the tap for its next frame, and the forecast and newest 20 lines of that timeline (src/board.stet). Just when the newest frame is someone else's and is within five seconds, it has that frame's number, who logged it and the time that's left. The whole log has every line.
 - The film has exactly one frame of each number up to its count, and a frame is marked as abandoned just when a later rewind went back to before it (src/frame_log.stet, src/log_lines.stet).
 - The pace is the mean of the last 20 frames that have a time, abandoned or not, and is at least a millisecond. If the oldest of them took under five seconds, it's the slower of that and the mean back to the nearest one that didn't. Making a rewind doesn't move it, and nor does a break (src/pace.stet).
 - The frames still needed are the target less the count, or none once it's reached. The likely finish is when the last of them is due at that pace, and it's called in time just when that's by the cutoff (src/forecast.stet).
@@ -39,9 +53,9 @@ Logging needs a connection: a tap is retried for 30 seconds, and then the page s
 
 **Proved of someone who is waiting to be let in** (src/privacy.stet): every query and mutation about shots gives them the same refusal, whatever is saved. Those are listed by hand, and timing isn't covered.
 
-**Proved of the page** (site/src/app.stet): no sum, index or division in its own code can fail, whatever is typed. That doesn't cover Stet's parts, or a count that goes up by one. The compiler also checks that the big button never reads the time of day from the phone.
+**Proved of the page** (site/src/app.stet): no sum, index or division in its own code can fail, whatever is typed. That doesn't cover Stet's parts, or a count that goes up by one. The compiler also checks that the big button reads the time of day from the phone only to note when it was pressed.
 
-**Where the proofs stop.** They trust Stet's store, and that sign-in gives each call its real caller and role. They're about calls that end, so they don't rule out a panic, which saves nothing. Times that run to many thousands of years are capped. Nothing else is proved of the page, which turns frames into seconds of film and words the summary.
+**Where the proofs stop.** They trust Stet's store, and that sign-in gives each call its real caller and role. They're about calls that end, so they don't rule out a panic, which saves nothing. Times that run to many thousands of years are capped. Nothing else is proved of the page, which keeps and sends taps, turns frames into seconds of film and words the summary.
 
 **Checked as it runs,** and not proved:
 - Only a director sets someone else's name.
@@ -51,15 +65,17 @@ Logging needs a connection: a tap is retried for 30 seconds, and then the page s
 **Only tested,** by `stet test --thorough --scripts`:
 - Accounts, roles and invitations, that a visitor sees no shot, and that the crew see no email addresses.
 - That a director's plan is accepted and saved as given, the list of shots, the chart, and the break that a shot starts on when it's put back on set.
-- That a steady crew's pace survives tapping frames in late. "Logging frames" says when it doesn't.
+- That a steady crew's pace survives tapping several frames in at once.
+- That kept presses give the count and the pace that a signal would have, and that a phone that's out of touch foresees what the server makes of them. src/late_entries.tests tries both over generated outages.
+- That the phone keeps each tap, sends it under the right account and tells whoever tapped. site/src/outbox.tests tries that with wrong clocks, reloads, second tabs and a generated signal.
 - The wording of other refusals, and all that the page shows. That includes how long the button holds, on a screen that's in view, opened or woken, and that an open menu keeps its items. The proofs are about the tap that's sent, and can't tell whether a photo was taken.
 - People acting at once, lost replies and crashes. src/board.tests also compares the server with a paper log, over generated days.
-- On the built server, a shot of 10,000 frames, and joining with no mail relay.
+- On the built server, a shot of 10,000 frames that ends with 500 kept taps, and joining with no mail relay.
 
-No test reads the page's colors, or gives a phone a wrong clock. Waking a phone and keeping its screen on haven't been tried on a real one, and the second needs https.
+No test reads the page's colors. Losing the signal, waking a phone and keeping its screen on haven't been tried on a real one, and the last needs https.
 
 ## Finding your way
-src/ is the server. Start with frame_log.stet, pace.stet and forecast.stet, which are plain functions, and then state.stet and access.stet. site/src/ is the page, and its main screen is shot_screen.stet.
+src/ is the server. Start with frame_log.stet, pace.stet and forecast.stet, which are plain functions, and then state.stet and access.stet. site/src/ is the page, and its main screen is shot_screen.stet. Its outbox.stet keeps and sends presses, and carrying_on.stet adds them to the board. share/ has the sums that both sides do.
 
 The page uses Stet's look, dialogs, toasts, menus, icons and avatars, and its data table for the shots and the whole log. The 20 newest lines under the button are a plain list, since they mix frames with sentences, and a table's toolbar and cards would crowd a phone. People is the starter's list. Tabs would hide the log, and relative_time would call most frames "now", so neither is used.
 
