@@ -41,7 +41,7 @@ It has these limits:
 
 **Proved of kept taps and breaks, once they reach the server** (src/presses.stet, src/late_entries.stet):
 - Each is answered with what its receipt says. One that has a receipt changes nothing when it's sent again, and that includes a first try that was logged.
-- A kept tap is logged just when its shot is on set, it's for the next frame, it has seen every rewind, it's no more than 24 hours old, and the server's clock isn't behind the newest frame. It then saves one frame, with the number that was tapped. A press that isn't logged leaves every log alone.
+- Otherwise a kept tap is logged just when its shot is on set, it's for the next frame, it has seen every rewind, it's no more than 24 hours old, and the server's clock isn't behind the newest frame. It then saves one frame, with the number that was tapped. A press that isn't logged leaves every log alone.
 - Whatever a phone sends, a late frame isn't dated in the future, or before the frame before it. Within those limits it has the time that was sent.
 - When a kept break is added or dropped, and the reason that's given for any refusal, are only tested.
 
