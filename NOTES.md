@@ -1,19 +1,16 @@
 # Notes
 
 ## Open questions
-- **Has a shot "left the set" if it's back by the time that a kept tap arrives?** We go by the shot
-  that's on set then, as for any tap, so it's logged. One that has been refused stays refused.
-- **Should a kept break be dropped for a frame that its caller had already tapped?** That frame can
-  have the later time, if it was slow to arrive. We start the break at that frame, since dropping it
-  would change the pace though nobody else did anything. Any other later frame drops it.
-- **What if the server's clock has been set back to before the newest frame?** No time is then both
-  after that frame and not in the future, so a kept tap or break isn't logged, and is told why.
+- **What if a wait is marked, the shot leaves the set, and then a second person agrees to mark it?**
+  They see no error, since it's already as they asked. Only a wait that isn't marked is refused.
+- **Should a wait be offered once it has left the 20 lines under the button?** Breaks and rewinds
+  take lines too, so it can still be in the pace for a few frames. We offer it in those lines alone.
 
 ## Rules that always hold
 Who may do what:
 - A visitor, or someone who has joined and is waiting to be let in, sees nothing of any shot, and
   can't change one.
-- The crew see every shot and its log. They log frames and call breaks.
+- The crew see every shot and its log. They log frames, call breaks and mark waits as breaks.
 - A director does all that the crew do. Only a director rewinds, plans a shot, changes its target,
   frame rate or cutoff, chooses the shot on set, or loads the sample shoot.
 - Only a director lets people in, gives roles, or sees email addresses.
@@ -39,6 +36,13 @@ Kept taps and breaks:
 - A late frame is never dated in the future, or before the frame before it, whatever a phone sends.
 - Nothing is logged that missed a rewind, is for a shot that has left the set, or is over 24 hours old.
 
+Waits that are marked as breaks:
+- Once a wait is marked, the pace is what it would have been if that break had been called.
+- Marking never changes the count, and never starts or ends a break.
+- Marking holds nobody's button, and never causes a tap to be turned down.
+- A wait is marked once, in the name of whoever was first, and that's never undone.
+- Only a frame that took two minutes or more is marked, and only while its shot is on set.
+
 The summary:
 - Abandoned frames add nothing to the film, and the time that they took still counts toward the pace.
 - When the crew is behind, the cut that they're told is enough at that moment to finish by the
@@ -50,7 +54,11 @@ The summary:
 - The pace is the mean time of the last 20 frames that have one. A frame's time runs from the frame
   before it, so it includes resetting the set after a rewind. There's no forecast until one has a time.
 - An abandoned frame counts toward the pace like any other. A called break is left out, so the first
-  frame after one has no time.
+  frame after one has no time. Nor has a frame whose wait is marked as a break.
+- An abandoned frame's wait can be marked too, even if the rewind came while the question was open.
+- The two minutes are exact, so a frame just short of them isn't offered, though it reads "2 min 0 s".
+- A mark adds no line to the log, and leaves the chart of the frames made as it was.
+- The question about a wait stays open if someone else marks it, or if the director changes shots.
 - A frame within five seconds of the last is taken for catching up. If the oldest of the 20 is one,
   the pace is no quicker than the mean all the way back to the wait before that run of taps.
 - The cut has no margin, so a crew that takes it and then loses a few seconds may be asked for more.
@@ -67,11 +75,16 @@ The summary:
 - A tap for an older number than the newest frame is told whose that frame is, that the tap wasn't
   logged, and which frame is next. One for the newest is told only who got there first.
 - A tap or a break that can't be sent, or has no answer after two seconds, is kept. So is any that's
-  pressed while others are waiting. Rewinds and changes of plan need a signal.
+  pressed while others are waiting. Rewinds, marks and changes of plan need a signal.
 - A kept tap is dated when it was tapped, within the limits above. One whose number is in the film
   makes no frame, and the later ones carry on. One that would leave a gap makes none either.
 - A kept break starts when it was called. It's dropped if the log has a later frame. If the crew were
   already on a break by then, it adds nothing and counts as logged.
+- A kept break isn't dropped for a frame that its caller had already tapped, which can have the later
+  time if it was slow to arrive. The break then starts at that frame.
+- A kept press goes by the shot that's on set when it arrives, even one that left and came back. One
+  that has been refused stays refused.
+- If the server's clock is set back to before the newest frame, a kept press is refused and told why.
 - If all that was kept is logged, a brief notice says how many. Otherwise one notice says which
   weren't and why, and stays until it's dismissed, even after a reload. A tap that had arrived, and
   whose reply was lost, counts as logged.
