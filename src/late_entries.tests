@@ -173,3 +173,23 @@ test "a phone foresees what the server makes of its presses, whatever else it ha
     expect (standing.rolling_since() is not none) == frame_log.is_rolling(as_it_happened)
   }
 }
+
+// A mark is saved under its frame's position in the timeline, so it relies on this.
+test "whatever arrives late, a frame keeps its position in the timeline and its time" (
+  before: List<Step>,
+  anns: Outing,
+  break_after: u8,
+) {
+  var log = log_of(before)
+  start = log.last()?.at else dawn
+  presses = presses_for(anns, log, start)
+  called = start + 1s * Int(break_after)
+  log.push(Entry { kind: :pause, count: frame_count(log), author: :member("bo"), at: called })
+  now = max(presses.last()?.at else start, called)
+  for press in presses {
+    earlier = timeline.of(log)
+    settled = (earlier.find_last_where(entry => entry.kind is :frame) else -1) + 1
+    _ = deliver(edit log, press, now)
+    expect timeline.of(log)[..settled] == earlier[..settled]
+  }
+}
