@@ -9,6 +9,9 @@ const recent_frames = 20
 // taken earlier, and its real time is in the wait before that run of taps.
 const quickest_pose = 5s
 
+// A frame that took this long may be marked as coming after a break.
+pub const long_wait = 2m
+
 pub type Pace = Duration where it > 0s
 
 pub data Timings {

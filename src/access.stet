@@ -187,6 +187,23 @@ fn State.append(edit self, id: Str, take entry: Entry) {
   @entries.insert((id, @entries.count_under(id)), entry)
 }
 
+// ## Marks
+
+pub fn State.marks_of(self, _crew: Crew, id: Str) -> Marks {
+  var found = Marks()
+  for row in @marks.all().under(id) { found[row.key().1] = :member(row.value().by) }
+
+  found
+}
+
+pub fn State.is_marked(self, _crew: Crew, id: Str, position: Int) -> Bool {
+  @marks.has((id, position))
+}
+
+pub fn State.add_mark(edit self, crew: Crew, id: Str, position: Int) {
+  @marks.insert((id, position), Mark { by: crew.id })
+}
+
 // ## Receipts
 
 // Someone's presses are their own, even if another's phone has made up the same id.

@@ -1,6 +1,6 @@
 import server/access_test { Customer }
 import server/request_search
-import server/scenarios { anonymous }
+import server/scenarios { anonymous, wait }
 import server/two_worlds
 import ../share/press { Press }
 import ./account { joined, signed_in }
@@ -76,6 +76,7 @@ const closed_to_crew = """
   {closed_to_newcomers} /_calls/shots/list /_calls/log_lines/all /_calls/board/show
   /_calls/shots/one /_calls/shooting/log_frame /_calls/shooting/call_break
   /_calls/presses/send /_calls/presses/send_kept /_calls/presses/server_time
+  /_calls/shooting/mark_break
   """
 
 // This is called for each of two names, on one server.
@@ -93,7 +94,10 @@ fn set_up_users(name: Str) -> Customer {
 
   id = director.send(Server.shots.start(heron()))
   animator.send(Server.shooting.log_frame(id, Tap { number: 1, rewinds_seen: 0 }))
-  press = Press { id: "a-break", shot_id: id, button: :pause, number: 2, rewinds_seen: 0 }
+  wait(2m)
+  animator.send(Server.shooting.log_frame(id, Tap { number: 2, rewinds_seen: 0 }))
+  animator.send(Server.shooting.mark_break(id, 1))
+  press = Press { id: "a-break", shot_id: id, button: :pause, number: 3, rewinds_seen: 0 }
   animator.send(Server.presses.send(press))
   Customer {
     people: [copy animator],

@@ -9,6 +9,7 @@ import ./frame_log { Entry, Tap }
 import ./late_entries
 import ./log_lines
 import ./log_lines { Line }
+import ./marks { as_if_called }
 import ./plan { Plan }
 import ./progress
 import ./progress { Point }
@@ -53,21 +54,24 @@ export query show(user: User, db: State, now: Now, shot_id: Text?) -> Board? {
       and result is some(board)
       and db.is_valid()
       and db.timeline(as_viewer(user), board.id) returns saved {
+    marked = db.marks_of(as_viewer(user), board.id)
     board.plan == db.plan_of(board.id)
       and board.is_on_set == db.is_on_set(board.id)
-      and board.forecast == forecast.of(board.plan, saved, board.is_on_set, now)
+      and board.forecast
+        == forecast.of(board.plan, as_if_called(saved, marked), board.is_on_set, now)
       and board.next == Tap {
         number: frame_log.frame_count(saved) + 1,
         rewinds_seen: frame_log.rewind_count(saved),
       }
       and board.just_logged == just_logged(db, as_viewer(user), saved, now)
       and board.lines.size == min(saved.size, 20)
-      and log_lines.are_newest(board.lines, saved)
+      and log_lines.are_newest(board.lines, saved, marked)
   }
 
   crew = as_viewer(user)
   id = shot_id else try db.shot_on_set(crew)
-  (shot, log) = (db.shot(crew, id), db.timeline(crew, id))
+  (shot, log, marks) = (db.shot(crew, id), db.timeline(crew, id), db.marks_of(crew, id))
+  with_breaks = as_if_called(log, marks)
   is_on_set = db.shot_on_set(crew) == id
   Board {
     id,
@@ -77,12 +81,12 @@ export query show(user: User, db: State, now: Now, shot_id: Text?) -> Board? {
     is_on_set,
     is_rolling: is_on_set and frame_log.is_rolling(log),
     may_direct: crew.is_director,
-    forecast: forecast.of(shot.plan, log, is_on_set, now),
+    forecast: forecast.of(shot.plan, with_breaks, is_on_set, now),
     next: frame_log.next_tap(log),
     just_logged: just_logged(db, crew, log, now),
-    lines: log_lines.newest(db, crew, log, lines_shown),
+    lines: log_lines.newest(db, crew, log, marks, lines_shown),
     progress: progress.points(log),
-    standing: late_entries.standing_in(log, :member(crew.id)),
+    standing: late_entries.standing_in(with_breaks, :member(crew.id)),
   }
 }
 

@@ -23,6 +23,8 @@ type Action =
   | rewind(Who, back: Few, is_stale: Bool)
   | kick_tripod(back: Few)
   | call_break(Who)
+  | mark(Who, back: Few)
+  | forget_a_break(Who, seconds: u8)
   | dawdle(seconds: u8)
   | shorten(Who, by: Few)
   | put_on_set(Who, is_ours: Bool)
@@ -30,7 +32,13 @@ type Action =
 
 type Day = List<Action> where it.size <= 16
 
-data PaperLine { status: Status, number: Int, who: Who, seconds: Int? = none }
+data PaperLine {
+  status: Status,
+  number: Int,
+  who: Who,
+  seconds: Int? = none,
+  marked_by: Who? = none,
+}
 
 data Paper {
   lines: List<PaperLine> = [],
@@ -102,6 +110,19 @@ fn Paper.act(edit self, shoot: Beach, action: Action) {
       expect accepts(shoot, who, Server.shooting.call_break(shoot.id)) == @is_on_set
       if @is_on_set { @start_break(who) }
     }
+    :forget_a_break(who, seconds) => {
+      @act(shoot, :dawdle(120))
+      @act(shoot, :take_frames(who, 0, seconds))
+      @act(shoot, :mark(who, 0))
+    }
+    :mark(who, back) => {
+      position = @lines.size - 1 - back
+      if position < 0 { return }
+      edit line = @lines[position]
+      is_new = @is_on_set and (line.seconds else 0) >= 120
+      expect accepts(shoot, who, shoot.mark(position)) == (is_new or line.marked_by is not none)
+      if is_new { line = PaperLine { ..line, seconds: none, marked_by: who } }
+    }
     :shorten(who, by) => {
       seen = Seen.of(shoot.ann.send(Server.shots.one(shoot.id)).plan)
       target = max(@target - by, 1)
@@ -136,11 +157,12 @@ fn Paper.compare(self, shoot: Beach, viewer: Who) {
   newest = @lines.reversed()
   expect board.lines.size == min(newest.size, 20)
   for back, line in board.lines {
-    PaperLine { status, number, who, seconds } = newest[back]
+    PaperLine { status, number, who, seconds, marked_by } = newest[back]
     expect line.status == status
       and line.number == number
       and is_about(line.took, seconds.map(Duration.from_seconds))
     expect line.author == who.label and line.is_mine == (who == viewer)
+    expect line.marked_by == marked_by.map(marker => Text(marker.label))
   }
 
   expect is_about(board.forecast.pace, pace_on_paper(newest.filter_map(line => line.seconds)))

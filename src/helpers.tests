@@ -44,6 +44,11 @@ pub fn Beach.rewind_to(self, last_good: Int, rewinds_seen: Int = 0) -> ExportCal
   Server.shooting.rewind(@id, last_good, rewinds_seen)
 }
 
+// With no rewind or break before it, frame 6 is at position 5.
+pub fn Beach.mark(self, position: Int) -> ExportCall<()> {
+  Server.shooting.mark_break(@id, position)
+}
+
 // The oldest line comes first.
 pub fn Beach.lines(self) -> List<Line> { @director.send(Server.log_lines.all(@id)).reversed() }
 
@@ -57,6 +62,15 @@ pub fn Beach.take_frames(self, count: Int) {
     if number > 1 { wait(1m) }
     @ann.send(@tap(number))
   }
+}
+
+// The light goes at 9:45. Ann has logged frames 1 to 5 from 9:00 to 9:04, and frame 6 at 9:20.
+pub fn forgotten_break() -> Beach {
+  shoot = beach(heron(light: 45m))
+  shoot.take_frames(5)
+  wait(16m)
+  shoot.ann.send(shoot.tap(6))
+  shoot
 }
 
 pub fn Beach.next_shot(self) -> Beach {

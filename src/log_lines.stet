@@ -3,6 +3,7 @@ import time
 import server/backend { User }
 import ./frame_log
 import ./frame_log { Entry, is_in_order }
+import ./marks { Marks }
 import ./pace
 import ./roles
 import ./state { Crew, State, as_viewer }
@@ -19,23 +20,24 @@ pub data Line {
   at: Moment,
   is_late: Bool,
   took: time.Milliseconds?,
+  marked_by: Text?,  // who said that the wait before this frame was a break
 }
 
 export query all(user: User, db: State, id: Text) -> List<Line> {
   claim succeeds == roles.is_crew(user.role)
   claim if succeeds and db.is_valid() and db.timeline(as_viewer(user), id) returns saved {
-    result.size == saved.size and are_newest(result, saved)
+    result.size == saved.size and are_newest(result, saved, db.marks_of(as_viewer(user), id))
   }
 
   crew = as_viewer(user)
   log = db.timeline(crew, id)
-  newest(db, crew, log, log.size)
+  newest(db, crew, log, db.marks_of(crew, id), log.size)
 }
 
 // Returns the last `count` lines, newest first.
-pub fn newest(db: State, crew: Crew, log: [Entry], count: Size) -> List<Line> {
+pub fn newest(db: State, crew: Crew, log: [Entry], marks: Marks, count: Size) -> List<Line> {
   claim result.size == min(count, log.size)
-  claim if is_in_order(log) { are_newest(result, log) }
+  claim if is_in_order(log) { are_newest(result, log, marks) }
 
   film = frame_log.film(log)
   var lines = List<Line>()
@@ -53,7 +55,8 @@ pub fn newest(db: State, crew: Crew, log: [Entry], count: Size) -> List<Line> {
       is_mine: entry.author == :member(crew.id),
       at: entry.at,
       is_late: entry.is_late,
-      took: pace.time_taken(log, position),
+      took: if marks.has(position) { none } else { pace.time_taken(log, position) },
+      marked_by: marks.get(position).map(author => db.name_of(crew, author)),
     })
   }
 
@@ -61,14 +64,14 @@ pub fn newest(db: State, crew: Crew, log: [Entry], count: Size) -> List<Line> {
 }
 
 // Whether these lines tell the end of the log as it is, newest first, and skip nothing.
-pub spec fn are_newest(lines: [Line], log: [Entry]) -> Bool {
+pub spec fn are_newest(lines: [Line], log: [Entry], marks: Marks) -> Bool {
   every back, line in lines {
-    line.position == log.size - 1 - back and line.is_true_to(log)
+    line.position == log.size - 1 - back and line.is_true_to(log, marks)
   }
 }
 
 // A frame is shown as abandoned just when a later rewind went back to before it.
-pub spec fn Line.is_true_to(self, log: [Entry]) -> Bool {
+pub spec fn Line.is_true_to(self, log: [Entry], marks: Marks) -> Bool {
   entry = log.get(@position) else return false
   is_passed_over = any later in @position + 1..log.size {
     log[later].kind is :rewind and log[later].count < entry.count
@@ -85,5 +88,7 @@ pub spec fn Line.is_true_to(self, log: [Entry]) -> Bool {
     and @number == entry.count
     and @at == entry.at
     and @is_late == entry.is_late
-    and @took?.micros() == pace.micros_taken(log[..@position], entry)
+    and (@marked_by is not none) == marks.has(@position)
+    and @took?.micros()
+      == (if marks.has(@position) { none } else { pace.micros_taken(log[..@position], entry) })
 }

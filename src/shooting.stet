@@ -1,8 +1,10 @@
 // What the crew do on set.
 import calls
 import server/backend { Tx }
+import ../share/timings { long_wait }
 import ./frame_log
 import ./frame_log { Clash, Entry, Kind, Tap, frame_count, rewind_count, rolling_since }
+import ./pace
 import ./roles
 import ./state { Crew, State, as_crew, as_director }
 import ./timeline
@@ -192,14 +194,39 @@ export mutation call_break(edit db: State, edit tx: Tx, id: Text) {
   if frame_log.is_rolling(timeline.of(log)) { db.add_pause(crew, id, tx.now) }
 }
 
-// A phone may still be showing a shot that the director has moved on from.
-fn log_on_set(db: State, crew: Crew, id: Str) -> List<Entry> {
-  title = db.shot(crew, id).plan.title
-  if db.shot_on_set(crew) != id {
-    fail calls.invalid("Nothing was logged, because “{title}” is no longer on set.")
+// Says that the wait before a frame was a break. A rewind frees numbers to be used again, so the
+// frame is named by its line's position.
+export mutation mark_break(edit db: State, edit tx: Tx, id: Text, position: Int) {
+  crew = as_crew(tx)
+  if db.is_marked(crew, id, position) { return }
+  check_on_set(db, crew, id, "marked")
+
+  log = db.timeline(crew, id)
+  if not (0 <= position < log.size) or log[position].kind is not :frame {
+    fail calls.not_found("There's no such frame.")
   }
 
+  number = log[position].count
+  took = pace.time_taken(log, position)
+    else fail calls.invalid("Nothing was marked, because frame {number} never had a time.")
+  if took < long_wait {
+    fail calls.invalid("Nothing was marked, because frame {number} took less than two minutes.")
+  }
+
+  db.add_mark(crew, id, position)
+}
+
+fn log_on_set(db: State, crew: Crew, id: Str) -> List<Entry> {
+  check_on_set(db, crew, id, "logged")
   db.log(crew, id)
+}
+
+// A phone may still be showing a shot that the director has moved on from.
+fn check_on_set(db: State, crew: Crew, id: Str, done: Str) {
+  title = db.shot(crew, id).plan.title
+  if db.shot_on_set(crew) != id {
+    fail calls.invalid("Nothing was {done}, because “{title}” is no longer on set.")
+  }
 }
 
 // An entry in the caller's name, at the server's time.

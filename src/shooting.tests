@@ -1,11 +1,13 @@
 // These scenes call the server directly, as anyone could.
 import tasks
 import server/scenarios { anonymous, kill, move_clock, start, wait }
+import ../share/press { KeptPress }
 import ./account { joined }
-import ./helpers { beach, heron }
+import ./helpers { Beach, beach, forgotten_break, heron }
 import ./log_lines
 import ./main { play }
 import ./people { invited }
+import ./board
 
 with scenarios
 
@@ -254,5 +256,114 @@ test "someone who is demoted loses their rights at once, and their frames keep t
     expect cy.send(shoot.tap(2)) fails e and e.code == "waiting"
     expect cy.send(Server.log_lines.all(shoot.id)) fails e and e.code == "waiting"
     expect shoot.log() == ["kept 1 Cy"]
+  })
+}
+
+// ## Marking a wait as a break
+
+fn marks_in(shoot: Beach) -> List<Text> {
+  shoot.lines().filter_map(line => Text("{line.status.name} {line.number} {try line.marked_by}"))
+}
+
+fn pace_in_seconds(shoot: Beach) -> Int? {
+  pace = try shoot.ann.send(Server.board.show(shoot.id))?.forecast.pace
+  (pace + 500ms) / 1s
+}
+
+test "a frame that took under two minutes or never had a time isn't marked, and says why" {
+  play(() => {
+    shoot = forgotten_break()
+    wait(118s)
+    shoot.ann.send(shoot.tap(7))
+    shoot.call_break()
+    wait(10m)
+    shoot.ann.send(shoot.tap(8))
+    expect shoot.bo.send(shoot.mark(6)) fails e
+      and e.message == "Nothing was marked, because frame 7 took less than two minutes."
+    for (position, number) in [(0, 1), (8, 8)] {
+      expect shoot.bo.send(shoot.mark(position)) fails e
+        and e.message == "Nothing was marked, because frame {number} never had a time."
+    }
+
+    for position in [Int.min_value(), -1, 7, 9, Int.max_value()] {
+      expect shoot.bo.send(shoot.mark(position)) fails e and e.message == "There's no such frame."
+    }
+
+    expect marks_in(shoot).is_empty()
+  })
+}
+
+test "a wait of exactly two minutes is marked, and one a millisecond shorter isn't" {
+  play(() => {
+    shoot = beach()
+    start_at = Clock.now().round_down(1s)
+    wait(5m)
+    for index, after in [0s, 2m, 4m - 1ms] {
+      shoot.ann_sends(KeptPress { press: shoot.press(:frame, index + 1), at: start_at + after })
+    }
+
+    shoot.bo.send(shoot.mark(1))
+    expect shoot.bo.send(shoot.mark(2)) fails e and e.message.contains("less than two minutes")
+    expect marks_in(shoot) == ["kept 2 Bo"]
+  })
+}
+
+test "a wait is marked only while its shot is on set, and marks no other shot's" {
+  play(() => {
+    shoot = forgotten_break()
+    next = shoot.next_shot()
+    next.take_frames(6)
+    expect shoot.bo.send(shoot.mark(5)) fails e
+      and e.message == "Nothing was marked, because “Heron” is no longer on set."
+    expect marks_in(shoot).is_empty()
+    shoot.put_back_on_set()
+    shoot.bo.send(shoot.mark(5))
+    expect marks_in(shoot) == ["kept 6 Bo"] and marks_in(next).is_empty()
+
+    // It's already as Ann asks.
+    next.put_back_on_set()
+    shoot.ann.send(shoot.mark(5))
+    expect marks_in(shoot) == ["kept 6 Bo"] and pace_in_seconds(shoot) == 60
+  })
+}
+
+test "an abandoned frame's wait is marked, and not that of the frame which took its number" {
+  play(() => {
+    shoot = forgotten_break()
+    shoot.director.send(shoot.rewind_to(5))
+    wait(3m)
+    shoot.ann.send(shoot.tap(6, rewinds_seen: 1))
+    shoot.bo.send(shoot.mark(5))
+    expect marks_in(shoot) == ["abandoned 6 Bo"] and pace_in_seconds(shoot) == 84
+  })
+}
+
+test "a mark stays on its frame when late frames are put before a break" {
+  play(() => {
+    shoot = beach()
+    shoot.take_frames(1)
+    wait(10m)
+    shoot.call_break()
+    shoot.ann_sends(shoot.kept(:frame, 2, 5m))
+    shoot.bo.send(shoot.mark(1))
+    shoot.ann_sends(shoot.kept(:frame, 3, 4m))
+    expect shoot.log() == ["kept 1 Ann", "kept 2 Ann", "kept 3 Ann", "pause 3 Director"]
+    expect marks_in(shoot) == ["kept 2 Bo"] and pace_in_seconds(shoot) == 60
+  })
+}
+
+test "two people mark one wait as a third taps, and there's one mark, one frame and no error" {
+  play(() => {
+    shoot = forgotten_break()
+    wait(1m)
+    racers = [
+      (copy shoot.bo, shoot.mark(5)),
+      (copy shoot.director, shoot.mark(5)),
+      (copy shoot.ann, shoot.tap(7)),
+    ]
+    replies = simulate(only: [], () => tasks.map_index(3, i => racers[i].0.post_call(racers[i].1)))
+    expect replies.all(reply => reply.status() == 200)
+    expect marks_in(shoot) is ["kept 6 Bo"] | ["kept 6 Director"]
+    expect shoot.log()[5..] == ["kept 6 Ann", "kept 7 Ann"]
   })
 }

@@ -9,6 +9,7 @@ import server/saved_state
 import server/store
 import ../share/press { Button, Fate }
 import ./frame_log { Author, Entry, Kind }
+import ./marks { Marks }
 import ./plan { Plan }
 import ./roles
 import ./roles { Role }
@@ -18,6 +19,9 @@ pub type UserName = Text
   where not it.is_blank() and it.char_count() <= 100, "Enter a name of up to 100 characters."
 
 pub data Shot { plan: Plan, is_sample: Bool = false }
+
+// Says that the wait before a frame was a break. `by` is the id of whoever said so.
+pub data Mark { by: Text }
 
 pub type State {
   // By user id. These are shown to the crew in place of email addresses.
@@ -30,6 +34,9 @@ pub type State {
 
   // What became of each press, by the ids of whoever pressed and of the press.
   receipts: store.Table<(Text, Text), Fate> = store.Table(),
+
+  // By the shot's id and the frame's position in its timeline, which no later entry changes.
+  marks: store.Table<(Text, Int), Mark> = store.Table(),
 }
 
 pub State is store.Tables
@@ -53,7 +60,7 @@ pub State is saved_state.Stored {
   // This runs after every change, and nothing is saved if a rule is broken. Each `proved require`
   // has `stet prove` show that no mutation can break that rule.
   fn rules(before: State, after: State, edit tx: saved_state.Tx) {
-    State { names, shots, on_set, entries, receipts } = after
+    State { names, shots, on_set, entries, receipts, marks } = after
     is_director = roles.is_director(tx.role)
 
     only_own_name = names.all_changes(before.names, (id, _, _) => id == tx.user_id)
@@ -116,6 +123,13 @@ pub State is saved_state.Stored {
 
     kept_receipts = tx.keeps_rule("a receipt is its caller's, and is final", is_own_and_new)
     proved require kept_receipts
+
+    is_signed_and_new = marks.all_changes(before.marks, ((id, _), earlier, mark) => {
+      roles.is_crew(tx.role) and mark?.by == tx.user_id and on_set == id and earlier is none
+    })
+
+    kept_marks = tx.keeps_rule("a mark is its caller's, on set and final", is_signed_and_new)
+    proved require kept_marks
   }
 
   // The rules only see this build's changes, so a new release also tests the logs that it finds.

@@ -18,6 +18,7 @@ fn is_allowed(role: Role, make_edit: fn(edit State)) -> Bool {
   before.shots.insert("sample", Shot { ..shot_of(24), is_sample: true })
   for number in 1..=2 { before.append("heron", anns(:frame, number)) }
   before.receipts.insert(("ann", "old"), :off_set)
+  before.marks.insert(("heron", 1), Mark { by: "bo" })
   var after = copy before, tx = saved_state.fake_tx("ann", noon, role.rank())
   make_edit(edit after)
   saved_state.run_rules(before, after, edit tx)
@@ -98,6 +99,16 @@ test "a receipt is its caller's, and is final" {
   expect not is_allowed(:director, db => db.receipts.put(("bo", "new"), :logged))
   expect not is_allowed(:director, db => db.receipts.put(("ann", "old"), :logged))
   expect not is_allowed(:director, db => db.receipts.remove(("ann", "old")))
+}
+
+test "a mark is made by the crew in their own names, for the shot on set, and is final" {
+  mine = Mark { by: "ann" }
+  expect is_allowed(:crew, db => db.marks.put(("heron", 0), mine))
+  expect not is_allowed(:waiting, db => db.marks.put(("heron", 0), mine))
+  expect not is_allowed(:director, db => db.marks.put(("heron", 0), Mark { by: "bo" }))
+  expect not is_allowed(:director, db => db.marks.put(("sample", 0), mine))
+  expect not is_allowed(:director, db => db.marks.put(("heron", 1), mine))
+  expect not is_allowed(:director, db => db.marks.remove(("heron", 1)))
 }
 
 test "only a director adds made-up entries, and only to a new sample" (
