@@ -1,6 +1,6 @@
 import test_tabs { BrowserTab, css, wait }
 import server/scenarios
-import /src/helpers { beach, heron }
+import /src/helpers { beach, forgotten_break, heron }
 import /src/main { play }
 import /src/plan { Plan }
 import ./frame_button { tap_button }
@@ -37,5 +37,21 @@ test "the longest name and title fit a small phone, wherever they're shown" {
       tab.visit(address)
       expect fits(tab)
     }
+  })
+}
+
+test "on a small phone, a mark squeezes no line, and pushes no column of the whole log away" {
+  set_time_limit(3m)
+  play(() => {
+    shoot = forgotten_break()
+    shoot.director.send(shoot.mark(5))
+    tab = shoot.director.open_tab("/")
+    tab.resize(360, 660)
+    (marked, plain) = (css(".what", text: "Frame 6 Ann"), css(".what", text: "Frame 5 Ann"))
+    expect tab.bounding_box(marked).height == tab.bounding_box(plain).height and fits(tab)
+
+    tab.click("Whole log")
+    mark = tab.bounding_box(css(".mark"))
+    expect mark.x + mark.width <= 360.0 and fits(tab)
   })
 }

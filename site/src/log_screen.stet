@@ -17,6 +17,7 @@ data Row {
   author: Text,
   at: Moment,
   took: Duration?,
+  marked_by: Text?,
   is_abandoned: Bool,
   is_late: Bool,
 }
@@ -60,6 +61,9 @@ view LogTable(lines: List<Line>) {
           "{locale.moment_time(row.at, :medium)}"
           if row.is_late { " " <small>"sent late"</small> }
         }
+        "took" if row.marked_by is some(name) => {
+          <small class="mark">{words.after_a_break(name)}</small>
+        }
         "took" => "{row.took.map(words.frame_time) else "–"}"
         else => "{@table.cell_text(row, field)}"
       }
@@ -75,7 +79,7 @@ table label(status: Status) -> Str {
 }
 
 fn row_for(line: Line) -> Row {
-  Line { position, status, number, author, at, took, is_late, .. } = line
+  Line { position, status, number, author, at, took, marked_by, is_late, .. } = line
   Row {
     position,
     frame: number,
@@ -83,6 +87,7 @@ fn row_for(line: Line) -> Row {
     author,
     at,
     took,
+    marked_by,
     is_abandoned: status is :abandoned,
     is_late,
   }

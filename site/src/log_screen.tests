@@ -1,6 +1,6 @@
 import test_tabs { css, wait }
 import server/scenarios
-import /src/helpers { beach }
+import /src/helpers { beach, forgotten_break }
 import /src/main { play }
 
 with scenarios, test_tabs
@@ -47,5 +47,25 @@ test "the whole log says which frames were sent late" {
     shoot.ann_sends(shoot.kept(:frame, 2, 30s))
     expect shoot.bo.open_tab("/shots/{shoot.id}/log").texts(css("tbody tr"))
       == ["2 In the film Ann 9:01:00 AM sent late 60 s", "1 In the film Ann 9:00:00 AM –"]
+  })
+}
+
+test "both logs say who marked a break, and the frame sheet is as it was" {
+  play(() => {
+    shoot = forgotten_break()
+    tab = shoot.director.open_tab("/shots/{shoot.id}/log")
+    tab.click("Frame sheet")
+    shoot.bo.send(shoot.mark(5))
+    wait(1s)
+    expect tab.count(css("tbody tr")) == 6
+    expect tab.texts(css("tbody tr"))[..2] == [
+      "6 In the film Ann 9:20:00 AM after a break, marked by Bo",
+      "5 In the film Ann 9:04:00 AM 60 s",
+    ]
+    tab.click("Frame sheet")
+    expect tab.downloads()[1].text() == tab.downloads()[0].text()
+
+    tab.click("On set")
+    expect tab.texts(css(".log li"))[0].ends_with("Frame 6 Ann 9:20 AM after a break, marked by Bo")
   })
 }

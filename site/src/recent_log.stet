@@ -42,6 +42,9 @@ pub view RecentLog(board: Board, waiting: [KeptPress], on.rewind: Int) {
               <Icon name={icons.rewind}/>
             </button>
           }
+          if line.marked_by is some(name) {
+            <p class="wait"><small>{words.after_a_break(name)}</small></p>
+          }
         </li>
       }
     </ol>

@@ -25,6 +25,8 @@ pub fn frame_time(length: Duration) -> Text {
   if seconds < 100 { "{seconds} s" } else { "{seconds / 60} min {seconds % 60} s" }
 }
 
+pub fn after_a_break(marked_by: Str) -> Text { "after a break, marked by {marked_by}" }
+
 // A time on any other day has its date, so that tomorrow morning can't pass for today's. Nor can a
 // mistyped year.
 pub fn clock(at: Moment, now: Moment) -> Text {
