@@ -197,6 +197,8 @@ export mutation call_break(edit db: State, edit tx: Tx, id: Text) {
 // Says that the wait before a frame was a break. A rewind frees numbers to be used again, so the
 // frame is named by its line's position.
 export mutation mark_break(edit db: State, edit tx: Tx, id: Text, position: Int) {
+  run in background  // Otherwise a mark that's slow to arrive would hold up its phone's next tap.
+
   crew = as_crew(tx)
   if db.is_marked(crew, id, position) { return }
   check_on_set(db, crew, id, "marked")

@@ -21,6 +21,9 @@ test "the longest name and title fit a small phone, wherever they're shown" {
     tab.resize(360, 660)
 
     shoot.ann.send(shoot.tap(1))
+    wait(2m)
+    shoot.ann.send(shoot.tap(2))
+    shoot.ann.send(shoot.mark(1))
     wait(1s)
     tap_button(tab)
     expect tab.has_text(css(".toast"), "got there first") and fits(tab)
@@ -44,11 +47,18 @@ test "on a small phone, a mark squeezes no line, and pushes no column of the who
   set_time_limit(3m)
   play(() => {
     shoot = forgotten_break()
-    shoot.director.send(shoot.mark(5))
     tab = shoot.director.open_tab("/")
     tab.resize(360, 660)
-    (marked, plain) = (css(".what", text: "Frame 6 Ann"), css(".what", text: "Frame 5 Ann"))
-    expect tab.bounding_box(marked).height == tab.bounding_box(plain).height and fits(tab)
+    offer = tab.bounding_box(css(".wait button"))
+    line = tab.bounding_box(css(".what", text: "Frame 6 Ann"))
+    plain = tab.bounding_box(css(".what", text: "Frame 5 Ann"))
+    expect line.height == plain.height
+    expect offer.height >= 44.0 and offer.y >= line.y + line.height and fits(tab)
+    tab.click(css(".wait button"))
+    expect fits(tab)
+    tab.click("It was a break")
+    wait(1s)
+    expect tab.bounding_box(css(".what", text: "Frame 6 Ann")).height == plain.height and fits(tab)
 
     tab.click("Whole log")
     mark = tab.bounding_box(css(".mark"))

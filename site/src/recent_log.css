@@ -19,5 +19,6 @@ li > button { flex: none; width: 2.5rem }
 small { font-size: .875rem; font-style: italic; font-weight: 500; color: var(--foreground); white-space: nowrap }
 
 /* What's said about a wait has a row of its own, so that it never squeezes the line above. */
-.wait { flex: 0 0 100%; min-width: 0; margin: 0; padding-inline-start: 2.875rem }
+.wait { display: flex; flex-wrap: wrap; align-items: center; gap: 0 .625rem; flex: 0 0 100%; min-width: 0; margin: 0; padding-inline-start: 2.875rem }
 .wait small { white-space: normal; overflow-wrap: anywhere }
+.wait button { min-height: 2.75rem; margin-block: .125rem .25rem; border: 1px solid var(--muted-foreground); background: var(--background) }

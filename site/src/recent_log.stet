@@ -3,11 +3,14 @@ import avatar { Avatar }
 import icons { Icon }
 import locale
 import ../../share/press { KeptPress }
+import ../../share/timings { long_wait }
 import ../../src/board { Board }
 import ../../src/log_lines { Line }
+import ../../src/shooting
+import ./break_dialog { LongWait }
 import ./words
 
-pub view RecentLog(board: Board, waiting: [KeptPress], on.rewind: Int) {
+pub view RecentLog(board: Board, waiting: [KeptPress], on.rewind: Int, on.mark: LongWait) {
   live may_rewind = board.may_direct and board.is_on_set
 
   <section aria-label="Log">
@@ -18,9 +21,10 @@ pub view RecentLog(board: Board, waiting: [KeptPress], on.rewind: Int) {
     <ol class="log" class.with-buttons={@may_rewind}>
       for kept in waiting.reversed() key kept.press.id { <WaitingLine kept={kept}/> }
       for line in board.lines {
+        offer = wait_to_offer(board, line)
         <li class={line.status.name}>
           match line.status {
-            :kept | :abandoned => <FrameLine line={line}/>
+            :kept | :abandoned => <FrameLine line={line} shows_time={offer is none}/>
             :rewind => {
               <Icon name={icons.rewind}/>
               <span class="what">
@@ -45,13 +49,20 @@ pub view RecentLog(board: Board, waiting: [KeptPress], on.rewind: Int) {
           if line.marked_by is some(name) {
             <p class="wait"><small>{words.after_a_break(name)}</small></p>
           }
+          if offer is some(wait) { <BreakOffer wait={wait} on.mark={on.mark(value)}/> }
         </li>
       }
     </ol>
   </section>
 }
 
-view FrameLine(line: Line) {
+fn wait_to_offer(board: Board, line: Line) -> LongWait? {
+  took = try line.took
+  if not board.is_on_set or took < long_wait { return none }
+  LongWait { shot_id: board.id, position: line.position, number: line.number, took }
+}
+
+view FrameLine(line: Line, shows_time: Bool) {
   <Avatar name={line.author} aria-hidden="true"/>
   <span class="what">
     if line.status is :abandoned {
@@ -62,7 +73,25 @@ view FrameLine(line: Line) {
     }
     <LateMark line={line}/>
   </span>
-  if line.took is some(took) { <span class="took">{words.frame_time(took)}</span> }
+  if shows_time and line.took is some(took) { <span class="took">{words.frame_time(took)}</span> }
+}
+
+view BreakOffer(wait: LongWait, on.mark: LongWait) {
+  live is_on_its_way = Server.shooting.mark_break.pending.any(call => {
+    call.args.id == wait.shot_id and call.args.position == wait.position
+  })
+
+  <p class="wait">
+    <span class="took">{words.frame_time(wait.took)}</span>
+    <button
+      aria-label="That was a break before frame {wait.number}"
+      disabled={@is_on_its_way}
+      on.click={on.mark(wait)}
+    >
+      <Icon name={icons.coffee}/>"That was a break"
+    </button>
+    if @is_on_its_way { <small>"waiting"</small> }
+  </p>
 }
 
 view LateMark(line: Line) {

@@ -3,6 +3,7 @@ import icons { Icon }
 import ../../src/account
 import ../../src/board { Board }
 import ../../src/sample
+import ./break_dialog { BreakDialog, LongWait }
 import ./carrying_on { carrying_on }
 import ./controls { Controls, OffSet }
 import ./day_chart { DayChart }
@@ -17,24 +18,28 @@ view OnSetScreen() at "/" in Shell {
   live on_set = await Server.board.show(none)
   live is_director = await Server.account.is_director()
   var settled: Aim? = none
+  var marking: LongWait? = none
 
   if @on_set is some(board) {
-    <ShotBoard heard={board} settled={edit @settled} key={board.id}/>
+    <ShotBoard heard={board} settled={edit @settled} on.mark={@marking = value} key={board.id}/>
   } else {
     <EmptySet is_director={@is_director}/>
   }
+  if @marking is some(wait) { <BreakDialog wait={wait} on.close={@marking = none}/> }
 }
 
 view ShotScreen(id: Text) at "/shots/{id}" in Shell {
   live found = await Server.board.show(id)
   var settled: Aim? = none
+  var marking: LongWait? = none
 
   if @found is some(board) {
-    <ShotBoard heard={board} settled={edit @settled} key={board.id}/>
+    <ShotBoard heard={board} settled={edit @settled} on.mark={@marking = value} key={board.id}/>
   }
+  if @marking is some(wait) { <BreakDialog wait={wait} on.close={@marking = none}/> }
 }
 
-view ShotBoard(heard: Board, edit settled: Aim?) {
+view ShotBoard(heard: Board, edit settled: Aim?, on.mark: LongWait) {
   var rewinding_to: Int? = none
   live ahead = carrying_on(heard)
 
@@ -61,7 +66,7 @@ view ShotBoard(heard: Board, edit settled: Aim?) {
         }
       </div>
       <div class="log-half">
-        <RecentLog board={board} waiting={@ahead.waiting} on.rewind={@rewinding_to = value}/>
+        <RecentLog board={board} waiting={@ahead.waiting} on.rewind={@rewinding_to = value} on.mark={on.mark(value)}/>
       </div>
       <DayChart board={board}/>
     </div>
