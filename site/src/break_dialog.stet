@@ -2,6 +2,7 @@
 import widgets/dialog
 import widgets/toasts
 import ../../src/shooting
+import ./outbox { double_press_time }
 import ./words
 
 // The frame that ended a wait, as it was when the question was opened.
@@ -10,6 +11,15 @@ pub data LongWait { shot_id: Text, position: Size, number: Size, took: Duration 
 // Draw this outside the board, so that it's still there to be answered after someone else's mark or
 // a change of shot. `dialog.confirm` would go with the button that was pressed.
 pub view BreakDialog(wait: LongWait, on.close) {
+  // The second half of a double press would otherwise land on the big button, and log a frame.
+  action agree() {
+    skip if running
+
+    send_mark(wait)
+    await sleep(double_press_time)
+    on.close()
+  }
+
   <dialog.AlertDialog aria-label="Mark a break" on.close={on.close()}>
     <h2>"Was that a break?"</h2>
     <p>
@@ -17,16 +27,8 @@ pub view BreakDialog(wait: LongWait, on.close) {
       "That time will be left out of the pace. This can't be undone."
     </p>
     <footer>
-      <button on.click={on.close()}>"Cancel"</button>
-      <button
-        class="primary"
-        on.click={
-          send_mark(wait)
-          on.close()
-        }
-      >
-        "It was a break"
-      </button>
+      <button disabled={agree.running} on.click={on.close()}>"Cancel"</button>
+      <button class="primary" disabled={agree.running} on.click={agree()}>"It was a break"</button>
     </footer>
   </dialog.AlertDialog>
 }

@@ -263,3 +263,23 @@ test "a mark whose reply is lost is made once, with no error" {
     expect marks(day.ann) == ["after a break, marked by Ann"] and told(day.ann).is_empty()
   })
 }
+
+test "a double press on agreeing doesn't reach the big button behind it" {
+  set_time_limit(3m)
+  gap = each(0s, 250ms)
+  play(() => {
+    day = after_the_wait()
+    day.ann.resize(390, 940)
+    choose(day.ann, 6)
+    (over, under) = (day.ann.bounding_box("It was a break"), day.ann.bounding_box(css(".shutter")))
+    expect under.y < over.y and over.y + over.height < under.y + under.height
+    day.ann.click("It was a break")
+    wait(gap)
+    day.ann.pointer_down()
+    day.ann.pointer_up()
+    wait(1s)
+    expect day.news() == ["kept 6 Ann 9:20:00"]
+    tap_button(day.ann)
+    expect day.news().size == 2
+  })
+}

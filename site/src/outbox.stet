@@ -17,7 +17,7 @@ import ./server_clock { PhoneClock }
 // A press that has no answer by then is kept.
 const patience = 2s
 
-const double_press_time = 500ms
+pub const double_press_time = 500ms
 
 // A press is `trying` while it may still go through as an ordinary one. It's `reported` while
 // it's in the notice that has to be dismissed.
