@@ -190,8 +190,24 @@ fn State.append(edit self, id: Str, take entry: Entry) {
 // ## Marks
 
 pub fn State.marks_of(self, _crew: Crew, id: Str) -> Marks {
+  claim every position: Int {
+    result.get(position) == @marker_of(id, position).map(by => Author.member(by))
+  }
+
   var found = Marks()
-  for row in @marks.all().under(id) { found[row.key().1] = :member(row.value().by) }
+  for row in @marks.all().under(id) {
+    invariant every key: (Text, Int) {
+      if _rest.rows_left().has(key) { key.0 == id }
+    }
+
+    invariant every position: Int {
+      is_read = not _rest.rows_left().has((id, position))
+      found.get(position)
+        == (if is_read { @marker_of(id, position).map(by => Author.member(by)) } else { none })
+    }
+
+    found[row.key().1] = :member(row.value().by)
+  }
 
   found
 }
@@ -202,6 +218,17 @@ pub fn State.is_marked(self, _crew: Crew, id: Str, position: Int) -> Bool {
 
 pub fn State.add_mark(edit self, crew: Crew, id: Str, position: Int) {
   @marks.insert((id, position), Mark { by: crew.id })
+}
+
+pub spec fn State.marker_of(self, id: Str, position: Int) -> Text? {
+  @marks.row((id, position))?.by
+}
+
+// Whether the only change since `before` is this mark.
+pub spec fn State.has_marked(self, before: State, id: Str, position: Int, who: Str) -> Bool {
+  @marker_of(id, position) == who
+    and @marks.differs_only_at(before.marks, (id, position))
+    and identical(self, State { ..before, marks: @marks })
 }
 
 // ## Receipts

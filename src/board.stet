@@ -59,6 +59,8 @@ export query show(user: User, db: State, now: Now, shot_id: Text?) -> Board? {
       and board.is_on_set == db.is_on_set(board.id)
       and board.forecast
         == forecast.of(board.plan, as_if_called(saved, marked), board.is_on_set, now)
+      and board.forecast.made == frame_log.frame_count(saved)
+      and board.is_rolling == (board.is_on_set and frame_log.rolling_since(saved) is not none)
       and board.next == Tap {
         number: frame_log.frame_count(saved) + 1,
         rewinds_seen: frame_log.rewind_count(saved),

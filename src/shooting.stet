@@ -199,6 +199,20 @@ export mutation call_break(edit db: State, edit tx: Tx, id: Text) {
 export mutation mark_break(edit db: State, edit tx: Tx, id: Text, position: Int) {
   run in background  // Otherwise a mark that's slow to arrive would hold up its phone's next tap.
 
+  spec is_marked = (old db).marker_of(id, position) is not none
+  claim if as_crew(old tx) returns caller and (old db).timeline(caller, id) returns log {
+    is_long_wait = 0 <= position < log.size
+      and (pace.micros_taken(log[..position], log[position]) else 0) >= 120_000_000
+    succeeds == (is_marked or ((old db).is_on_set(id) and is_long_wait))
+  }
+
+  // Nothing else is saved, so no count or break changes, and no tap is judged differently.
+  claim if succeeds and not is_marked {
+    db.has_marked(old db, id, position, tx.user_id)
+  } else {
+    identical(db, old db)
+  }
+
   crew = as_crew(tx)
   if db.is_marked(crew, id, position) { return }
   check_on_set(db, crew, id, "marked")

@@ -66,7 +66,12 @@ view ShotBoard(heard: Board, edit settled: Aim?, on.mark: LongWait) {
         }
       </div>
       <div class="log-half">
-        <RecentLog board={board} waiting={@ahead.waiting} on.rewind={@rewinding_to = value} on.mark={on.mark(value)}/>
+        <RecentLog
+          board={board}
+          waiting={@ahead.waiting}
+          on.rewind={@rewinding_to = value}
+          on.mark={on.mark(value)}
+        />
       </div>
       <DayChart board={board}/>
     </div>
