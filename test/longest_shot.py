@@ -1,6 +1,7 @@
 #!/usr/bin/env python3
 """Shoots the longest shot that can be planned on the built server, and reads it back after a crash."""
 import contextlib
+import datetime
 import http.client
 import json
 import os
@@ -80,3 +81,33 @@ with server() as director:
     print(f"The slowest batch took {1000 * slowest:.0f} ms, and the board then took {1000 * (time.monotonic() - began):.0f} ms.")
     assert board["forecast"]["made"] == FRAMES and board["forecast"]["outlook"] == {"finished": tapped}
     assert len(json.dumps(board)) < 10_000
+
+    # Another shot's taps were kept for most of a day. All but its first frames came a second apart.
+    WAITS = 600
+    shot = director.call("shots/start", plan=plan)
+    dawn = datetime.datetime.now(datetime.timezone.utc) - datetime.timedelta(hours=23)
+    kept = [
+        {
+            "press": {"id": f"day-{position}", "shot_id": shot, "button": "frame", "number": position + 1, "rewinds_seen": 0},
+            "at": (dawn + datetime.timedelta(seconds=position + 119 * min(position, WAITS))).isoformat(),
+        }
+        for position in range(FRAMES)
+    ]
+    for first in range(0, FRAMES, 50):
+        assert director.call("presses/send_kept", batch=kept[first : first + 50]) == ["logged"] * 50
+
+    assert director.call("board/show", shot_id=None)["forecast"]["pace"] > 1000
+    began = time.monotonic()
+    for position in range(1, WAITS + 1):
+        director.call("shooting/mark_break", id=shot, position=position)
+    print(f"A mark took {1000 * (time.monotonic() - began) / WAITS:.0f} ms.")
+
+with server() as director:
+    began = time.monotonic()
+    board = director.call("board/show", shot_id=None)
+    print(f"With {WAITS} marks, the board took {1000 * (time.monotonic() - began):.0f} ms.")
+    assert (board["forecast"]["made"], board["forecast"]["pace"]) == (FRAMES, 1000)
+    assert len(json.dumps(board)) < 10_000
+
+    lines = director.call("log_lines/all", id=shot)
+    assert [line["number"] for line in lines if line.get("marked_by")] == [*range(WAITS + 1, 1, -1)]
