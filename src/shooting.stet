@@ -219,7 +219,7 @@ export mutation mark_break(edit db: State, edit tx: Tx, id: Text, position: Int)
 
   log = db.timeline(crew, id)
   if not (0 <= position < log.size) or log[position].kind is not :frame {
-    fail calls.not_found("There's no such frame.")
+    fail calls.invalid("Nothing was marked, because there's no such frame.")
   }
 
   number = log[position].count

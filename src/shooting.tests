@@ -286,7 +286,9 @@ test "a frame that took under two minutes or never had a time isn't marked, and 
     }
 
     for position in [Int.min_value(), -1, 7, 9, Int.max_value()] {
-      expect shoot.bo.send(shoot.mark(position)) fails e and e.message == "There's no such frame."
+      expect shoot.bo.send(shoot.mark(position)) fails e
+        and e.kind is :invalid
+        and e.message == "Nothing was marked, because there's no such frame."
     }
 
     expect marks_in(shoot).is_empty()
