@@ -73,21 +73,25 @@ export query show(user: User, db: State, now: Now, shot_id: Text?) -> Board? {
   crew = as_viewer(user)
   id = shot_id else try db.shot_on_set(crew)
   (shot, log, marks) = (db.shot(crew, id), db.timeline(crew, id), db.marks_of(crew, id))
-  with_breaks = as_if_called(log, marks)
   is_on_set = db.shot_on_set(crew) == id
+  is_rolling = is_on_set and frame_log.is_rolling(log)
+  (next, same_photo) = (frame_log.next_tap(log), just_logged(db, crew, log, now))
+  (lines, points) = (log_lines.newest(db, crew, log, marks, lines_shown), progress.points(log))
+
+  with_breaks = as_if_called(log, marks)  // This comes last, so that the log needn't be copied.
   Board {
     id,
     plan: shot.plan,
     now: now.round_down(10s),  // A board that hasn't changed isn't sent again.
     is_sample: shot.is_sample,
     is_on_set,
-    is_rolling: is_on_set and frame_log.is_rolling(log),
+    is_rolling,
     may_direct: crew.is_director,
     forecast: forecast.of(shot.plan, with_breaks, is_on_set, now),
-    next: frame_log.next_tap(log),
-    just_logged: just_logged(db, crew, log, now),
-    lines: log_lines.newest(db, crew, log, marks, lines_shown),
-    progress: progress.points(log),
+    next,
+    just_logged: same_photo,
+    lines,
+    progress: points,
     standing: late_entries.standing_in(with_breaks, :member(crew.id)),
   }
 }
