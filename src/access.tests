@@ -42,6 +42,11 @@ test "only a director can tell what someone's email address is" with scenarios {
     tap = Server.shooting.log_frame(id, Tap { number: 1, rewinds_seen: 0 })
     director.send(tap)
     expect bo.post_call(tap).contains("got there first")
+
+    // A marked line names someone too.
+    wait(2m)
+    director.send(Server.shooting.log_frame(id, Tap { number: 2, rewinds_seen: 0 }))
+    bo.send(Server.shooting.mark_break(id, 1))
   })
 }
 
@@ -58,6 +63,10 @@ test "nobody outside the crew can tell that there's a shot" with scenarios {
         id = director.send(Server.shots.start(heron()))
         director.post_call(Server.shooting.log_frame(id, Tap { number: 1, rewinds_seen: 0 }))
       })
+
+      // The test can't make up a position. privacy.stet proves the same refusal for a shot that's
+      // there.
+      expect stranger.post_call(Server.shooting.mark_break("a-shot", 0)).status() == 403
 
       // The test can't make up a mailed code.
       anonymous().send(Server.reset.set_password(code, "a-password"))
