@@ -59,6 +59,8 @@ The summary:
 - The two minutes are exact, so a frame just short of them isn't offered, though it reads "2 min 0 s".
 - A mark adds no line to the log, and leaves the chart of the frames made as it was.
 - The question about a wait stays open if someone else marks it, or if the director changes shots.
+- With no signal, a mark shows as waiting and is tried for 30 seconds. It isn't kept after that, and a
+  notice that stays until it's dismissed says so.
 - A frame within five seconds of the last is taken for catching up. If the oldest of the 20 is one,
   the pace is no quicker than the mean all the way back to the wait before that run of taps.
 - The cut has no margin, so a crew that takes it and then loses a few seconds may be asked for more.

@@ -14,8 +14,18 @@ One server is for one crew. It may have several directors, and any of them can d
 ## Logging frames
 For five seconds after a frame is logged, a tap by anyone else is for that same frame. It logs nothing, and they're told who got there first. The page can't know which photo a tap was for, so a second tap for one photo that's five seconds late or more is a new frame, and only a rewind removes it.
 
+## If you forgot to call a break
+A long wait counts as one slow frame, and makes the forecast too gloomy for the next 20. To put it right, log the next frame as usual, find it in the log under the button, choose **That was a break**, and agree. Any of the crew can do that, for any frame there that took two minutes or more, even an abandoned one.
+
+The frame then has no time, and its line says "after a break" and who marked it. Every screen's pace, likely finish and cut become what they'd have been if the break had been called. The count, the frame sheet and any break that's going on stay as they are, and the others can keep tapping.
+
+- **It can't be undone,** so check the frame's number and time in the question.
+- It needs a signal, and the shot has to be on set.
+- Do it soon, since only the newest 20 lines offer it.
+- If it was the only frame with a time, there's no forecast until another has one.
+
 ## With no signal
-Carry on tapping. A tap or a break that can't be sent, or has no answer after two seconds, is kept on the phone. The button offers the next number, and the summary says since when it's been out of touch and goes on with that phone's taps. What's kept is sent by itself when the signal is back, and is logged at the time that it was tapped and marked "sent late". A notice then says how many were logged, and which weren't and why. Rewinds and changes of plan need a signal.
+Carry on tapping. A tap or a break that can't be sent, or has no answer after two seconds, is kept on the phone. The button offers the next number, and the summary says since when it's been out of touch and goes on with that phone's taps. What's kept is sent by itself when the signal is back, and is logged at the time that it was tapped and marked "sent late". A notice then says how many were logged, and which weren't and why. Rewinds, changes of plan and "That was a break" need a signal.
 
 It has these limits:
 - **With no signal, one person should do the tapping.** Kept taps are matched by number alone, so two phones that give different photos one number make one frame.
@@ -30,6 +40,7 @@ It has these limits:
 - Each frame takes the next number, a rewind only goes back, and a break leaves the count alone. So a log that's read from the store is whole and in order, as the proofs below need.
 - Only the crew add to a log, under their own accounts. An entry has the server's time, unless it's a frame or a break that's marked as late, which is from the last 24 hours. The one exception is the made-up past of a sample shoot, which a director adds as it's created.
 - A press's receipt, which says what became of it, is saved under its caller's account and is never changed or removed.
+- Only the crew mark a wait as a break, under their own accounts and for the shot on set. A mark is never changed or removed.
 
 **Proved of rewinds, and of taps and breaks that weren't kept** (src/shooting.stet). Each needs its shot to be on set.
 - A tap by one of the crew is accepted just when it's for the next frame, from a phone that has seen every rewind, and the shot's newest frame isn't someone else's from within five seconds. It saves one frame, with the number that was tapped, and nothing else.
@@ -45,7 +56,13 @@ It has these limits:
 - Whatever a phone sends, a late frame isn't dated in the future, or before the frame before it. Within those limits it has the time that was sent.
 - When a kept break is added or dropped, and the reason that's given for any refusal, are only tested.
 
-**Proved of what the crew are sent.** They read the saved log as a timeline, which has the same frames and rewinds in the same order, and is the saved log itself if nothing in it is late (src/timeline.stet). That a break is put after just the late frames from before it is only tested. The board has the shot's saved plan, whether it's on set, the tap for its next frame, and the forecast and newest 20 lines of that timeline (src/board.stet). Just when the newest frame is someone else's and is within five seconds, it has that frame's number, who logged it and the time that's left. The whole log has every line.
+**Proved of marking a wait as a break** (src/shooting.stet, src/marks.stet):
+- One of the crew's request is accepted just when the wait is already marked, or its shot is on set and its frame took two minutes or more. The first saves one mark in the caller's name, and nothing else. Any later one changes nothing.
+- The timeline that the forecast is made from allows for the marks. It has the same frames, rewinds and count, and is on a break just when the real one is.
+- Marked frames lose their times, and every other frame keeps its own. For one mark, those are the times that calling the break at any point in the wait would have given. Comparing several marks with called breaks is only tested.
+- That a mark stays on its frame as late entries arrive, and holds nobody's button, are only tested.
+
+**Proved of what the crew are sent.** They read the saved log as a timeline, which has the same frames and rewinds in the same order, and is the saved log itself if nothing in it is late (src/timeline.stet). That a break is put after just the late frames from before it is only tested. The board has the shot's saved plan, whether it's on set, the tap for its next frame, the newest 20 lines of that timeline, and its forecast once the marks are allowed for (src/board.stet). Just when the newest frame is someone else's and is within five seconds, it has that frame's number, who logged it and the time that's left. The whole log has every line. A line names a marker just when its frame is marked, and then has no time. Which name it gives is only tested.
 - The film has exactly one frame of each number up to its count, and a frame is marked as abandoned just when a later rewind went back to before it (src/frame_log.stet, src/log_lines.stet).
 - The pace is the mean of the last 20 frames that have a time, abandoned or not, and is at least a millisecond. If the oldest of them took under five seconds, it's the slower of that and the mean back to the nearest one that didn't. Making a rewind doesn't move it, and nor does a break (src/pace.stet).
 - The frames still needed are the target less the count, or none once it's reached. The likely finish is when the last of them is due at that pace, and it's called in time just when that's by the cutoff (src/forecast.stet).
@@ -70,14 +87,14 @@ It has these limits:
 - That the phone keeps each tap, sends it under the right account and tells whoever tapped. site/src/outbox.tests tries that with wrong clocks, reloads, second tabs and a generated signal.
 - The wording of other refusals, and all that the page shows. That includes how long the button holds, on a screen that's in view, opened or woken, and that an open menu keeps its items. The proofs are about the tap that's sent, and can't tell whether a photo was taken.
 - People acting at once, lost replies and crashes. src/board.tests also compares the server with a paper log, over generated days.
-- On the built server, a shot of 10,000 frames that ends with 500 kept taps, and joining with no mail relay.
+- On the built server, a shot of 10,000 frames that ends with 500 kept taps, another with 600 marks, and joining with no mail relay.
 
 No test reads the page's colors. Losing the signal, waking a phone and keeping its screen on haven't been tried on a real one, and the last needs https.
 
 ## Finding your way
 src/ is the server. Start with frame_log.stet, pace.stet and forecast.stet, which are plain functions, and then state.stet and access.stet. site/src/ is the page, and its main screen is shot_screen.stet. Its outbox.stet keeps and sends presses, and carrying_on.stet adds them to the board. share/ has the sums that both sides do.
 
-The page uses Stet's look, dialogs, toasts, menus, icons and avatars, and its data table for the shots and the whole log. The 20 newest lines under the button are a plain list, since they mix frames with sentences, and a table's toolbar and cards would crowd a phone. People is the starter's list. Tabs would hide the log, and relative_time would call most frames "now", so neither is used.
+The page uses Stet's look, dialogs, toasts, menus, icons and avatars, and its data table for the shots and the whole log. The 20 newest lines under the button are a plain list, since they mix frames with sentences, and a table's toolbar and cards would crowd a phone. People is the starter's list. The question about a wait is an AlertDialog, since `dialog.confirm` closes when its button goes, as it does if someone else marks the wait first. Tabs would hide the log, and relative_time would call most frames "now", so neither is used.
 
 ## Putting it online
 For a hosting service, run `stet release --verify --target x86_64-linux-gnu` and then `stet deploy docker`, which adds a Dockerfile and out/backup. Ship everything in out/, and give it these settings. `stet doc DEPLOY BACKUPS` has the rest.
