@@ -42,28 +42,30 @@ It has these limits:
 - A press's receipt, which says what became of it, is saved under its caller's account and is never changed or removed.
 - Only the crew mark a wait as a break, under their own accounts and for the shot on set. A mark is never changed or removed.
 
-**Proved of rewinds, and of taps and breaks that weren't kept** (src/shooting.stet). Each needs its shot to be on set.
-- A tap by one of the crew is accepted just when it's for the next frame, from a phone that has seen every rewind, and the shot's newest frame isn't someone else's from within five seconds. It saves one frame, with the number that was tapped, and nothing else.
-- Two taps in a row for one number never make two frames. Whoever taps a number that someone else has in the film is refused with that person's name. Looking up a name is only tested.
-- Nor do two people's taps in a row for one shot, whichever numbers they send, if they reach the server within five seconds. In that time anyone else is refused with the name on that frame.
+**Proved of the server's rules for taps, breaks and rewinds** (src/shooting.stet). Each needs its shot to be on set. Kept taps and breaks have their own rules, below.
+- A tap by one of the crew is accepted just when it's for the next frame, its phone has seen every rewind, and the newest frame isn't someone else's from the last five seconds. It adds one frame, with the number that was tapped.
+- Two taps in a row for one number never make two frames. Whoever taps a number that someone else has in the film is told who got there first. This doesn't cover a double tap, whose second half may be for the next number.
+- Two people's taps in a row for one shot never make two frames if they reach the server within five seconds, whichever numbers they send. The second is told who got there first.
 - A tap for an older frame than the newest is told that it wasn't logged, and which frame is next.
 - A director's rewind is accepted just when it's to an earlier frame or the start, from a screen that has seen every rewind. It saves the count that was chosen, and nothing else.
 - Any of the crew can call a break. It adds nothing before the first frame, or during another break.
 
-**Proved of kept taps and breaks, once they reach the server** (src/presses.stet, src/late_entries.stet):
-- Each is answered with what its receipt says. One that has a receipt changes nothing when it's sent again, and that includes a first try that was logged.
-- Otherwise a kept tap is logged just when its shot is on set, it's for the next frame, it has seen every rewind, it's no more than 24 hours old, and the server's clock isn't behind the newest frame. It then saves one frame, with the number that was tapped. A press that isn't logged leaves every log alone.
-- Whatever a phone sends, a late frame isn't dated in the future, or before the frame before it. Within those limits it has the time that was sent.
+**Proved of the server's rules for kept taps and breaks** (src/presses.stet, src/late_entries.stet):
+- Sending a press again changes nothing once it has a receipt, and it gets the answer on that receipt. A first try that was logged has one too.
+- A kept tap with no receipt is logged just when its shot is on set, it's for the next frame, it has seen every rewind, it's no more than 24 hours old, and the server's clock isn't behind the newest frame. It adds one frame, with the number that was tapped. A press that isn't logged leaves every log alone.
+- Whatever a phone sends, a frame that's marked "sent late" isn't dated in the future, or before the frame before it. Within those limits it has the time that the phone gave. But if a kept tap's first try gets through first, its frame has the time that it arrived, however late that is.
 - When a kept break is added or dropped, and the reason that's given for any refusal, are only tested.
 
 **Proved of marking a wait as a break** (src/shooting.stet, src/marks.stet):
-- One of the crew's request is accepted just when the wait is already marked, or its shot is on set and its frame took two minutes or more. The first saves one mark in the caller's name, and nothing else. Any later one changes nothing.
-- The timeline that the forecast is made from allows for the marks. It has the same frames, rewinds and count, and is on a break just when the real one is.
-- Marked frames lose their times, and every other frame keeps its own. For one mark, those are the times that calling the break at any point in the wait would have given. Comparing several marks with called breaks is only tested.
+- Any of the crew can mark a frame just when it took two minutes or more and its shot is on set. That saves one mark in their name, and nothing else. Marking it again changes nothing, and gives no error.
+- A mark leaves the frames, the rewinds and the count as they were, and neither starts nor ends a break.
+- Marked frames lose their times, and every other frame keeps its own. With one mark, those are the times that calling the break would have given. With several, that comparison is only tested.
 - That a mark stays on its frame as late entries arrive, and holds nobody's button, are only tested.
 
-**Proved of what the crew are sent.** They read the saved log as a timeline, which has the same frames and rewinds in the same order, and is the saved log itself if nothing in it is late (src/timeline.stet). That a break is put after just the late frames from before it is only tested. The board has the shot's saved plan, whether it's on set, the tap for its next frame, the newest 20 lines of that timeline, and its forecast once the marks are allowed for (src/board.stet). Just when the newest frame is someone else's and is within five seconds, it has that frame's number, who logged it and the time that's left. The whole log has every line. A line names a marker just when its frame is marked, and then has no time. Which name it gives is only tested.
-- The film has exactly one frame of each number up to its count, and a frame is marked as abandoned just when a later rewind went back to before it (src/frame_log.stet, src/log_lines.stet).
+**Proved of the log and the summary that the server sends** (src/board.stet, src/log_lines.stet, src/timeline.stet):
+- A shot's screen is sent its saved plan, whether it's on set, its next frame's number, the log's newest 20 lines, and a forecast that allows for the marks. For the five seconds after someone else's frame, it's also sent that frame's number and the time that's left. The whole log has every line.
+- The log shows the saved frames and rewinds, in the order that they were saved. A marked frame's line says so, and has no time.
+- The film has exactly one frame of each number up to its count. A frame is shown as abandoned just when a later rewind went back to before it (src/frame_log.stet).
 - The pace is the mean of the last 20 frames that have a time, abandoned or not, and is at least a millisecond. If the oldest of them took under five seconds, it's the slower of that and the mean back to the nearest one that didn't. Making a rewind doesn't move it, and nor does a break (src/pace.stet).
 - The frames still needed are the target less the count, or none once it's reached. The likely finish is when the last of them is due at that pace, and it's called in time just when that's by the cutoff (src/forecast.stet).
 - When they're behind, the cut is enough, and one frame less wouldn't be. That's as of the moment of the forecast, so a director who waits to take it may be asked for more.
@@ -72,14 +74,18 @@ It has these limits:
 
 **Proved of the page** (site/src/app.stet): no sum, index or division in its own code can fail, whatever is typed. That doesn't cover Stet's parts, or a count that goes up by one. The compiler also checks that the big button reads the time of day from the phone only to note when it was pressed.
 
-**Where the proofs stop.** They trust Stet's store, and that sign-in gives each call its real caller and role. They're about calls that end, so they don't rule out a panic, which saves nothing. Times that run to many thousands of years are capped. Nothing else is proved of the page, which keeps and sends taps, turns frames into seconds of film and words the summary.
+**Where the proofs stop.** They trust Stet's store, and that sign-in gives each call its real caller and role. They're about calls that end, so they don't rule out a panic, which saves nothing. Times that run to many thousands of years are capped. The rules above also lean on these jobs, which are only tested:
+- **Passing each tap and break to its rule,** and the answer back (src/presses.stet). So it isn't proved that every press that should be logged is.
+- **Placing the breaks in a log that has late entries.** That decides which frames have a time, so the pace, the finish and the cut depend on it.
+- **Giving the right person's name,** on a line of the log or in a refusal.
+- **The rest of the page,** which keeps and sends taps, carries the summary on with no signal, turns frames into seconds of film and words the summary.
 
 **Checked as it runs,** and not proved:
 - Only a director sets someone else's name.
 - The sample's entries are made up and in order, each time it's loaded.
 - The logs that another release saved are in order. If one isn't, the server doesn't start, and says why.
 
-**Only tested,** by `stet test --thorough --scripts`:
+**Only tested,** by `stet test --thorough --scripts`. REVIEWS.md has bugs that these tests miss, in double taps and in the pace after an outage.
 - Accounts, roles and invitations, that a visitor sees no shot, and that the crew see no email addresses.
 - That a director's plan is accepted and saved as given, the list of shots, the chart, and the break that a shot starts on when it's put back on set.
 - That a steady crew's pace survives tapping several frames in at once.
