@@ -1,10 +1,7 @@
 # Notes
 
 ## Open questions
-- **What if a wait is marked, the shot leaves the set, and then a second person agrees to mark it?**
-  They see no error, since it's already as they asked. Only a wait that isn't marked is refused.
-- **Should a wait be offered once it has left the 20 lines under the button?** Breaks and rewinds
-  take lines too, so it can still be in the pace for a few frames. We offer it in those lines alone.
+None.
 
 ## Rules that always hold
 Who may do what:
@@ -45,6 +42,7 @@ Waits that are marked as breaks:
 
 The summary:
 - Abandoned frames add nothing to the film, and the time that they took still counts toward the pace.
+  A break, called or marked, is left out.
 - When the crew is behind, the cut that they're told is enough at that moment to finish by the
   cutoff at their pace, and is no more than that takes.
 - A phone that's out of touch gives the figures and the cut that the server would, if its taps had
@@ -59,6 +57,9 @@ The summary:
 - The two minutes are exact, so a frame just short of them isn't offered, though it reads "2 min 0 s".
 - A mark adds no line to the log, and leaves the chart of the frames made as it was.
 - The question about a wait stays open if someone else marks it, or if the director changes shots.
+  Agreeing to a wait that's already marked gives no error, even once its shot has left the set.
+- A wait is offered only in the 20 lines under the button. Breaks and rewinds take lines too, so it
+  can leave them a few frames before it leaves the pace.
 - With no signal, a mark shows as waiting and is tried for 30 seconds. It isn't kept after that, and a
   notice that stays until it's dismissed says so.
 - A frame within five seconds of the last is taken for catching up. If the oldest of the 20 is one,

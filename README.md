@@ -1,6 +1,6 @@
 # Frames Before Dusk
 
-A shared frame log for an outdoor stop motion crew. Each person taps one huge button after taking a frame. Every phone shows the film made, the frames to go and the likely finish against the director's cutoff, and says how much shorter the action must be if they're behind. When the tripod is kicked, the director rewinds to the last good frame. NOTES.md has the rules, and the questions that are still open.
+A shared frame log for an outdoor stop motion crew. Each person taps one huge button after taking a frame. Every phone shows the film made, the frames to go and the likely finish against the director's cutoff, and says how much shorter the action must be if they're behind. When the tripod is kicked, the director rewinds to the last good frame. NOTES.md has the rules, and any question that's still open.
 
 ## Starting it
     ADMIN_EMAIL=you@example.com ADMIN_PASSWORD=a-long-password stet run --watch
