@@ -2,6 +2,7 @@ import test_tabs { BrowserTab, becomes_true, css, wait }
 import server/scenarios { kill, move_clock, start }
 import /src/helpers { Beach, beach }
 import /src/main { play }
+import ./outbox { five_frames, told }
 
 with scenarios, test_tabs
 
@@ -502,5 +503,26 @@ test "a phone that wakes to a rewind or a change of shot holds for two seconds, 
     expect warning_for_tap(bo) is not none and shoot.frames_in_all_shots() == frames_made
     wait(1s)
     expect warning_for_tap(bo) is none and shoot.frames_in_all_shots() == frames_made + 1
+  })
+}
+
+// ## Double taps
+
+test "with a good signal a double tap is one tap, and taps a second apart catch up" {
+  set_time_limit(3m)
+  play(() => {
+    day = five_frames()
+    (gap, is_by_finger) = (each(120ms, 250ms, 400ms), each(false, true))
+    for time in [5m, 5m + gap] {
+      day.at(time)
+      if is_by_finger { day.ann.tap(css(".shutter")) } else { tap_button(day.ann) }
+    }
+
+    wait(1s)
+    expect day.news() == ["kept 6 Ann 9:05:00 60s"] and told(day.ann).is_empty()
+    expect button_text(day.ann) == "Log frame 7 Tap once it's taken"
+    for time in [6m, 6m + 1s, 6m + 2s] { day.tap_at(time) }
+    expect day.news()[1..]
+      == ["kept 7 Ann 9:06:00 60s", "kept 8 Ann 9:06:01 1s", "kept 9 Ann 9:06:02 1s"]
   })
 }
