@@ -526,3 +526,48 @@ test "with a good signal a double tap is one tap, and taps a second apart catch 
       == ["kept 7 Ann 9:06:00 60s", "kept 8 Ann 9:06:01 1s", "kept 9 Ann 9:06:02 1s"]
   })
 }
+
+type Signal = good | slow_request | slow_reply | gone
+type Beats = Int where 1 <= it <= 12
+
+// `after` is the time since the press before, in beats of 60 ms.
+data Touch { after: Beats, signal: Signal, leaves_first: Bool }
+
+type Touches = List<Touch> where 6 <= it.size <= 12
+
+test "whatever the signal, a press makes a frame just when it's half a second since one that did" (
+  touches: Touches,
+) {
+  set_time_limit(3m)
+  play(() => {
+    shoot = beach()
+    ann = shoot.ann.open_tab("/")
+    var due = Clock.now(), counted = List<Moment>()
+    for touch in touches {
+      due += 60ms * touch.after
+      if touch.leaves_first {
+        ann.click("Your account")
+        ann.click("On set")
+      }
+
+      wait(max(due - Clock.now(), 0s))
+      ann.set_network(
+        match touch.signal {
+          :good => :ok
+          :slow_request => :late_request(300ms)
+          :slow_reply => :late_reply(300ms)
+          :gone => :offline
+        },
+        optional: true,
+      )
+
+      if counted.all(earlier => Clock.now() - earlier >= 500ms) { counted.push(Clock.now()) }
+      tap_button(ann)
+    }
+
+    ann.set_network(:ok)
+    wait(4s)
+    expect shoot.log() == List.filled_by(counted.size, done => Text("kept {done + 1} Ann"))
+    expect ann.count(css(".toast[data-kind=warning]")) == 0
+  })
+}
