@@ -17,6 +17,7 @@ The log:
 - Two people who log the same frame number make one frame, and the second is told who was first.
 - So do two people who tap for one photo within five seconds, whichever numbers their phones send,
   unless a tap was kept. A kept tap is matched by its number alone.
+- A double tap is one tap, whatever the signal.
 - Waking or opening a phone never makes it refuse a tap because of an old frame that it has heard of.
 - The film's frames are numbered from 1, with no gap and no number used twice.
 - A rewind returns the count to the last good frame, and abandons just the frames after it.
@@ -77,6 +78,8 @@ The summary:
   Otherwise a screen that's opened or woken offers the next number as soon as it has the log.
 - A tap for an older number than the newest frame is told whose that frame is, that the tap wasn't
   logged, and which frame is next. One for the newest is told only who got there first.
+- The button takes no press while its last tap is neither answered nor kept, which is two seconds at
+  most. So on a slow signal, whoever is catching up has to wait for each new number.
 - A tap or a break that can't be sent, or has no answer after two seconds, is kept. So is any that's
   pressed while others are waiting. Rewinds, marks and changes of plan need a signal.
 - A kept tap is dated when it was tapped, within the limits above. One whose number is in the film

@@ -12,6 +12,8 @@ Joining, invitations and password resets need mail. With no mail settings, `stet
 One server is for one crew. It may have several directors, and any of them can demote or disable another.
 
 ## Logging frames
+A press within half a second of your phone's last counted tap is the same tap, whatever the signal, and brings no notice. To catch up on several frames, tap about a second apart.
+
 For five seconds after a frame is logged, a tap by anyone else is for that same frame. It logs nothing, and they're told who got there first. The page can't know which photo a tap was for, so a second tap for one photo that's five seconds late or more is a new frame, and only a rewind removes it.
 
 ## If you forgot to call a break

@@ -542,7 +542,7 @@ test "whatever the signal, a press makes a frame just when it's half a second si
   play(() => {
     shoot = beach()
     ann = shoot.ann.open_tab("/")
-    var due = Clock.now(), counted = List<Moment>()
+    var due = Clock.now(), counted = List<Moment>(), was_cut = false
     for touch in touches {
       due += 60ms * touch.after
       if touch.leaves_first {
@@ -561,7 +561,16 @@ test "whatever the signal, a press makes a frame just when it's half a second si
         optional: true,
       )
 
-      if counted.all(earlier => Clock.now() - earlier >= 500ms) { counted.push(Clock.now()) }
+      is_new = counted.all(earlier => Clock.now() - earlier >= 500ms)
+
+      // A tap that has lost its signal has the button until it's answered or kept.
+      if is_new and was_cut {
+        expect becomes_true(2s, () => ann.attribute(css(".shutter"), "aria-busy") is none)
+        due = Clock.now()
+      }
+
+      was_cut = touch.signal is :gone or (was_cut and not is_new)
+      if is_new { counted.push(Clock.now()) }
       tap_button(ann)
     }
 

@@ -88,8 +88,14 @@ task read_on_waking {
 
 // ## Pressing
 
+var last_counted = Map<Button, MonotonicTime>()
+
 // Returns once the press has been answered or kept. Its button takes no other until then.
 pub fn press(button: Button, shot_id: Str, tap: Tap) {
+  began = Clock.monotonic()
+  if @last_counted.get(button) is some(last) and began - last < double_press_time { return }
+  @last_counted[button] = began
+
   read_again()
   id = PressId.of(page.uuid()) else panic("a UUID has 36 characters")
   pressed = Press { id, shot_id, button, number: tap.number, rewinds_seen: tap.rewinds_seen }
@@ -105,12 +111,8 @@ pub fn press(button: Button, shot_id: Str, tap: Tap) {
   })
 
   read_again()
-  began = Clock.monotonic()
   if not is_kept { try_now(pressed) }
   await until not is_trying(id)
-  if @all.any(item => item.press.id == id) {
-    await sleep(max(double_press_time - (Clock.monotonic() - began), 0s))
-  }
 }
 
 fn is_trying(id: PressId) -> Bool {
