@@ -11,8 +11,8 @@ with scenarios, test_tabs
 // Ann has logged frames 1 to 5 a minute apart, from 9:00, and has her screen open.
 pub data Outage { shoot: Beach, ann: BrowserTab, nine: Moment }
 
-pub fn five_frames() -> Outage {
-  shoot = beach(heron(light: 30m))
+pub fn five_frames(target: Int = 24, light: Duration = 30m) -> Outage {
+  shoot = beach(heron(target, light))
   nine = Clock.now()
   shoot.take_frames(5)
   Outage { ann: shoot.ann.open_tab("/"), shoot, nine }

@@ -1,10 +1,11 @@
-import test_tabs { css, wait }
+import test_tabs { BrowserTab, css, wait }
 import server/scenarios
 import /src/helpers { beach, heron }
 import /src/main { play }
 import /src/plan { Plan }
-import ./frame_button { button_text, log_texts }
-import ./summary { figures }
+import ./frame_button { button_text, log_texts, tap_button }
+import ./outbox { Outage, five_frames, told }
+import ./summary { figures, verdict }
 
 with scenarios, test_tabs
 
@@ -85,5 +86,93 @@ test "the film that a rewind would cost is at the shot's own frame rate" {
     tab = shoot.director.open_tab("/")
     tab.click("Rewind")
     expect tab.has_text(css("output"), "Frame 2 will be struck through, which is 0.04 s")
+  })
+}
+
+// ## Behind the director's own presses
+
+fn confirm_rewind(tab: BrowserTab, last_good: Int) {
+  tab.click("Rewind")
+  tab.type("Last good frame", "{last_good}")
+  tab.click("Rewind to here")
+}
+
+// The director's signal goes at 9:04:10. They tap once a minute, and confirm a rewind at 9:15.
+fn rewind_after_ten_taps(last_good: Int) -> (Outage, BrowserTab) {
+  day = five_frames(target: 40, light: 1h)
+  day.ann.close()
+  director = day.shoot.director.open_tab("/")
+  day.at(4m + 10s)
+  director.set_network(:offline)
+  for minute in 5..=14 {
+    day.at(1m * minute)
+    tap_button(director)
+  }
+
+  day.at(15m)
+  confirm_rewind(director, last_good)
+  (day, director)
+}
+
+// How the log has those taps, if those up to `last_good` are in the film.
+fn ten_taps(last_good: Int) -> List<Text> {
+  List.filled_by(10, done => {
+    status = if done + 6 <= last_good { "kept" } else { "abandoned" }
+    "{status} {done + 6} Director 9:{(done + 5).zero_pad(2)}:00 60s late"
+  })
+}
+
+const not_made = "The rewind wasn't made"
+
+test "a rewind follows the director's kept taps, which are struck through and keep their times" {
+  set_time_limit(5m)
+  play(() => {
+    last_good = each(4, 12)
+    (day, director) = rewind_after_ten_taps(last_good)
+    day.at(15m + 5s)
+    director.set_network(:ok)
+    wait(3s)
+    expect day.news()[..day.news().size - 1] == ten_taps(last_good)
+    expect day.shoot.log().last() == "rewind {last_good} Director"
+    expect director.count(css("dialog")) == 0 and told(director) == ["10 taps were logged."]
+    expect button_text(director).starts_with("Log frame {last_good + 1} Rewound.")
+    if last_good == 4 {
+      expect day.shoot.log()[4] == "abandoned 5 Ann"
+      day.at(16m)
+      tap_button(director)
+      expect verdict(director)[1] == "At 64 s a frame, you'll have 6 min to spare."
+    }
+  })
+}
+
+test "a rewind whose taps aren't answered in 30 seconds is never made, and the director is told" {
+  set_time_limit(5m)
+  play(() => {
+    (day, director) = rewind_after_ten_taps(4)
+    day.at(15m + 29s)
+    expect not director.has_text(css("body"), not_made)
+    day.at(15m + 31s)
+    expect director.has_text(css("dialog"), not_made)
+    day.at(17m)
+    director.set_network(:ok)
+    wait(1m)
+    expect day.news() == ten_taps(15)
+  })
+}
+
+test "Cancel works at once while a rewind waits, and the taps are still logged" {
+  set_time_limit(5m)
+  play(() => {
+    (day, director) = rewind_after_ten_taps(4)
+    day.at(15m + 3s)
+    director.click("Cancel")
+    expect director.count(css("dialog")) == 0
+    expect button_text(director) == "Log frame 16 10 taps are waiting"
+    day.at(15m + 5s)
+    director.set_network(:ok)
+    wait(3s)
+    expect told(director) == ["10 taps were logged."]
+    wait(1m)
+    expect day.news() == ten_taps(15) and told(director).is_empty()
   })
 }
