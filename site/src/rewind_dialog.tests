@@ -1,5 +1,7 @@
+import test_server
 import test_tabs { BrowserTab, css, wait }
-import server/scenarios
+import server/scenarios { move_clock }
+import /share/press { Button }
 import /src/helpers { beach, heron }
 import /src/main { play }
 import /src/plan { Plan }
@@ -174,5 +176,73 @@ test "Cancel works at once while a rewind waits, and the taps are still logged" 
     expect told(director) == ["10 taps were logged."]
     wait(1m)
     expect day.news() == ten_taps(15) and told(director).is_empty()
+  })
+}
+
+type Trouble = offline | lost_requests | lost_replies
+type Pressed = List<Button> where 1 <= it.size <= 3
+type Seconds = Int where 0 <= it <= 15
+
+// What happens between confirming and the signal's return.
+type Meanwhile = nothing | long_outage | phone_sleeps | cancel | escape | new_shot
+
+test "a rewind comes after all that its phone pressed before, or is given up and never made" (
+  pressed: Pressed,
+  trouble: Trouble,
+  is_another_tab: Bool,
+  is_hurried: Bool,
+  meanwhile: Meanwhile,
+  outage: Seconds,
+) {
+  set_time_limit(5m)
+  play(() => {
+    shoot = beach()
+    shoot.take_frames(1)
+    wait(5s)
+    tab = shoot.director.open_tab("/")
+    pressing = if is_another_tab { shoot.director.open_tab("/") } else { tab }
+    tab.set_network(match trouble {
+      :offline => :offline
+      :lost_requests => :lost_request(test_server.every_time)
+      :lost_replies => :lost_reply(test_server.every_time)
+    })
+
+    var expected: List<Text> = ["abandoned 1 Ann"], count = 1
+    for button in pressed {
+      wait(3s)
+      if button is :frame {
+        tap_button(pressing)
+        count += 1
+        expected.push("abandoned {count} Director")
+      } else if not pressing.is_disabled("Call a break") {
+        pressing.click("Call a break")
+        expected.push("pause {count} Director")
+      }
+    }
+
+    if not is_hurried { wait(3s) }
+    confirm_rewind(tab, 0)
+    match meanwhile {
+      :nothing => {}
+      :long_outage => wait(31s)
+      :phone_sleeps => move_clock(1m)  // Its timers stand still.
+      :cancel => tab.click("Cancel")
+      :escape => tab.press("escape")
+      :new_shot => _ = shoot.next_shot()
+    }
+
+    wait(1s * outage)
+    tab.set_network(:ok)
+    wait(45s)
+    if meanwhile is :nothing {
+      expect shoot.log() == expected + [Text("rewind 0 Director")]
+    } else if meanwhile is :new_shot {
+      expect not shoot.log().any(line => line.starts_with("rewind"))
+    } else {
+      expect shoot.log() == expected.map(line => line.replace("abandoned", "kept"))
+    }
+
+    is_told = tab.has_text(css("body"), not_made)
+    expect is_told == (meanwhile is :long_outage | :phone_sleeps | :new_shot)
   })
 }
