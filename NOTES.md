@@ -1,7 +1,9 @@
 # Notes
 
 ## Open questions
-None.
+- **Should a change of shot wait for that phone's kept taps, as a rewind does?** It doesn't today. If
+  a director starts a shot before their taps are through, as from a second tab, the taps are refused
+  and they're told why.
 
 ## Rules that always hold
 Who may do what:
@@ -32,6 +34,7 @@ Kept taps and breaks:
 - Once they've arrived, and if nobody else did anything meanwhile, the count and the pace are what
   they'd have been with a signal, apart from the time that sending takes.
 - A late frame is never dated in the future, or before the frame before it, whatever a phone sends.
+- A rewind never overtakes a tap or a break that was made before it on that phone.
 - Nothing is logged that missed a rewind, is for a shot that has left the set, or is over 24 hours old.
 
 Waits that are marked as breaks:
@@ -99,6 +102,11 @@ The summary:
 - What's kept stays on the phone through a sign-out, until that account signs in there again.
 - The crew can't undo a tap. Only a director's rewind takes a frame out of the film.
 - A tap or a rewind from a screen that missed a rewind is refused.
+- A rewind waits for its phone's taps and breaks, from any tab. If they're all answered within 30
+  seconds of confirming, it follows under the usual rules. Otherwise the question stays open and says
+  that it wasn't made. During the wait the frame can't be changed, and Cancel works at once.
+- A rewind that's given up is never made later, and the taps stay kept. If the question goes during
+  the wait, as at a change of shot, a notice says that the rewind wasn't made. A reload just drops it.
 - A rewind can't be undone. It also abandons frames that were logged while the director was choosing.
 - One shot is on set at a time, and only that one can be logged or rewound. A new shot or a sample
   goes on set at once. One that's put back on set starts on a break. Shots are never deleted.

@@ -29,6 +29,8 @@ The frame then has no time, and its line says "after a break" and who marked it.
 ## With no signal
 Carry on tapping. A tap or a break that can't be sent, or has no answer after two seconds, is kept on the phone. The button offers the next number, and the summary says since when it's been out of touch and goes on with that phone's taps. What's kept is sent by itself when the signal is back, and is logged at the time that it was tapped and marked "sent late". A notice then says how many were logged, and which weren't and why. Rewinds, changes of plan and "That was a break" need a signal.
 
+A director's rewind waits for the taps and breaks on their own phone, so that those frames are in the log to be struck through. If they aren't through in 30 seconds, the rewind isn't made, and the question says so. Cancel ends the wait at once. Either way the taps stay kept.
+
 It has these limits:
 - **With no signal, one person should do the tapping.** Kept taps are matched by number alone, so two phones that give different photos one number make one frame.
 - **A phone's clock that's changed while taps wait can shift their times.** One that's just wrong doesn't.

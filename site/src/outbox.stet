@@ -187,6 +187,25 @@ fn send_batch() {
   read_again()
 }
 
+// ## Going after them
+
+live is_all_answered = @waiting.is_empty() and @first_trying is none
+
+// Whether a call that's made now could overtake one of this phone's presses, from any tab.
+pub fn has_unanswered() -> Bool {
+  read_again()
+  not @is_all_answered
+}
+
+// Returns whether they were all answered within `limit`.
+pub fn wait_for_answers(limit: Duration) -> Bool {
+  began = PhoneClock.now()
+  _ = await race(() => { await until @is_all_answered }, () => await sleep(limit))
+
+  // A sleeping phone's timers may stand still.
+  @is_all_answered and PhoneClock.now() - began <= limit
+}
+
 // ## Telling whoever pressed
 
 // Draw this beside the toasts.

@@ -1,25 +1,65 @@
 // The director picks the last good frame, and sees what that would cost before it's done.
+import browser
 import icons { Icon }
 import widgets/dialog
+import widgets/toasts
 import ../../src/board { Board }
 import ../../src/shooting
+import ./outbox
 import ./words
+
+// A rewind waits this long for the presses that were made before it.
+const longest_wait = 30s
+
+type Stage = choosing | waiting | given_up
 
 pub view RewindDialog(board: Board, suggested: Int, on.close) {
   var last_good: Int? = suggested
 
   // This doesn't follow the board, so the server notices a rewind that's made while this is open.
   var rewinds_seen = board.next.rewinds_seen
+  var stage = Stage.choosing
+  var question: HTMLFormElement? = none
   live made = board.forecast.made
+  live is_waiting = @stage is :waiting
 
   fn step(by: i8) {
     typed = (@last_good else suggested).clamp(-1, @made)
     @last_good = (typed + by).clamp(0, max(@made - 1, 0))
   }
 
-  <dialog.Dialog aria-label="Rewind the shot" on.close={on.close()}>
+  fn cancel() {
+    @stage = :choosing
+    on.close()
+  }
+
+  // A form takes no Cancel while its handler waits, so this waits instead, and then sends the form
+  // again. It stops if the dialog goes, as at a change of shot.
+  task send_after_presses {
+    on_exit(() => {
+      if @is_waiting {
+        toasts.show("The rewind wasn't made.", kind: :warning, duration: 0s)
+      }
+    })
+
+    loop {
+      await until @is_waiting
+      is_answered = await outbox.wait_for_answers(longest_wait)
+      @stage = if is_answered { :choosing } else { :given_up }
+      if is_answered and @question is some(question) { await question.request_submit() }
+    }
+  }
+
+  <dialog.Dialog aria-label="Rewind the shot" on.close={cancel()}>
     <form
+      on.mount={@question = element}
       on.submit={
+        if outbox.has_unanswered() {
+          @stage = :waiting
+          return
+        }
+
+        @stage = :choosing
         await Server.shooting.rewind(board.id, @last_good else return, @rewinds_seen)
         on.close()
       }
@@ -27,7 +67,12 @@ pub view RewindDialog(board: Board, suggested: Int, on.close) {
       <h2>"Rewind the shot"</h2>
       <p>"Which is the last good frame? Choose 0 to start over."</p>
       <div class="stepper">
-        <button type="button" aria-label="One frame earlier" on.click={step(-1)}>
+        <button
+          type="button"
+          aria-label="One frame earlier"
+          disabled={@is_waiting}
+          on.click={step(-1)}
+        >
           <Icon name={icons.minus}/>
         </button>
         <div>
@@ -36,10 +81,16 @@ pub view RewindDialog(board: Board, suggested: Int, on.close) {
             aria-label="Last good frame"
             inputmode="numeric"
             required
+            readonly={@is_waiting}
             value={edit @last_good}
           />
         </div>
-        <button type="button" aria-label="One frame later" on.click={step(1)}>
+        <button
+          type="button"
+          aria-label="One frame later"
+          disabled={@is_waiting}
+          on.click={step(1)}
+        >
           <Icon name={icons.plus}/>
         </button>
       </div>
@@ -48,9 +99,19 @@ pub view RewindDialog(board: Board, suggested: Int, on.close) {
           "{cost(number, @made, board.plan.frame_rate)}"
         }
       </output>
+      match @stage {
+        :choosing => {}
+        :waiting => <p role="status">
+          "Waiting for this phone's taps and breaks to be sent first."
+        </p>
+        :given_up => <p class="form-error" role="alert">
+          "The rewind wasn't made, because this phone's taps and breaks couldn't be sent first. "
+          "They're still kept."
+        </p>
+      }
       <footer>
-        <button type="button" on.click={on.close()}>"Cancel"</button>
-        <button class="danger">"Rewind to here"</button>
+        <button type="button" on.click={cancel()}>"Cancel"</button>
+        <button class="danger" disabled={@is_waiting}>"Rewind to here"</button>
       </footer>
     </form>
   </dialog.Dialog>

@@ -179,6 +179,30 @@ test "Cancel works at once while a rewind waits, and the taps are still logged" 
   })
 }
 
+test "a rewind that has waited has the usual rules, and one that was given up can be tried again" {
+  set_time_limit(3m)
+  play(() => {
+    shoot = beach()
+    shoot.take_frames(3)
+    wait(5s)
+    tab = shoot.director.open_tab("/")
+    tab.set_network(:offline)
+    tap_button(tab)
+    wait(3s)
+    confirm_rewind(tab, 1)
+    wait(31s)
+    tab.click("Rewind to here")
+    expect tab.has_text(css("dialog"), "Waiting for this phone's taps")
+    expect tab.is_disabled("One frame earlier") and not tab.has_text(css("dialog"), not_made)
+    is_overtaken = each(false, true)
+    if is_overtaken { shoot.director.send(shoot.rewind_to(2)) }
+    tab.set_network(:ok)
+    wait(3s)
+    expect tab.has_text(css("body"), "The shot has been rewound since you chose") == is_overtaken
+    expect shoot.log().last() == "rewind {if is_overtaken { 2 } else { 1 }} Director"
+  })
+}
+
 type Trouble = offline | lost_requests | lost_replies
 type Pressed = List<Button> where 1 <= it.size <= 3
 type Seconds = Int where 0 <= it <= 15
