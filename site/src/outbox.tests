@@ -184,6 +184,67 @@ test "a phone whose clock is wrong gives the same times"
   })
 }
 
+// ## A stalled first try
+
+// Ann's connection stalls as she presses at `time`, and that request alone arrives at `arrival`.
+fn Outage.stall(self, target: Str, time: Duration, arrival: Duration) {
+  @at(time)
+  @ann.set_network(:late_request(arrival - time), only: "/_calls/presses/send")
+  @ann.click(target)
+  @ann.set_network(:offline)
+}
+
+test "a stalled tap is dated when it was tapped, and so are the presses behind it"
+    with PhoneClock = WrongClock { by: each(0s, -10m, 10m) } {
+  set_time_limit(5m)
+  play(() => {
+    day = five_frames()
+    day.stall(css(".shutter"), 5m, arrival: 25m)
+    for time in [6m, 7m] { day.tap_at(time) }
+    day.at(7m + 30s)
+    day.ann.click("Call a break")
+    day.at(25m + 1s)
+    expect day.news() == anns_three[..1]
+    day.signal_returns(25m + 1s)
+    expect day.news() == anns_three + [Text("pause 8 Ann 9:07:30 late")]
+    expect told(day.ann) == ["3 taps and 1 break were logged."]
+    expect day.ann.has_text(css(".verdict"), "at 60 s a frame")
+  })
+}
+
+test "a stalled break starts when it was called, and the frames behind it end it" {
+  set_time_limit(5m)
+  play(() => {
+    day = five_frames()
+    day.stall("Call a break", 4m + 30s, arrival: 17m + 30s)
+    for time in [15m, 16m] { day.tap_at(time) }
+    day.signal_returns(17m + 31s)
+    expect day.news()
+      == ["pause 5 Ann 9:04:30 late", "kept 6 Ann 9:15:00 late", "kept 7 Ann 9:16:00 60s late"]
+    expect day.ann.has_text(css(".verdict"), "At 60 s a frame")
+    expect button_text(day.ann) == "Log frame 8 Tap once it's taken"
+  })
+}
+
+test "a prompt tap has the server's time and the five seconds, whatever the phone's clock says"
+    with PhoneClock = WrongClock { by: each(-10m, 10m) } {
+  set_time_limit(3m)
+  play(() => {
+    day = five_frames()
+    is_second = each(false, true)
+    day.at(4m + 59s)
+    if is_second { day.shoot.bo.send(day.shoot.tap(6)) }
+    day.tap_at(5m)
+    wait(3s)
+    if is_second {
+      expect day.news() == ["kept 6 Bo 9:04:59 59s"]
+      expect told(day.ann) == ["Bo got there first, so frame 6 is logged once."]
+    } else {
+      expect day.news() == ["kept 6 Ann 9:05:00 60s"] and told(day.ann).is_empty()
+    }
+  })
+}
+
 // ## Being told
 
 test "whoever got there first is named, in a notice that stays until it's dismissed" {
