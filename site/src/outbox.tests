@@ -1,5 +1,6 @@
 import test_server { NetworkMode }
 import test_tabs { BrowserTab, becomes_true, css, open_blank_tab, wait }
+import time
 import server/scenarios { kill, start }
 import /src/account { sign_in_by_form }
 import /src/helpers { Beach, beach, heron }
@@ -242,6 +243,66 @@ test "a prompt tap has the server's time and the five seconds, whatever the phon
     } else {
       expect day.news() == ["kept 6 Ann 9:05:00 60s"] and told(day.ann).is_empty()
     }
+  })
+}
+
+// A clock that's wrong from `since`, and perhaps was right until then.
+data ChangedClock { by: Duration, since: Moment }
+
+ChangedClock is PhoneClock {
+  fn now(self) -> Moment {
+    Clock.now() + (if Clock.now() < @since { 0s } else { @by })
+  }
+}
+
+table Skew   | by: Duration {
+  right      | 0s
+  a_bit_slow | -8s
+  a_bit_fast | 8s
+  a_lot_slow | -10m
+  a_lot_fast | 10m
+}
+
+// What has happened to the phone just before the press.
+type Lately = nothing | clock_changed | opened | opened_with_no_time
+type HalfSeconds = Int where 0 <= it <= 24
+
+fn skewed(skew: Skew, lately: Lately) -> ChangedClock {
+  nine = time.parse("2027-03-01T09:00:00Z") else never
+  ChangedClock { by: skew.by, since: nine + (if lately is :clock_changed { 18s } else { 0s }) }
+}
+
+test "whatever the phone's clock says, a stalled press has its own time, and a prompt one isn't late" (
+  button: Button,
+  stall: HalfSeconds,
+  is_first_to_arrive: Bool,
+  skew: Skew,
+  lately: Lately,
+) with PhoneClock = skewed(skew, lately) {
+  set_time_limit(5m)
+  play(() => {
+    shoot = beach()
+    shoot.take_frames(1)
+    ann = shoot.ann.open_tab("/")
+    wait(18s)
+    if lately is :opened_with_no_time {
+      ann.set_network(:lost_request(1), only: "/_calls/presses/server_time")
+    }
+
+    if lately is :opened | :opened_with_no_time { ann.reload() }
+    (pressed, held_for) = (Clock.now(), 500ms * stall)
+    ann.set_network(:late_request(held_for), only: "/_calls/presses/send")
+    if button is :frame { tap_button(ann) } else { ann.click("Call a break") }
+    if is_first_to_arrive and held_for > 2s { ann.set_network(:offline) }
+    wait(held_for + 1s)
+    ann.set_network(:ok)
+    wait(5s)
+
+    expect shoot.log()[1..] == [if button is :frame { "kept 2 Ann" } else { "pause 1 Ann" }]
+    line = shoot.lines()[1]
+    expect line.at - pressed <= 5s
+    expect (line.at - (if line.is_late { pressed } else { pressed + held_for })).abs() < 500ms
+    if held_for < 2s or (is_first_to_arrive and held_for < 5s) { expect not line.is_late }
   })
 }
 
@@ -517,11 +578,9 @@ test "whatever the signal does, each tap makes one frame, and the pace is the on
     expect shoot.log() == expected and told(ann).is_empty()
     expect button_text(ann).starts_with("Log frame {turns.size + 1} ")
 
-    // A first try that's held up on its way has the time of its arrival.
     for line in shoot.lines().filter(it => it.status is :kept) {
-      is_held_up = turns[line.number - 1].trouble is :late_request and not line.is_late
       delay = line.at - (began + 10s * (line.number - 1))
-      expect -1s < delay < (if is_held_up { 7s } else { 2s })
+      expect -1s < delay < 2s
       expect (line.took is none) == (line.number == 1 or turns[line.number - 2].calls_break)
     }
   })
