@@ -33,6 +33,7 @@ Kept taps and breaks:
 - They're sent in order, and only under the account that tapped them.
 - Once they've arrived, and if nobody else did anything meanwhile, the count and the pace are what
   they'd have been with a signal, apart from the time that sending takes.
+- A stalled request never dates a press more than five seconds late.
 - A late frame is never dated in the future, or before the frame before it, whatever a phone sends.
 - A rewind never overtakes a tap or a break that was made before it on that phone.
 - Nothing is logged that missed a rewind, is for a shot that has left the set, or is over 24 hours old.
@@ -85,6 +86,11 @@ The summary:
   most. So on a slow signal, whoever is catching up has to wait for each new number.
 - A tap or a break that can't be sent, or has no answer after two seconds, is kept. So is any that's
   pressed while others are waiting. Rewinds, marks and changes of plan need a signal.
+- A tap or a break that's held up for more than five seconds is judged and dated as a kept one,
+  whichever try arrives first. One that's answered promptly has the server's time and the five
+  seconds, whatever the phone's clock says.
+- A phone that has just been opened or woken, or whose clock was changed, asks for the server's time
+  before it sends a press. Until it has had that within two seconds of asking, its presses are kept.
 - A kept tap is dated when it was tapped, within the limits above. One whose number is in the film
   makes no frame, and the later ones carry on. One that would leave a gap makes none either.
 - A kept break starts when it was called. It's dropped if the log has a later frame. If the crew were

@@ -27,7 +27,7 @@ The frame then has no time, and its line says "after a break" and who marked it.
 - If it was the only frame with a time, there's no forecast until another has one.
 
 ## With no signal
-Carry on tapping. A tap or a break that can't be sent, or has no answer after two seconds, is kept on the phone. The button offers the next number, and the summary says since when it's been out of touch and goes on with that phone's taps. What's kept is sent by itself when the signal is back, and is logged at the time that it was tapped and marked "sent late". A notice then says how many were logged, and which weren't and why. Rewinds, changes of plan and "That was a break" need a signal.
+Carry on tapping. A tap or a break that can't be sent, or has no answer after two seconds, is kept on the phone. The button offers the next number, and the summary says since when it's been out of touch and goes on with that phone's taps. What's kept is sent by itself when the signal is back, and is logged at the time that it was tapped and marked "sent late". So is one whose request stalls on its way for more than five seconds. A notice then says how many were logged, and which weren't and why. Rewinds, changes of plan and "That was a break" need a signal.
 
 A director's rewind waits for the taps and breaks on their own phone, so that those frames are in the log to be struck through. If they aren't through in 30 seconds, the rewind isn't made, and the question says so. Cancel ends the wait at once. Either way the taps stay kept.
 
@@ -57,7 +57,7 @@ It has these limits:
 **Proved of the server's rules for kept taps and breaks** (src/presses.stet, src/late_entries.stet):
 - Sending a press again changes nothing once it has a receipt, and it gets the answer on that receipt. A first try that was logged has one too.
 - A kept tap with no receipt is logged just when its shot is on set, it's for the next frame, it has seen every rewind, it's no more than 24 hours old, and the server's clock isn't behind the newest frame. It adds one frame, with the number that was tapped. A press that isn't logged leaves every log alone.
-- Whatever a phone sends, a frame that's marked "sent late" isn't dated in the future, or before the frame before it. Within those limits it has the time that the phone gave. But if a kept tap's first try gets through first, its frame has the time that it arrived, however late that is.
+- Whatever a phone sends, a frame that's marked "sent late" isn't dated in the future, or before the frame before it. Within those limits it has the time that the phone gave.
 - When a kept break is added or dropped, and the reason that's given for any refusal, are only tested.
 
 **Proved of marking a wait as a break** (src/shooting.stet, src/marks.stet):

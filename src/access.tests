@@ -107,7 +107,7 @@ fn set_up_users(name: Str) -> Customer {
   animator.send(Server.shooting.log_frame(id, Tap { number: 2, rewinds_seen: 0 }))
   animator.send(Server.shooting.mark_break(id, 1))
   press = Press { id: "a-break", shot_id: id, button: :pause, number: 3, rewinds_seen: 0 }
-  animator.send(Server.presses.send(press))
+  expect animator.send(Server.presses.send(press)) == :logged
   Customer {
     people: [copy animator],
     staff: [director],

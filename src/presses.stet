@@ -13,8 +13,13 @@ import ./shooting
 import ./state { Crew, State, as_crew, as_viewer }
 import ./timeline
 
-// A press's first try, which is judged like any other tap or break.
-export mutation send(_user: User, press: Press) -> After<Fresh, ()> { After(Fresh { press }) }
+// A first try that takes longer than this to arrive is taken as a kept press.
+const longest_delay = 5s
+
+// A press's first try. `at` is when it was pressed, which a page from an older release doesn't say.
+export mutation send(_user: User, press: Press, at: Moment? = none) -> After<FirstTry, Fate> {
+  After(FirstTry { press, at })
+}
 
 // Returns each press's fate. They're saved together, so nobody taps for a number that's on its way.
 export mutation send_kept(_user: User, batch: Batch) -> After<Kept, List<Fate>> {
@@ -27,10 +32,12 @@ export query server_time(user: User, now: backend.Now) -> Moment {
   now
 }
 
-data Fresh { press: Press }
+data FirstTry { press: Press, at: Moment? }
 
-Fresh is backend.Change {
-  fn save(self, _user: User, edit db: State, edit tx: Tx) { take_fresh(edit db, edit tx, @press) }
+FirstTry is backend.Change {
+  fn save(self, _user: User, edit db: State, edit tx: Tx) -> Fate {
+    take_first_try(edit db, edit tx, @press, @at)
+  }
 }
 
 data Kept { batch: Batch }
@@ -41,7 +48,17 @@ Kept is backend.Change {
   }
 }
 
-pub fn take_fresh(edit db: State, edit tx: Tx, press: Press) {
+pub fn take_first_try(edit db: State, edit tx: Tx, press: Press, at: Moment?) -> Fate {
+  if at is some(pressed) and tx.now - pressed > longest_delay {
+    return take_kept(edit db, as_crew(tx), KeptPress { press, at: pressed }, tx.now)
+  }
+
+  take_fresh(edit db, edit tx, press)
+  :logged
+}
+
+// This is judged like any other tap or break.
+fn take_fresh(edit db: State, edit tx: Tx, press: Press) {
   spec earlier = (old db).receipt_of((old tx).user_id, press.id)
   claim if succeeds { db.receipt_of(tx.user_id, press.id) == :logged }
   claim if earlier is not none { identical(db, old db) }

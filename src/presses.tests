@@ -1,6 +1,7 @@
 // These scenes call the server directly, as anyone could.
 import tasks
 import server/scenarios { kill, start, wait }
+import ../share/press { Button }
 import ./board
 import ./helpers { Beach, beach }
 import ./log_lines
@@ -45,7 +46,7 @@ test "a press that has arrived counts as logged, whatever has happened when it's
   play(() => {
     shoot = two_frames_in()
     (first, batch) = (shoot.kept(:pause, 3, 1s), shoot.two_taps())
-    shoot.ann.send(Server.presses.send(first.press))
+    expect shoot.ann.send(Server.presses.send(first.press)) == :logged
     _ = shoot.ann.send(Server.presses.send_kept(batch))
     match each(Since.nothing, Since.restart, Since.rewind, Since.new_shot, Since.two_days) {
       :nothing => {}
@@ -60,7 +61,7 @@ test "a press that has arrived counts as logged, whatever has happened when it's
 
     before = shoot.log()
     expect shoot.ann.send(Server.presses.send_kept([first] + batch)) == [:logged, :logged, :logged]
-    shoot.ann.send(Server.presses.send(batch[0].press))
+    expect shoot.ann.send(Server.presses.send(batch[0].press)) == :logged
     expect shoot.log() == before
   })
 }
@@ -80,10 +81,35 @@ test "a press that was turned down stays so, even if its shot comes back" {
 test "a first try has the five seconds, and if it's refused it can still be kept" {
   play(() => {
     shoot = beach()
-    shoot.ann.send(Server.presses.send(shoot.press(:frame, 1)))
+    expect shoot.ann.send(Server.presses.send(shoot.press(:frame, 1))) == :logged
     expect shoot.bo.send(Server.presses.send(shoot.press(:frame, 2))) fails e
       and e.message == "Ann got there first, so frame 1 is logged once."
     expect shoot.bo.send(Server.presses.send_kept([shoot.kept(:frame, 2, 0s)])) == [:logged]
+  })
+}
+
+test "a first try that's held up for over five seconds is judged and dated as a kept press" {
+  play(() => {
+    shoot = two_frames_in()
+    (button, delay) = (each(Button.frame, Button.pause), each(4900ms, 5100ms))
+    kept = shoot.kept(button, 3, delay)
+    expect shoot.bo.send(Server.presses.send(kept.press, kept.at)) == :logged
+    expect shoot.bo.send(Server.presses.send_kept([kept])) == [:logged]
+    [_, _, line] = shoot.lines() else panic("it's logged once")
+    expect line.is_late == (delay > 5s)
+    expect (line.at - (if line.is_late { kept.at } else { kept.at + delay })).abs() < 50ms
+  })
+}
+
+test "a held-up first try is matched by number alone, and if it's turned down it stays so" {
+  play(() => {
+    shoot = two_frames_in()
+    [three, four] = shoot.two_taps()[..] else never
+    shoot.bo.send(shoot.tap(3))
+    expect shoot.ann.send(Server.presses.send(three.press, three.at)) == :taken("Bo")
+    expect shoot.ann.send(Server.presses.send(four.press, four.at)) == :logged
+    shoot.director.send(shoot.rewind_to(2))
+    expect shoot.ann.send(Server.presses.send_kept([three, four])) == [:taken("Bo"), :logged]
   })
 }
 

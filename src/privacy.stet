@@ -23,7 +23,7 @@ pub type Request =
   | rewind(id: Text, last_good: Int, rewinds_seen: Int)
   | call_break(id: Text)
   | mark_break(id: Text, position: Int)
-  | send(press: Press)
+  | send(press: Press, at: Moment?)
   | send_kept(batch: Batch)
   | server_time(now: Now)
   | start(plan: Plan)
@@ -54,7 +54,7 @@ pub fn outsiders_get_one_refusal(user: User, edit db: State, edit tx: Tx, reques
     :rewind(id, last_good, seen) => shooting.rewind(edit db, edit tx, id, last_good, seen)
     :call_break(id) => shooting.call_break(edit db, edit tx, id)
     :mark_break(id, position) => shooting.mark_break(edit db, edit tx, id, position)
-    :send(press) => presses.take_fresh(edit db, edit tx, press)
+    :send(press, at) => _ = presses.take_first_try(edit db, edit tx, press, at)
     :send_kept(batch) => _ = presses.take_batch(edit db, edit tx, batch)
     :server_time(now) => _ = presses.server_time(user, now)
     :start(plan) => _ = shots.start(edit db, edit tx, plan)

@@ -103,15 +103,16 @@ pub fn press(button: Button, shot_id: Str, tap: Tap) {
   // A browser may call itself offline though it can reach the server, so that isn't enough.
   is_kept = not @waiting.is_empty() or (not tab.online and connection.is_cut_off)
   last_order = max(@all.last()?.order else 0, @waiting.last()?.order else 0)
+  pressed_at = PhoneClock.now()
   store(Stored {
     press: pressed,
     order: u32.of(Int(last_order) + 1) else panic("nobody presses that often"),
-    pressed_at: PhoneClock.now(),
+    pressed_at,
     stage: if is_kept { :waiting } else { :trying },
   })
 
   read_again()
-  if not is_kept { try_now(pressed) }
+  if not is_kept { try_now(pressed, pressed_at) }
   await until not is_trying(id)
 }
 
@@ -119,11 +120,22 @@ fn is_trying(id: PressId) -> Bool {
   @all.any(item => item.press.id == id and item.stage is :trying)
 }
 
-action try_now(pressed: Press) {
+// The try says when it was pressed, so that the server can tell if it was held up. Only a sure time
+// will do, or a prompt one could pass for that.
+action try_now(pressed: Press, pressed_at: Moment) {
   queue if running
 
+  at = await race(
+    () => await server_clock.earliest_at(pressed_at) catch _ { none },
+    () => {
+      await until not is_trying(pressed.id)
+      none
+    },
+  )
+
   if not is_trying(pressed.id) { return }
-  await call_within(patience, () => await Server.presses.send(pressed)) catch error {
+  if at is none { return keep() }
+  fate = await call_within(patience, () => await Server.presses.send(pressed, at)) catch error {
     // Once a press has been kept, it's what becomes of it as a kept one that counts.
     if not is_trying(pressed.id) { return }
     if error.kind is not :invalid | :forbidden | :not_found { return keep() }
@@ -132,7 +144,8 @@ action try_now(pressed: Press) {
     return toasts.show(error.message, kind: :warning, duration: 8s)
   }
 
-  forget([pressed.id])
+  // One that was turned down as a kept press is reported as one.
+  if fate is :logged { forget([pressed.id]) } else { keep() }
 }
 
 // Any press behind one that's kept is kept too, so that they stay in order.

@@ -1,7 +1,7 @@
 import test_server { NetworkMode }
 import test_tabs { BrowserTab, becomes_true, css, open_blank_tab, wait }
 import time
-import server/scenarios { kill, start }
+import server/scenarios { kill, move_clock, start }
 import /src/account { sign_in_by_form }
 import /src/helpers { Beach, beach, heron }
 import /src/main { play }
@@ -243,6 +243,19 @@ test "a prompt tap has the server's time and the five seconds, whatever the phon
     } else {
       expect day.news() == ["kept 6 Ann 9:05:00 60s"] and told(day.ann).is_empty()
     }
+  })
+}
+
+test "a phone that slept while its tap was held up is told if that made no frame" {
+  set_time_limit(3m)
+  play(() => {
+    day = five_frames()
+    day.ann.set_network(:late_request(1s))
+    day.tap_at(5m)
+    move_clock(1m)  // Its timers stand still, so it hasn't kept the tap.
+    day.shoot.bo.send(day.shoot.tap(6))
+    wait(3s)
+    expect told(day.ann) == ["1 tap (frame 6) wasn't logged, because Bo got there first."]
   })
 }
 

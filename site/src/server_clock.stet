@@ -25,15 +25,54 @@ pub fn now() -> Moment { PhoneClock.now() + @offset }
 pub fn measure() {
   asked = PhoneClock.now()
   time = await Server.presses.server_time()
-  @offset = max(time - PhoneClock.now(), min(@offset, time - asked))
+  answered = PhoneClock.now()
+  @offset = max(time - answered, min(@offset, time - asked))
   @is_measured = true
+
+  is_set_back = earliest() is some(known) and known > time + (answered - asked)
+  if is_set_back { (@reached, @checked) = (none, none) }
+  hear(time)
+  if answered - asked <= quick_answer { @checked = reading(answered) }
 }
 
-// `time` is on a board that has just come. This asks for the exact time at first, and again if the
-// clocks have come apart, as when the phone's is changed.
+// `time` is on a board that has just come. This asks for the exact time until it's sure of it, and
+// again if the clocks have come apart, as when the phone's is changed.
 pub fn check_against(time: Moment) {
   agrees = -1s <= now() - time <= longest_silence
-  if agrees and @is_measured { return }
+  if agrees and is_sure() { return }
   if not agrees and not @is_measured { @offset = time - PhoneClock.now() }
   await measure() catch _ {}  // The next board tries again.
+}
+
+// ## The earliest that it can be
+
+// A time, and where the phone's timers stood then. Changing its clock doesn't move those.
+data Reading { time: Moment, ticks: MonotonicTime }
+
+fn reading(time: Moment) -> Reading { Reading { time, ticks: Clock.monotonic() } }
+
+fn Reading.by_now(self) -> Moment { @time + (Clock.monotonic() - @ticks) }
+
+const quick_answer = 2s
+
+var reached: Reading? = none  // of the server's clock
+var checked: Reading? = none  // of the phone's, when the server last gave the time quickly
+
+// The server's clock has reached this time, and may be further on.
+fn earliest() -> Moment? { @reached?.by_now() }
+
+fn hear(time: Moment) {
+  if time >= (earliest() else time) { @reached = reading(time) }
+}
+
+// Whether `earliest` is within three seconds. The phone's clock parts from its timers if it's
+// changed, or if the phone sleeps.
+fn is_sure() -> Bool { @checked is some(last) and (PhoneClock.now() - last.by_now()).abs() < 1s }
+
+// The server's time when the phone's clock read `then`, or up to three seconds before. This asks
+// the server if it has to, and is none if the answer was too slow to tell.
+pub fn earliest_at(then: Moment) -> Moment? {
+  if not is_sure() { await measure() }
+  if not is_sure() { return none }
+  (try earliest()) - (PhoneClock.now() - then)
 }
