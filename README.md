@@ -58,6 +58,7 @@ It has these limits:
 - Sending a press again changes nothing once it has a receipt, and it gets the answer on that receipt. A first try that was logged has one too.
 - A kept tap with no receipt is logged just when its shot is on set, it's for the next frame, it has seen every rewind, it's no more than 24 hours old, and the server's clock isn't behind the newest frame. It adds one frame, with the number that was tapped. A press that isn't logged leaves every log alone.
 - Whatever a phone sends, a frame that's marked "sent late" isn't dated in the future, or before the frame before it. Within those limits it has the time that the phone gave.
+- A first try is marked "sent late" just when it arrives more than five seconds after the time that its phone gives. Its frame or break is never dated more than five seconds after that time, unless the frame before it is. That the phone gives the right time is only tested.
 - When a kept break is added or dropped, and the reason that's given for any refusal, are only tested.
 
 **Proved of marking a wait as a break** (src/shooting.stet, src/marks.stet):

@@ -81,6 +81,8 @@ pub spec fn State.has_log(self, id: Str, log: [Entry]) -> Bool {
     and every position, entry in log { @entries.row((id, position)) == entry }
 }
 
+pub spec fn State.entry_at(self, id: Str, position: Int) -> Entry? { @entries.row((id, position)) }
+
 // Whether the only change since `before` is this entry, at the end of a shot's log.
 pub spec fn State.has_added(self, before: State, id: Str, entry: Entry) -> Bool {
   key = (id, before.entries.count_in(:under(id)))

@@ -49,6 +49,28 @@ Kept is backend.Change {
 }
 
 pub fn take_first_try(edit db: State, edit tx: Tx, press: Press, at: Moment?) -> Fate {
+  claim if succeeds { db.receipt_of(tx.user_id, press.id) == result }
+  claim if (old db).receipt_of((old tx).user_id, press.id) is not none { identical(db, old db) }
+
+  // However long it took to arrive, its entry is no more than five seconds after the press, unless
+  // the frame before it is later still.
+  claim every saved: List<Entry> {
+    if (old db).is_valid() and (old db).has_log(press.shot_id, saved) and at is some(pressed) {
+      latest = max(pressed + 5s, frame_log.newest_frame_time(saved) else pressed)
+      (db.entry_at(press.shot_id, saved.size)?.at else latest) <= latest
+    }
+  }
+
+  // It's marked as late just when it took more than five seconds.
+  claim every saved: List<Entry> {
+    if (old db).is_valid()
+        and (old db).has_log(press.shot_id, saved)
+        and at is some(pressed)
+        and db.entry_at(press.shot_id, saved.size) is some(added) {
+      added.is_late == (tx.now - pressed > 5s)
+    }
+  }
+
   if at is some(pressed) and tx.now - pressed > longest_delay {
     return take_kept(edit db, as_crew(tx), KeptPress { press, at: pressed }, tx.now)
   }
@@ -151,6 +173,15 @@ fn log_late(edit db: State, crew: Crew, kept: KeptPress, now: Moment) -> Fate {
     }
   }
 
+  // Nothing is dated after its press, unless the frame before it is.
+  claim every saved: List<Entry> {
+    if (old db).is_valid()
+        and (old db).has_log(kept.press.shot_id, saved)
+        and db.entry_at(kept.press.shot_id, saved.size) is some(added) {
+      added.at <= max(kept.at, frame_log.newest_frame_time(saved) else kept.at)
+    }
+  }
+
   id = kept.press.shot_id
   if not db.has_on_set(crew, id) { return :off_set }
   saved = db.log(crew, id)
@@ -158,10 +189,12 @@ fn log_late(edit db: State, crew: Crew, kept: KeptPress, now: Moment) -> Fate {
     if db.is_valid() and db.has_log(id, other) { other == saved }
   }
 
+  spec size = saved.size
   log = timeline.of(saved)
   match late_entries.rule_on(log, kept, :member(crew.id), now) {
     :add(at) => {
       db.add_late(crew, id, kept.press.button, at)
+      prove if (old db).is_valid() { db.entry_at(id, size)?.at == at }
       :logged
     }
     :on_a_break => :logged

@@ -67,7 +67,9 @@ fn hear(time: Moment) {
 
 // Whether `earliest` is within three seconds. The phone's clock parts from its timers if it's
 // changed, or if the phone sleeps.
-fn is_sure() -> Bool { @checked is some(last) and (PhoneClock.now() - last.by_now()).abs() < 1s }
+fn is_sure() -> Bool {
+  @checked is some(last) and (PhoneClock.now() - last.by_now()).abs() < 1s
+}
 
 // The server's time when the phone's clock read `then`, or up to three seconds before. This asks
 // the server if it has to, and is none if the answer was too slow to tell.
