@@ -580,3 +580,34 @@ test "whatever the signal, a press makes a frame just when it's half a second si
     expect ann.count(css(".toast[data-kind=warning]")) == 0
   })
 }
+
+// ## Leaving the screen
+
+test "with no signal, coming back to the screen doesn't start a frame's five seconds again" {
+  set_time_limit(3m)
+  play(() => {
+    day = five_frames()
+    day.at(5m)
+    day.shoot.bo.send(day.shoot.tap(6))
+    day.at(5m + 1s)
+    day.ann.set_network(:offline)
+    day.ann.click("Your account")
+    day.at(5m + 3s)
+    day.ann.click("On set")
+    day.at(5m + 4900ms)
+    expect button_text(day.ann) == "Frame 6 Bo has logged frame 6"
+    day.at(5m + 5100ms)
+    expect button_text(day.ann) == "Log frame 7 Tap once it's taken"
+
+    day.tap_at(6m)
+    day.at(6m + 55s)
+    day.ann.click(each("Your account", "Whole log"))
+    day.at(6m + 59s)
+    if each(false, true) { day.ann.back() } else { day.ann.click("On set") }
+    expect button_text(day.ann) == "Log frame 8 1 tap is waiting"
+    day.tap_at(7m)
+    day.signal_returns(7m + 10s)
+    expect day.news()[1..] == ["kept 7 Ann 9:06:00 60s late", "kept 8 Ann 9:07:00 60s late"]
+    expect told(day.ann) == ["2 taps were logged."]
+  })
+}
