@@ -2,7 +2,8 @@ import test_tabs { BrowserTab, becomes_true, css, wait }
 import server/scenarios { kill, move_clock, start }
 import /src/helpers { Beach, beach }
 import /src/main { play }
-import ./outbox { five_frames, told }
+import ./outbox { WrongClock, five_frames, told }
+import ./server_clock { PhoneClock }
 
 with scenarios, test_tabs
 
@@ -609,5 +610,69 @@ test "with no signal, coming back to the screen doesn't start a frame's five sec
     day.signal_returns(7m + 10s)
     expect day.news()[1..] == ["kept 7 Ann 9:06:00 60s late", "kept 8 Ann 9:07:00 60s late"]
     expect told(day.ann) == ["2 taps were logged."]
+  })
+}
+
+// Where the phone is when it hears of the frame.
+type Hearing = on_set | elsewhere | just_opened | slowly
+
+type Way = by_link | by_back | pocketed | asleep_elsewhere
+data Absence { way: Way, length: HalfSeconds }
+type Absences = List<Absence> where 1 <= it.size <= 4
+type Minutes = Int where -10 <= it <= 10
+
+test "with no signal, the button holds until the frame is five seconds old, however it's left" (
+  hearing: Hearing,
+  absences: Absences,
+  skew: Minutes,
+) with PhoneClock = WrongClock { by: 1m * skew } {
+  set_time_limit(3m)
+  play(() => {
+    shoot = beach()
+    ann = shoot.ann.open_tab("/")
+    if hearing is :elsewhere { ann.click("Your account") }
+    if hearing is :slowly { ann.set_network(:hold_streams) }
+    shoot.bo.send(shoot.tap(1))
+    logged_at = Clock.now()
+    if hearing is :just_opened {
+      ann.set_network(:lost_request(1), only: "/_calls/presses/server_time")
+      ann.reload()
+    }
+
+    if hearing is :slowly {
+      wait(1s)
+      ann.set_network(:ok)
+    }
+
+    wait(500ms)
+    ann.set_network(:offline)
+    if hearing is :elsewhere {
+      wait(3s)
+      ann.click("On set")
+    }
+
+    for absence in absences {
+      if absence.way is not :pocketed { ann.click("Your account") }
+      if absence.way is :pocketed | :asleep_elsewhere { ann.hide() }
+      if absence.way is :asleep_elsewhere {
+        move_clock(500ms * absence.length)  // Its timers stand still.
+      } else {
+        wait(500ms * absence.length)
+      }
+
+      if absence.way is :pocketed | :asleep_elsewhere { ann.show() }
+      if absence.way is :by_back { ann.back() }
+      if absence.way is :by_link | :asleep_elsewhere { ann.click("On set") }
+
+      age = Clock.now() - logged_at
+      if age < 4800ms { expect button_text(ann) == "Frame 1 Bo has logged frame 1" }
+      if age > 5200ms { expect button_text(ann) == "Log frame 2 Tap once it's taken" }
+    }
+
+    wait(max(logged_at + 5200ms - Clock.now(), 0s))
+    tap_button(ann)
+    ann.set_network(:ok)
+    wait(4s)
+    expect shoot.log() == ["kept 1 Bo", "kept 2 Ann"]
   })
 }
