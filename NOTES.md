@@ -19,7 +19,7 @@ The log:
 - Two people who log the same frame number make one frame, and the second is told who was first.
 - So do two people who tap for one photo within five seconds, whichever numbers their phones send,
   unless a tap was kept. A kept tap is matched by its number alone.
-- A double tap is one tap, whatever the signal.
+- A double tap is one tap, whatever the signal, and a hold that's over never costs a frame.
 - Waking or opening a phone never makes it refuse a tap because of an old frame that it has heard of.
 - The film's frames are numbered from 1, with no gap and no number used twice.
 - A rewind returns the count to the last good frame, and abandons just the frames after it.
@@ -75,8 +75,9 @@ The summary:
   and are listed before it. During one, and for a shot that's set aside, the forecast is for starting
   again now.
 - For five seconds from a frame's time in the log, everyone else's button shows its number and who
-  logged it, even on a screen that has just been opened or woken. A break or a rewind doesn't
-  end them. They belong to one shot, so after a change of shot only the two seconds below apply.
+  logged it, however often the screen is left, opened or woken, and with or without a signal. A break
+  or a rewind doesn't end them. They belong to one shot, so after a change of shot only the two
+  seconds below apply.
 - A screen that has stayed in view keeps its old number for two seconds after it hears of someone
   else's frame, however late. So does any that hears of someone else's rewind, or a change of shot.
   Otherwise a screen that's opened or woken offers the next number as soon as it has the log.

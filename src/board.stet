@@ -19,9 +19,9 @@ import ./state { Crew, State, as_viewer }
 // The rest are on the log's own screen, so that a weak signal has little to carry.
 const lines_shown = 20
 
-// Someone else's frame, which any tap is for until `time_left` has passed. That's a length of time,
-// since a phone's clock may be wrong. `tap` is the one that made the frame.
-pub data JustLogged { tap: Tap, author: Text, time_left: time.Milliseconds }
+// Someone else's frame, which any tap is for until `ends_at`, by the server's clock. `time_left` is
+// how far off that was when this was sent. `tap` is the one that made the frame.
+pub data JustLogged { tap: Tap, author: Text, ends_at: Moment, time_left: time.Milliseconds }
 
 pub data Board {
   id: Text,
@@ -102,6 +102,7 @@ fn just_logged(db: State, crew: Crew, log: [Entry], now: Moment) -> JustLogged? 
   claim if frame_log.is_in_order(log) and first is some(at) and result is some(shown) {
     shown.tap.number == log[at].count
       and shown.author == db.name_of(crew, log[at].author)
+      and shown.ends_at == log[at].at + 5s
       and shown.time_left.micros() == log[at].at.micros() + 5_000_000 - now.micros()
   }
 
@@ -110,6 +111,7 @@ fn just_logged(db: State, crew: Crew, log: [Entry], now: Moment) -> JustLogged? 
   JustLogged {
     tap: frame_log.next_tap(log[..position]),
     author: db.name_of(crew, frame.author),
+    ends_at: frame.at + frame_log.same_photo_time,
     time_left: frame_log.same_photo_time - (now - frame.at),
   }
 }

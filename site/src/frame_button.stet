@@ -4,6 +4,7 @@ import ../../src/board { Board, JustLogged }
 import ../../src/frame_log { Tap }
 import ../../src/log_lines { Line }
 import ./outbox
+import ./server_clock
 
 // A finger may already be on its way when the screen hears of someone else's frame, rewind or
 // change of shot, however late that news is. So the button stays behind for this long, and the
@@ -82,19 +83,24 @@ fn latest_line(board: Board) -> Line? {
   if line.number == board.forecast.made { line } else { none }
 }
 
-// Someone else's frame, until its five seconds are over. The next board may be slower to say so.
+// Someone else's frame, until its five seconds are over. The board may be slow to say so, and with
+// no signal a screen opens with an old one.
 helper five_seconds(board: Board) {
-  var lapsed: JustLogged? = none
+  var lapsed = if board.just_logged.map(time_left) == 0s { board.just_logged } else { none }
   pub live frame = if board.just_logged == @lapsed { none } else { board.just_logged }
 
-  // A sleeping phone's timers may stand still, so one that wakes goes by its next board.
   task count_down {
-    restart on @frame, tab.visible
+    restart on @frame, server_clock.last_heard
 
     counting = @frame else return
-    if tab.visible { await sleep(counting.time_left) }
+    await sleep(time_left(counting))
     @lapsed = counting
   }
+}
+
+fn time_left(frame: JustLogged) -> Duration {
+  now = server_clock.earliest() else return frame.time_left
+  max(min(frame.ends_at - now, frame.time_left), 0s)
 }
 
 // Frames that were logged while the screen was hidden are no surprise to a finger.

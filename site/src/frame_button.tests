@@ -631,7 +631,13 @@ test "with no signal, the button holds until the frame is five seconds old, howe
     shoot = beach()
     ann = shoot.ann.open_tab("/")
     if hearing is :elsewhere { ann.click("Your account") }
-    if hearing is :slowly { ann.set_network(:hold_streams) }
+    if hearing is :slowly {
+      wait(1s)
+      ann.set_network(:late_reply(1500ms), only: "/_calls/live")
+      shoot.rename_ann("Annie")  // This answers the request that's already open.
+      wait(400ms)
+    }
+
     shoot.bo.send(shoot.tap(1))
     logged_at = Clock.now()
     if hearing is :just_opened {
@@ -641,7 +647,8 @@ test "with no signal, the button holds until the frame is five seconds old, howe
 
     if hearing is :slowly {
       wait(1s)
-      ann.set_network(:ok)
+      expect log_texts(ann).is_empty()
+      wait_for_log(ann, 1)
     }
 
     wait(500ms)
@@ -664,6 +671,8 @@ test "with no signal, the button holds until the frame is five seconds old, howe
       if absence.way is :by_back { ann.back() }
       if absence.way is :by_link | :asleep_elsewhere { ann.click("On set") }
 
+      // A link waits for any queries that are still failing, which they do for three seconds.
+      expect becomes_true(3s, () => ann.count(css(".shutter")) == 1)
       age = Clock.now() - logged_at
       if age < 4800ms { expect button_text(ann) == "Frame 1 Bo has logged frame 1" }
       if age > 5200ms { expect button_text(ann) == "Log frame 2 Tap once it's taken" }
@@ -673,6 +682,6 @@ test "with no signal, the button holds until the frame is five seconds old, howe
     tap_button(ann)
     ann.set_network(:ok)
     wait(4s)
-    expect shoot.log() == ["kept 1 Bo", "kept 2 Ann"]
+    expect shoot.lines().map(line => line.number) == [1, 2]
   })
 }

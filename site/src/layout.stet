@@ -40,7 +40,9 @@ pub view Shell(children: view()) in Layout {
   task set_clock {
     restart on @on_set
 
-    if @on_set is some(some(shot)) { await server_clock.check_against(shot.now) }
+    some(some(shot)) = @on_set else return
+    server_clock.hear(shot.just_logged.map(it => it.ends_at - it.time_left) else shot.now)
+    await server_clock.check_against(shot.now)
   }
 
   <div class="shell">

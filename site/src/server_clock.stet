@@ -1,4 +1,5 @@
 // A phone's clock may be wrong, so it's only read through the difference from the server's.
+import tab
 import ../../src/presses
 
 // This is a port so that a test can give a phone the wrong time.
@@ -32,7 +33,7 @@ pub fn measure() {
   is_set_back = earliest() is some(known) and known > time + (answered - asked)
   if is_set_back { (@reached, @checked) = (none, none) }
   hear(time)
-  if answered - asked <= quick_answer { @checked = reading(answered) }
+  if answered - asked <= quick_answer { @checked = @reached }
 }
 
 // `time` is on a board that has just come. This asks for the exact time until it's sure of it, and
@@ -46,29 +47,40 @@ pub fn check_against(time: Moment) {
 
 // ## The earliest that it can be
 
-// A time, and where the phone's timers stood then. Changing its clock doesn't move those.
-data Reading { time: Moment, ticks: MonotonicTime }
+// The server's clock had reached `time` when the phone's read `phone_time`, and its timers stood at
+// `ticks`. Changing a phone's clock doesn't move its timers.
+data Reading { time: Moment, phone_time: Moment, ticks: MonotonicTime }
 
-fn reading(time: Moment) -> Reading { Reading { time, ticks: Clock.monotonic() } }
+fn Reading.by_timers(self) -> Moment { @time + (Clock.monotonic() - @ticks) }
 
-fn Reading.by_now(self) -> Moment { @time + (Clock.monotonic() - @ticks) }
+fn Reading.by_clock(self) -> Moment { @time + (PhoneClock.now() - @phone_time) }
 
 const quick_answer = 2s
 
-var reached: Reading? = none  // of the server's clock
-var checked: Reading? = none  // of the phone's, when the server last gave the time quickly
+var reached: Reading? = none
+var checked: Reading? = none  // from when the server last gave the time quickly
+pub live last_heard = @reached?.time
 
 // The server's clock has reached this time, and may be further on.
-fn earliest() -> Moment? { @reached?.by_now() }
+pub fn earliest() -> Moment? { @reached?.by_timers() }
 
-fn hear(time: Moment) {
-  if time >= (earliest() else time) { @reached = reading(time) }
+// `time` has been on the server's clock, however long ago.
+pub fn hear(time: Moment) {
+  latest = max(time, earliest() else time)
+  @reached = Reading { time: latest, phone_time: PhoneClock.now(), ticks: Clock.monotonic() }
+}
+
+// A sleeping phone's timers may stand still.
+task allow_for_sleep {
+  run while tab.visible
+
+  if @reached is some(last) { hear(last.by_clock()) }
 }
 
 // Whether `earliest` is within three seconds. The phone's clock parts from its timers if it's
 // changed, or if the phone sleeps.
 fn is_sure() -> Bool {
-  @checked is some(last) and (PhoneClock.now() - last.by_now()).abs() < 1s
+  @checked is some(last) and (last.by_clock() - last.by_timers()).abs() < 1s
 }
 
 // The server's time when the phone's clock read `then`, or up to three seconds before. This asks
