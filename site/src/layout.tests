@@ -1,9 +1,11 @@
-import test_tabs { BrowserTab, css, wait }
+import test_server
+import test_tabs { BoundingBox, BrowserTab, css, wait }
 import server/scenarios
 import /src/helpers { beach, forgotten_break, heron }
 import /src/main { play }
 import /src/plan { Plan }
 import ./frame_button { tap_button }
+import ./outbox { five_frames }
 
 with scenarios, test_tabs
 
@@ -63,5 +65,36 @@ test "on a small phone, a mark squeezes no line, and pushes no column of the who
     tab.click("Whole log")
     mark = tab.bounding_box(css(".mark"))
     expect mark.x + mark.width <= 360.0 and fits(tab)
+  })
+}
+
+// ## The big button stays clear of "Call a break"
+
+const break_button = ".tools button:first-child"
+
+// Presses whatever is now in the middle of `spot`, on a page that hasn't been scrolled.
+fn press_on(tab: BrowserTab, spot: BoundingBox) {
+  tab.point_at(css("body"), spot.x + spot.width / 2.0, spot.y + spot.height / 2.0)
+  tab.pointer_down()
+  tab.pointer_up()
+}
+
+test "a second press where “Call a break” was logs no frame, as the phone goes out of touch" {
+  set_time_limit(5m)
+  play(() => {
+    day = five_frames()
+    (width, height) = each((390, 844), (360, 740), (430, 932))
+    day.ann.resize(width, height)
+    day.at(4m + 30s)
+    spot = day.ann.bounding_box(css(break_button))
+    day.ann.set_network(:lost_request(test_server.every_time), only: "/_calls/")
+    press_on(day.ann, spot)
+    day.at(4m + 32200ms)
+    press_on(day.ann, spot)
+    warning = day.ann.bounding_box(css(".out-of-touch"))
+    expect day.ann.bounding_box(css("body")).y == 0.0
+    expect warning.y + warning.height <= day.ann.bounding_box(css("nav")).y
+    day.signal_returns(4m + 40s)
+    expect day.news() == ["pause 5 Ann 9:04:30 late"]
   })
 }
