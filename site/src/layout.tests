@@ -98,3 +98,63 @@ test "a second press where “Call a break” was logs no frame, as the phone go
     expect day.news() == ["pause 5 Ann 9:04:30 late"]
   })
 }
+
+type Width = Int where 360 <= it <= 430
+type Height = Int where 600 <= it <= 932
+type Scrolled = Int where 0 <= it <= 400
+
+// Each of these gives the summary other words. A slow pace finishes on another day.
+table Daylight | light: Duration | pace: Duration {
+  plenty       | 9h              | 10s
+  short        | 30m             | 200s
+  nearly_gone  | 25s             | 10s
+  far_too_slow | 9h              | 200s
+}
+
+type Event = call_break | tap | signal_goes | signal_returns | storage_fills | anns_frame
+type Events = List<Event> where 4 <= it.size <= 7
+
+test "on a phone, whatever happens, the big button never comes to where “Call a break” has been" (
+  width: Width,
+  height: Height,
+  scrolled: Scrolled,
+  is_director: Bool,
+  daylight: Daylight,
+  events: Events,
+) {
+  set_time_limit(10m)
+  play(() => {
+    shoot = beach(heron(if daylight is :far_too_slow { 9999 } else { 24 }, daylight.light))
+    shoot.rename_ann("Annemarie Lindqvist of Driftwood Animation")
+    shoot.ann.send(shoot.tap(1))
+    wait(daylight.pace)
+    shoot.ann.send(shoot.tap(2))
+    wait(6s)
+    tab = (if is_director { shoot.director } else { shoot.bo }).open_tab("/")
+    tab.resize(width, height)
+    tab.scroll_by(css(".summary"), 0.0, F64(scrolled))
+    wait(1s)
+
+    var spots: List<BoundingBox> = [tab.bounding_box(css(break_button))]
+    for event in events {
+      // A click would scroll its button into view.
+      match event {
+        :call_break => if not tab.is_disabled("Call a break") {
+          tab.fire_event(css(break_button), "click")
+        }
+        :tap => tab.fire_event(css(".shutter"), "click")
+        :signal_goes => tab.set_network(:offline)
+        :signal_returns => tab.set_network(:ok)
+        :storage_fills => tab.set_storage_full(true)
+        :anns_frame => _ = shoot.ann.post_call(shoot.tap((shoot.lines().last()?.number else 0) + 1))
+      }
+
+      for pause in [500ms, 3500ms] {
+        wait(pause)
+        button = tab.bounding_box(css(".shutter"))
+        spots.push(tab.bounding_box(css(break_button)))
+        expect not spots.any(spot => spot.overlaps(button))
+      }
+    }
+  })
+}
