@@ -21,6 +21,8 @@ The log:
   unless a tap was kept. A kept tap is matched by its number alone.
 - A double tap is one tap, whatever the signal, and a hold that's over never costs a frame.
 - Waking or opening a phone never makes it refuse a tap because of an old frame that it has heard of.
+- On a phone 360 to 430 wide, calling a break, going out of touch and coming back never move the big
+  button onto where "Call a break" was.
 - The film's frames are numbered from 1, with no gap and no number used twice.
 - A rewind returns the count to the last good frame, and abandons just the frames after it.
 - Nothing in a log is ever changed or removed. Abandoned frames stay there, struck through.
@@ -121,6 +123,8 @@ The summary:
 - A new cutoff has to be in the future. A shot has 1 to 10,000 frames, at 1 to 60 a second.
 - Times come from the server's clock, and are shown in each phone's time zone. The summary adds the
   date to one on another day, and the year to one in another year.
+- On a phone, the big button gets shorter when the summary needs more room, and its bottom edge stays
+  still. At 390 by 844, being out of touch shows without scrolling.
 - The page is always light, even on a phone in dark mode.
 - If someone is already as a menu item asks, they stay so.
 - People choose their own names, which needn't be unique. A new name shows on their earlier frames.

@@ -1,4 +1,4 @@
-// The big button, and the smaller ones under it.
+// The smaller buttons, under the big one.
 import calls
 import icons { Icon }
 import router
@@ -6,16 +6,14 @@ import widgets/dialog
 import ../../src/board { Board }
 import ../../src/plan { FrameTarget }
 import ../../src/shots
-import ./frame_button { Aim, FrameButton }
 import ./outbox
 import ./stay_awake { StayAwakeSwitch }
 import ./summary { frames_to_cut }
 import ./words
 
-pub view Controls(board: Board, edit settled: Aim?, on.rewind: Int) {
+pub view Controls(board: Board, on.rewind: Int) {
   live cut = frames_to_cut(board)
 
-  <FrameButton board={board} settled={edit @settled}/>
   <div class="tools">
     <button
       disabled={not board.is_rolling}

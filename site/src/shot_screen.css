@@ -12,11 +12,30 @@ header { display: flex; align-items: center; gap: .5rem }
 header h1 { margin: 0; font-size: clamp(1.125rem, 3vw, 1.75rem); line-height: 1.15; overflow-wrap: anywhere }
 header a { flex: none; margin-inline-start: auto }
 
-.halves { display: grid; grid-template-columns: minmax(0, 1fr); gap: 1.25rem 2.5rem; align-items: start }
+.top { display: grid; grid-template-columns: minmax(0, 1fr); gap: .75rem }
 .stack { --gap: .75rem }
+.log-half, .chart { margin-block-start: .5rem }
+
+/* On a phone the big button gives up any room that the summary needs, so that its bottom edge never
+   moves onto "Call a break". Nor may the browser scroll to keep its top edge still. */
+@media (max-width: 30rem) {
+  .top.with-button {
+    grid-template-rows: auto minmax(4rem, 1fr);
+    min-height: clamp(27.75rem, 14rem + 33svh, 33rem);
+    overflow-anchor: none;
+  }
+}
 
 @media (min-width: 56rem) {
-  .halves { grid-template-columns: repeat(2, minmax(0, 1fr)); grid-template-rows: auto 1fr }
-  .log-half { grid-row: span 2 }
-  .board { gap: 1.25rem; padding: 1.5rem 1.5rem 3rem }
+  .board {
+    grid-template-columns: repeat(2, minmax(0, 1fr));
+    grid-template-rows: repeat(4, auto) 1fr;
+    gap: 1.25rem 2.5rem;
+    padding: 1.5rem 1.5rem 3rem;
+  }
+  .top { display: contents }
+  header, .top > :global(.summary) { grid-column: 1 / -1 }
+  .with-button + .stack { margin-block-start: -.5rem }
+  .log-half { grid-area: 3 / 2 / span 3 }
+  .log-half, .chart { margin-block-start: 0 }
 }

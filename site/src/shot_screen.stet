@@ -7,7 +7,7 @@ import ./break_dialog { BreakDialog, LongWait }
 import ./carrying_on { carrying_on }
 import ./controls { Controls, OffSet }
 import ./day_chart { DayChart }
-import ./frame_button { Aim }
+import ./frame_button { Aim, FrameButton }
 import ./layout { Shell }
 import ./recent_log { RecentLog }
 import ./rewind_dialog { RewindDialog }
@@ -56,25 +56,26 @@ view ShotBoard(heard: Board, edit settled: Aim?, on.mark: LongWait) {
         </a>
       }
     </header>
-    <Summary board={board} heard_at={if @ahead.is_out_of_touch { heard.now } else { none }}/>
-    <div class="halves">
-      <div class="stack">
-        if board.is_on_set {
-          <Controls board={board} settled={edit @settled} on.rewind={@rewinding_to = value}/>
-        } else {
-          <OffSet board={board}/>
-        }
-      </div>
-      <div class="log-half">
-        <RecentLog
-          board={board}
-          waiting={@ahead.waiting}
-          on.rewind={@rewinding_to = value}
-          on.mark={on.mark(value)}
-        />
-      </div>
-      <DayChart board={board}/>
+    <div class="top" class.with-button={board.is_on_set}>
+      <Summary board={board} heard_at={if @ahead.is_out_of_touch { heard.now } else { none }}/>
+      if board.is_on_set { <FrameButton board={board} settled={edit @settled}/> }
     </div>
+    <div class="stack">
+      if board.is_on_set {
+        <Controls board={board} on.rewind={@rewinding_to = value}/>
+      } else {
+        <OffSet board={board}/>
+      }
+    </div>
+    <div class="log-half">
+      <RecentLog
+        board={board}
+        waiting={@ahead.waiting}
+        on.rewind={@rewinding_to = value}
+        on.mark={on.mark(value)}
+      />
+    </div>
+    <div class="chart"><DayChart board={board}/></div>
     if @rewinding_to is some(suggested) {
       <RewindDialog board={board} suggested={suggested} on.close={@rewinding_to = none}/>
     }
