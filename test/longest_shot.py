@@ -82,6 +82,13 @@ with server() as director:
     assert board["forecast"]["made"] == FRAMES and board["forecast"]["outlook"] == {"finished": tapped}
     assert len(json.dumps(board)) < 10_000
 
+    # A break's first try stalls. It's from before the newest frame, so it's turned down as a kept one.
+    stalled = {"id": "stalled", "shot_id": shot, "button": "pause", "number": 1, "rewinds_seen": 1}
+    pressed = datetime.datetime.now(datetime.timezone.utc) - datetime.timedelta(minutes=20)
+    began = time.monotonic()
+    assert director.call("presses/send", press=stalled, at=pressed.isoformat()) == "overtaken"
+    print(f"A stalled first try took {1000 * (time.monotonic() - began):.0f} ms.")
+
     # Another shot's taps were kept for most of a day. All but its first frames came a second apart.
     WAITS = 600
     shot = director.call("shots/start", plan=plan)
