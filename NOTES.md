@@ -18,7 +18,7 @@ Who may do what:
 The log:
 - Two people who log the same frame number make one frame, and the second is told who was first.
 - So do two people who tap for one photo within five seconds, whichever numbers their phones send,
-  unless a tap was kept. A kept tap is matched by its number alone.
+  unless a tap was kept or stalled. Such a tap is matched by its number alone.
 - A double tap is one tap, whatever the signal, and a hold that's over never costs a frame.
 - Waking or opening a phone never makes it refuse a tap because of an old frame that it has heard of.
 - On a phone 360 to 430 wide, calling a break, going out of touch and coming back never move the big
@@ -27,7 +27,7 @@ The log:
 - A rewind returns the count to the last good frame, and abandons just the frames after it.
 - Nothing in a log is ever changed or removed. Abandoned frames stay there, struck through.
 - Nobody logs under someone else's account. The sample shoot's past is the work of made-up people.
-- Entries get the server's time, apart from kept taps and breaks, which are marked as sent late.
+- Entries get the server's time, apart from kept or stalled presses, which are marked as sent late.
 
 Kept taps and breaks:
 - Every kept tap makes exactly one frame, or whoever tapped is told that it made none, however often

@@ -12,7 +12,7 @@ Joining, invitations and password resets need mail. With no mail settings, `stet
 One server is for one crew. It may have several directors, and any of them can demote or disable another.
 
 ## Logging frames
-A press within half a second of your phone's last counted tap is the same tap, whatever the signal, and brings no notice. To catch up on several frames, tap about a second apart.
+A press within half a second of your phone's last counted tap is the same tap, whatever the signal, and brings no notice. To catch up on several frames, tap about a second apart. On a slow signal, wait for each new number.
 
 For five seconds after a frame is logged, a tap by anyone else is for that same frame. It logs nothing, and they're told who got there first. The page can't know which photo a tap was for, so a second tap for one photo that's five seconds late or more is a new frame, and only a rewind removes it.
 
@@ -46,7 +46,7 @@ It has these limits:
 - A press's receipt, which says what became of it, is saved under its caller's account and is never changed or removed.
 - Only the crew mark a wait as a break, under their own accounts and for the shot on set. A mark is never changed or removed.
 
-**Proved of the server's rules for taps, breaks and rewinds** (src/shooting.stet). Each needs its shot to be on set. Kept taps and breaks have their own rules, below.
+**Proved of the server's rules for taps, breaks and rewinds** (src/shooting.stet). Each needs its shot to be on set. Kept and stalled taps and breaks have their own rules, below.
 - A tap by one of the crew is accepted just when it's for the next frame, its phone has seen every rewind, and the newest frame isn't someone else's from the last five seconds. It adds one frame, with the number that was tapped.
 - Two taps in a row for one number never make two frames. Whoever taps a number that someone else has in the film is told who got there first. This doesn't cover a double tap, whose second half may be for the next number.
 - Two people's taps in a row for one shot never make two frames if they reach the server within five seconds, whichever numbers they send. The second is told who got there first.
@@ -58,7 +58,7 @@ It has these limits:
 - Sending a press again changes nothing once it has a receipt, and it gets the answer on that receipt. A first try that was logged has one too.
 - A kept tap with no receipt is logged just when its shot is on set, it's for the next frame, it has seen every rewind, it's no more than 24 hours old, and the server's clock isn't behind the newest frame. It adds one frame, with the number that was tapped. A press that isn't logged leaves every log alone.
 - Whatever a phone sends, a frame that's marked "sent late" isn't dated in the future, or before the frame before it. Within those limits it has the time that the phone gave.
-- A first try is marked "sent late" just when it arrives more than five seconds after the time that its phone gives. Its frame or break is never dated more than five seconds after that time, unless the frame before it is. That the phone gives the right time is only tested.
+- If a first try adds a frame or a break, that's marked "sent late" just when it arrived more than five seconds after the time that its phone gave. It's never dated more than five seconds after that time, unless the frame before it is. That the phone gives the right time is only tested, and a page that's still open from an older release gives none.
 - When a kept break is added or dropped, and the reason that's given for any refusal, are only tested.
 
 **Proved of marking a wait as a break** (src/shooting.stet, src/marks.stet):
@@ -68,7 +68,7 @@ It has these limits:
 - That a mark stays on its frame as late entries arrive, and holds nobody's button, are only tested.
 
 **Proved of the log and the summary that the server sends** (src/board.stet, src/log_lines.stet, src/timeline.stet):
-- A shot's screen is sent its saved plan, whether it's on set, its next frame's number, the log's newest 20 lines, and a forecast that allows for the marks. For the five seconds after someone else's frame, it's also sent that frame's number and the time that's left. The whole log has every line.
+- A shot's screen is sent its saved plan, whether it's on set, its next frame's number, the log's newest 20 lines, and a forecast that allows for the marks. For the five seconds after someone else's frame, it's also sent that frame's number, when they end and the time that's left. The whole log has every line.
 - The log shows the saved frames and rewinds, in the order that they were saved. A marked frame's line says so, and has no time.
 - The film has exactly one frame of each number up to its count. A frame is shown as abandoned just when a later rewind went back to before it (src/frame_log.stet).
 - The pace is the mean of the last 20 frames that have a time, abandoned or not, and is at least a millisecond. If the oldest of them took under five seconds, it's the slower of that and the mean back to the nearest one that didn't. Making a rewind doesn't move it, and nor does a break (src/pace.stet).
@@ -77,33 +77,35 @@ It has these limits:
 
 **Proved of someone who is waiting to be let in** (src/privacy.stet): every query and mutation about shots gives them the same refusal, whatever is saved. Those are listed by hand, and timing isn't covered.
 
-**Proved of the page** (site/src/app.stet): no sum, index or division in its own code can fail, whatever is typed. That doesn't cover Stet's parts, or a count that goes up by one. The compiler also checks that the big button reads the time of day from the phone only to note when it was pressed.
+**Proved of the page** (site/src/app.stet): no sum, index or division in its own code can fail, whatever is typed. That doesn't cover Stet's parts, or a count that goes up by one. The compiler also checks that the big button reads the phone's clock only to time a press. The page also uses that clock to tell how long the phone has slept.
 
 **Where the proofs stop.** They trust Stet's store, and that sign-in gives each call its real caller and role. They're about calls that end, so they don't rule out a panic, which saves nothing. Times that run to many thousands of years are capped. The rules above also lean on these jobs, which are only tested:
 - **Passing each tap and break to its rule,** and the answer back (src/presses.stet). So it isn't proved that every press that should be logged is.
 - **Placing the breaks in a log that has late entries.** That decides which frames have a time, so the pace, the finish and the cut depend on it.
 - **Giving the right person's name,** on a line of the log or in a refusal.
-- **The rest of the page,** which keeps and sends taps, carries the summary on with no signal, turns frames into seconds of film and words the summary.
+- **The rest of the page,** which drops a double tap, keeps and sends taps, holds a rewind back for them, carries the summary on with no signal, turns frames into seconds of film and words the summary.
 
 **Checked as it runs,** and not proved:
 - Only a director sets someone else's name.
 - The sample's entries are made up and in order, each time it's loaded.
 - The logs that another release saved are in order. If one isn't, the server doesn't start, and says why.
 
-**Only tested,** by `stet test --thorough --scripts`. REVIEWS.md has bugs that these tests miss, in double taps and in the pace after an outage.
+**Only tested,** by `stet test --thorough --scripts`. REVIEWS.md has four bugs that these tests miss and that are still open, numbered 3, 4, 6 and 9.
 - Accounts, roles and invitations, that a visitor sees no shot, and that the crew see no email addresses.
 - That a director's plan is accepted and saved as given, the list of shots, the chart, and the break that a shot starts on when it's put back on set.
 - That a steady crew's pace survives tapping several frames in at once.
 - That kept presses give the count and the pace that a signal would have, and that a phone that's out of touch foresees what the server makes of them. src/late_entries.tests tries both over generated outages.
-- That the phone keeps each tap, sends it under the right account and tells whoever tapped. site/src/outbox.tests tries that with wrong clocks, reloads, second tabs and a generated signal.
-- The wording of other refusals, and all that the page shows. That includes how long the button holds, on a screen that's in view, opened or woken, and that an open menu keeps its items. The proofs are about the tap that's sent, and can't tell whether a photo was taken.
+- That the phone keeps each tap, sends it under the right account and tells whoever tapped. site/src/outbox.tests tries that with wrong clocks, reloads, second tabs, a generated signal and generated stalls.
+- That a double tap is one tap, and that a rewind follows its phone's presses or is never made. Both are tried over generated presses and signals.
+- That the big button stays clear of "Call a break", in Chromium on generated phones from 360 to 430 wide.
+- The wording of other refusals, and all that the page shows. That includes how long the button holds, on a screen that's in view, opened, woken or returned to with no signal, and that an open menu keeps its items. The proofs are about the tap that's sent, and can't tell whether a photo was taken.
 - People acting at once, lost replies and crashes. src/board.tests also compares the server with a paper log, over generated days.
 - On the built server, a shot of 10,000 frames that ends with 500 kept taps, another with 600 marks, and joining with no mail relay.
 
 No test reads the page's colors. Losing the signal, waking a phone and keeping its screen on haven't been tried on a real one, and the last needs https.
 
 ## Finding your way
-src/ is the server. Start with frame_log.stet, pace.stet and forecast.stet, which are plain functions, and then state.stet and access.stet. site/src/ is the page, and its main screen is shot_screen.stet. Its outbox.stet keeps and sends presses, and carrying_on.stet adds them to the board. share/ has the sums that both sides do.
+src/ is the server. Start with frame_log.stet, pace.stet and forecast.stet, which are plain functions, and then state.stet and access.stet. site/src/ is the page, and its main screen is shot_screen.stet. Its outbox.stet keeps and sends presses, carrying_on.stet adds them to the board, and server_clock.stet follows the server's time. share/ has the sums that both sides do.
 
 The page uses Stet's look, dialogs, toasts, menus, icons and avatars, and its data table for the shots and the whole log. The 20 newest lines under the button are a plain list, since they mix frames with sentences, and a table's toolbar and cards would crowd a phone. People is the starter's list. The question about a wait is an AlertDialog, since `dialog.confirm` closes when its button goes, as it does if someone else marks the wait first. Tabs would hide the log, and relative_time would call most frames "now", so neither is used.
 

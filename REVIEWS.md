@@ -1,4 +1,5 @@
 # Reviews
+Bugs 1, 2, 5, 7 and 8 have been fixed since. Bugs 3, 4, 6 and 9 are still open.
 
 ## 2027-01-08, at 04f1e07
 I tried scenes, and the built server with Chromium as a 390 by 844 touch screen, through a relay that stalls or drops its connections. Nothing was tried on a real phone.

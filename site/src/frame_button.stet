@@ -17,7 +17,7 @@ pub data Aim { shot_id: Text, tap: Tap }
 // `settled` is the aim that the person has had time to see. The screen keeps it, since the button
 // starts over with each shot.
 pub view FrameButton(board: Board, edit settled: Aim?) {
-  // A phone's clock may be wrong, so it only times a tap that has to be kept.
+  // A phone's clock may be wrong, so it's only read to time a tap.
   claim never uses Clock.now except [outbox.press]
 
   live same_photo = five_seconds(board)
