@@ -1,10 +1,5 @@
 # Notes
 
-## Open questions
-- **Should a change of shot wait for that phone's kept taps, as a rewind does?** It doesn't today. If
-  a director starts a shot before their taps are through, as from a second tab, the taps are refused
-  and they're told why.
-
 ## Rules that always hold
 Who may do what:
 - A visitor, or someone who has joined and is waiting to be let in, sees nothing of any shot, and
@@ -116,6 +111,8 @@ The summary:
   that it wasn't made. During the wait the frame can't be changed, and Cancel works at once.
 - A rewind that's given up is never made later, and the taps stay kept. If the question goes during
   the wait, as at a change of shot, a notice says that the rewind wasn't made. A reload just drops it.
+- A change of shot doesn't wait for that phone's kept taps. They're refused, and whoever tapped is
+  told why.
 - A rewind can't be undone. It also abandons frames that were logged while the director was choosing.
 - One shot is on set at a time, and only that one can be logged or rewound. A new shot or a sample
   goes on set at once. One that's put back on set starts on a break. Shots are never deleted.
