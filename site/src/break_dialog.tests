@@ -2,16 +2,14 @@ import test_tabs { BrowserTab, css, wait }
 import server/scenarios { kill, start }
 import /src/helpers { beach, forgotten_break, heron }
 import /src/main { play }
-import ./frame_button { button_text, tap_button }
-import ./outbox { Outage, told }
-import ./summary { figures, verdict }
+import ./page_helpers { Day, button_text, figures, tap_button, told, verdict }
 
 with scenarios, test_tabs
 
 // Frame 6 was logged at 9:20, and Ann has her screen open.
-fn after_the_wait() -> Outage {
+fn after_the_wait() -> Day {
   shoot = forgotten_break()
-  Outage { nine: Clock.now() - 20m, ann: shoot.ann.open_tab("/"), shoot }
+  Day(shoot, Clock.now() - 20m)
 }
 
 fn choose(tab: BrowserTab, number: Int) { tab.click("That was a break before frame {number}") }
@@ -209,7 +207,7 @@ test "if the only time is marked, there's no forecast until the next frame" {
   set_time_limit(3m)
   play(() => {
     shoot = beach()
-    day = Outage { nine: Clock.now(), ann: shoot.ann.open_tab("/"), shoot }
+    day = Day(shoot, Clock.now())
     for time in [0s, 10m] { day.tap_at(time) }
     mark(day.ann, 2)
     expect figures(day.ann)[2] == "Likely finish – light until 10:00 AM"

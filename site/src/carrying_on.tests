@@ -3,10 +3,11 @@ import test_tabs { BrowserTab, css, wait }
 import server/scenarios
 import /src/helpers { beach, heron }
 import /src/main { play }
-import ./frame_button { button_text, tap_button }
-import ./outbox { WrongClock, ann_keeps_three, five_frames, signal_lost, told }
+import ./page_helpers {
+  WrongClock, ann_keeps_three, button_text, figures, five_frames, signal_lost, tap_button, told,
+  verdict,
+}
 import ./server_clock { PhoneClock }
-import ./summary { figures, verdict }
 
 with scenarios, test_tabs
 

@@ -2,16 +2,10 @@ import test_tabs { BrowserTab, becomes_true, css, wait }
 import server/scenarios { kill, move_clock, start }
 import /src/helpers { Beach, beach }
 import /src/main { play }
-import ./outbox { WrongClock, five_frames, told }
+import ./page_helpers { WrongClock, button_text, five_frames, log_texts, tap_button, told }
 import ./server_clock { PhoneClock }
 
 with scenarios, test_tabs
-
-pub fn tap_button(tab: BrowserTab) { tab.click(css(".shutter")) }
-
-pub fn button_text(tab: BrowserTab) -> Text { tab.texts(css(".shutter"))[0] }
-
-pub fn log_texts(tab: BrowserTab) -> List<Text> { tab.texts(css(".log .what")) }
 
 test "two people take turns, and each sees who took what, when, and in how long" {
   play(() => {

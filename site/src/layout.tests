@@ -4,8 +4,7 @@ import server/scenarios
 import /src/helpers { beach, forgotten_break, heron }
 import /src/main { play }
 import /src/plan { Plan }
-import ./frame_button { tap_button }
-import ./outbox { five_frames }
+import ./page_helpers { five_frames, tap_button }
 
 with scenarios, test_tabs
 

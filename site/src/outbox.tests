@@ -5,71 +5,12 @@ import server/scenarios { kill, move_clock, start }
 import /src/account { sign_in_by_form }
 import /src/helpers { Beach, beach, heron }
 import /src/main { play }
-import ./frame_button { button_text, log_texts, tap_button }
+import ./page_helpers {
+  Day, WrongClock, ann_keeps_three, anns_three, button_text, five_frames, log_texts, signal_lost,
+  tap_button, told,
+}
 
 with scenarios, test_tabs
-
-// Ann has logged frames 1 to 5 a minute apart, from 9:00, and has her screen open.
-pub data Outage { shoot: Beach, ann: BrowserTab, nine: Moment }
-
-pub fn five_frames(target: Int = 24, light: Duration = 30m) -> Outage {
-  shoot = beach(heron(target, light))
-  nine = Clock.now()
-  shoot.take_frames(5)
-  Outage { ann: shoot.ann.open_tab("/"), shoot, nine }
-}
-
-// Waits until this long after 9:00.
-pub fn Outage.at(self, time: Duration) { wait(max(@nine + time - Clock.now(), 0s)) }
-
-pub fn Outage.tap_at(self, time: Duration) {
-  @at(time)
-  tap_button(@ann)
-}
-
-// Her signal goes at 9:04:10.
-pub fn signal_lost() -> Outage {
-  day = five_frames()
-  day.at(4m + 10s)
-  day.ann.set_network(:offline)
-  day
-}
-
-pub fn ann_keeps_three() -> Outage {
-  day = signal_lost()
-  for time in [5m, 6m, 7m] { day.tap_at(time) }
-  day
-}
-
-pub fn Outage.signal_returns(self, time: Duration) {
-  @at(time)
-  @ann.set_network(:ok)
-  wait(3s)
-}
-
-// The log after frame 5, with each time to the nearest second.
-pub fn Outage.news(self) -> List<Text> {
-  lines = @shoot.lines()
-  lines[5..].map(line => {
-    seconds = (line.at - @nine + 500ms) / 1s
-    time = "9:{(seconds / 60).zero_pad(2)}:{(seconds % 60).zero_pad(2)}"
-    took = line.took.map(it => Text(" {(it + 500ms) / 1s}s")) else ""
-    "{line.status.name} {line.number} {line.author} {time}{took}{if line.is_late { " late" } else { "" }}"
-  })
-}
-
-// The toasts, and the page's own notices.
-pub fn told(tab: BrowserTab) -> List<Text> {
-  tab.texts(css(".toast, [role=alert], [role=status]"))
-    .map(text => Text(text.strip_suffix(" OK") else text.replace(" ×", "")))
-    .filter(text => not text.is_empty())
-}
-
-pub const anns_three: List<Text> = [
-  "kept 6 Ann 9:05:00 60s late",
-  "kept 7 Ann 9:06:00 60s late",
-  "kept 8 Ann 9:07:00 60s late",
-]
 
 test "kept taps are sent by themselves, and become frames at the times that they were tapped" {
   set_time_limit(3m)
@@ -167,12 +108,6 @@ test "a break goes on through taps from before it, whoever called it" {
   })
 }
 
-pub data WrongClock { by: Duration }
-
-pub WrongClock is PhoneClock {
-  fn now(self) -> Moment { Clock.now() + @by }
-}
-
 test "a phone whose clock is wrong gives the same times"
     with PhoneClock = WrongClock { by: each(-10m, 10m) } {
   set_time_limit(3m)
@@ -188,7 +123,7 @@ test "a phone whose clock is wrong gives the same times"
 // ## A stalled first try
 
 // Ann's connection stalls as she presses at `time`, and that request alone arrives at `arrival`.
-fn Outage.stall(self, target: Str, time: Duration, arrival: Duration) {
+fn Day.stall(self, target: Str, time: Duration, arrival: Duration) {
   @at(time)
   @ann.set_network(:late_request(arrival - time), only: "/_calls/presses/send")
   @ann.click(target)

@@ -3,7 +3,7 @@ import server/scenarios
 import /src/account { signed_in }
 import /src/helpers { beach, heron }
 import /src/main { play }
-import ./summary { figures, verdict }
+import ./page_helpers { figures, verdict }
 
 with scenarios, test_tabs
 

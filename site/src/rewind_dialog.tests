@@ -5,9 +5,9 @@ import /share/press { Button }
 import /src/helpers { beach, heron }
 import /src/main { play }
 import /src/plan { Plan }
-import ./frame_button { button_text, log_texts, tap_button }
-import ./outbox { Outage, five_frames, told }
-import ./summary { figures, verdict }
+import ./page_helpers {
+  Day, button_text, figures, five_frames, log_texts, tap_button, told, verdict,
+}
 
 with scenarios, test_tabs
 
@@ -100,7 +100,7 @@ fn confirm_rewind(tab: BrowserTab, last_good: Int) {
 }
 
 // The director's signal goes at 9:04:10. They tap once a minute, and confirm a rewind at 9:15.
-fn rewind_after_ten_taps(last_good: Int) -> (Outage, BrowserTab) {
+fn rewind_after_ten_taps(last_good: Int) -> (Day, BrowserTab) {
   day = five_frames(target: 40, light: 1h)
   day.ann.close()
   director = day.shoot.director.open_tab("/")

@@ -2,8 +2,7 @@ import test_tabs { css, wait }
 import server/scenarios
 import /src/helpers { beach, heron }
 import /src/main { play }
-import ./frame_button { tap_button }
-import ./summary { verdict }
+import ./page_helpers { tap_button, verdict }
 
 with scenarios, test_tabs
 

@@ -4,12 +4,9 @@ import /src/account { sign_in_by_form, signed_in }
 import /src/helpers { beach, heron }
 import /src/main { play }
 import /src/people { crew_member }
+import ./page_helpers { figures, verdict }
 
 with scenarios, test_tabs
-
-pub fn verdict(tab: BrowserTab) -> List<Text> { tab.texts(css(".verdict h2, .verdict p")) }
-
-pub fn figures(tab: BrowserTab) -> List<Text> { tab.texts(css(".summary dl > div")) }
 
 test "the crew wait for a shot, and it appears when the director loads the sample" {
   play(() => {
