@@ -2,7 +2,7 @@ import test_tabs { BrowserTab, becomes_true, css, wait }
 import server/scenarios { kill, move_clock, start }
 import /src/helpers { Beach, beach }
 import /src/main { play }
-import ./page_helpers { WrongClock, button_text, five_frames, log_texts, tap_button, told }
+import ./page_helpers { Trouble, WrongClock, button_text, five_frames, log_texts, tap_button, told }
 import ./server_clock { PhoneClock }
 
 with scenarios, test_tabs
@@ -213,14 +213,6 @@ test "on a small phone, who got there first can be read even if their name is on
 
 // ## One photo, one frame
 
-// Ann has logged five frames, a minute apart, and the sixth is due.
-fn five_frames_in() -> Beach {
-  shoot = beach()
-  shoot.take_frames(5)
-  wait(1m)
-  shoot
-}
-
 // Taps, and returns the warning that the tap is given, if any.
 fn warning_for_tap(tab: BrowserTab) -> Text? {
   for _ in 0..tab.count(css(".toast")) { tab.click(css(".toast:last-child button")) }
@@ -230,46 +222,49 @@ fn warning_for_tap(tab: BrowserTab) -> Text? {
 
 test "for five seconds after someone else's frame, a tap is for that frame" {
   play(() => {
-    shoot = five_frames_in()
-    bo = shoot.bo.open_tab("/")
-    shoot.ann.send(shoot.tap(6))
+    day = five_frames()
+    day.at(5m)
+    bo = day.shoot.bo.open_tab("/")
+    day.shoot.ann.send(day.shoot.tap(6))
     for pause in [3s, 1500ms] {
       wait(pause)
       expect button_text(bo) == "Frame 6 Ann has logged frame 6"
       expect warning_for_tap(bo) == "Ann got there first, so frame 6 is logged once."
-      expect shoot.log()[5..] == ["kept 6 Ann"]
+      expect day.shoot.log()[5..] == ["kept 6 Ann"]
     }
 
     wait(1500ms)
     expect warning_for_tap(bo) is none
-    expect shoot.log()[5..] == ["kept 6 Ann", "kept 7 Bo"]
+    expect day.shoot.log()[5..] == ["kept 6 Ann", "kept 7 Bo"]
   })
 }
 
 test "a screen that has just been opened has the same five seconds" {
   play(() => {
-    shoot = five_frames_in()
-    shoot.ann.send(shoot.tap(6))
+    day = five_frames()
+    day.at(5m)
+    day.shoot.ann.send(day.shoot.tap(6))
     wait(1s)
-    bo = shoot.bo.open_tab("/")
+    bo = day.shoot.bo.open_tab("/")
     expect button_text(bo) == "Frame 6 Ann has logged frame 6"
     expect warning_for_tap(bo) == "Ann got there first, so frame 6 is logged once."
     wait(4200ms)
     expect button_text(bo) == "Log frame 7 Tap once it's taken"
-    expect shoot.log()[5..] == ["kept 6 Ann"]
+    expect day.shoot.log()[5..] == ["kept 6 Ann"]
   })
 }
 
 test "a break doesn't end the five seconds, and a tap in them doesn't end the break" {
   play(() => {
-    shoot = five_frames_in()
-    shoot.ann.send(shoot.tap(6))
-    bo = shoot.bo.open_tab("/")
+    day = five_frames()
+    day.at(5m)
+    day.shoot.ann.send(day.shoot.tap(6))
+    bo = day.shoot.bo.open_tab("/")
     wait(1s)
-    shoot.call_break()
+    day.shoot.call_break()
     wait(1s)
     expect warning_for_tap(bo) == "Ann got there first, so frame 6 is logged once."
-    expect shoot.log()[5..] == ["kept 6 Ann", "pause 6 Director"]
+    expect day.shoot.log()[5..] == ["kept 6 Ann", "pause 6 Director"]
     wait(4s)
     expect button_text(bo) == "Log frame 7 On a break until this frame"
   })
@@ -277,14 +272,14 @@ test "a break doesn't end the five seconds, and a tap in them doesn't end the br
 
 test "someone's own frames don't hold their button" {
   play(() => {
-    shoot = five_frames_in()
-    ann = shoot.ann.open_tab("/")
+    day = five_frames()
+    day.at(5m)
     for _ in 6..=8 {
-      expect warning_for_tap(ann) is none
+      expect warning_for_tap(day.ann) is none
       wait(1s)
     }
 
-    expect shoot.log()[5..] == ["kept 6 Ann", "kept 7 Ann", "kept 8 Ann"]
+    expect day.shoot.log()[5..] == ["kept 6 Ann", "kept 7 Ann", "kept 8 Ann"]
   })
 }
 
@@ -302,34 +297,37 @@ fn pocketed_phone(shoot: Beach) -> BrowserTab {
 
 test "a phone that wakes offers the next frame at once" {
   play(() => {
-    shoot = five_frames_in()
-    bo = pocketed_phone(shoot)
+    day = five_frames()
+    day.at(5m)
+    bo = pocketed_phone(day.shoot)
     wait(1m)
     bo.show()
     wait(1s)
     expect button_text(bo) == "Log frame 9 Tap once it's taken"
     expect warning_for_tap(bo) is none
-    expect shoot.log()[8..] == ["kept 9 Bo"]
+    expect day.shoot.log()[8..] == ["kept 9 Bo"]
   })
 }
 
 test "a phone that wakes just after a frame has the same five seconds" {
   play(() => {
-    shoot = five_frames_in()
-    bo = pocketed_phone(shoot)
+    day = five_frames()
+    day.at(5m)
+    bo = pocketed_phone(day.shoot)
     wait(1s)
     bo.show()
     wait(1s)
     expect warning_for_tap(bo) == "Ann got there first, so frame 8 is logged once."
-    expect shoot.log()[7..] == ["kept 8 Ann"]
+    expect day.shoot.log()[7..] == ["kept 8 Ann"]
   })
 }
 
 test "a phone that slept through a frame's five seconds doesn't finish them when it wakes" {
   play(() => {
-    shoot = five_frames_in()
-    bo = shoot.bo.open_tab("/")
-    shoot.ann.send(shoot.tap(6))
+    day = five_frames()
+    day.at(5m)
+    bo = day.shoot.bo.open_tab("/")
+    day.shoot.ann.send(day.shoot.tap(6))
     wait(1s)
     bo.hide()
     move_clock(1m)  // A sleeping phone's timers may stand still.
@@ -338,15 +336,16 @@ test "a phone that slept through a frame's five seconds doesn't finish them when
     expect button_text(bo) == "Log frame 7 Tap once it's taken"
     tap_button(bo)
     bo.set_network(:ok)
-    expect becomes_true(5s, () => shoot.log()[5..] == ["kept 6 Ann", "kept 7 Bo"])
+    expect becomes_true(5s, () => day.shoot.log()[5..] == ["kept 6 Ann", "kept 7 Bo"])
   })
 }
 
 test "a phone that's put away and woken within the five seconds has the rest of them" {
   play(() => {
-    shoot = five_frames_in()
-    bo = shoot.bo.open_tab("/")
-    shoot.ann.send(shoot.tap(6))
+    day = five_frames()
+    day.at(5m)
+    bo = day.shoot.bo.open_tab("/")
+    day.shoot.ann.send(day.shoot.tap(6))
     wait(1s)
     bo.hide()
     wait(each(0s, 2s))
@@ -475,17 +474,18 @@ test "a phone that wakes to a rewind or a change of shot holds for two seconds, 
   missed: Missed,
 ) {
   play(() => {
-    shoot = five_frames_in()
-    bo = shoot.bo.open_tab("/")
+    day = five_frames()
+    day.at(5m)
+    bo = day.shoot.bo.open_tab("/")
     bo.hide()
     if missed is :new_shot {
-      _ = shoot.next_shot()
+      _ = day.shoot.next_shot()
     } else {
-      shoot.director.send(shoot.rewind_to(3))
+      day.shoot.director.send(day.shoot.rewind_to(3))
     }
 
-    if missed is :rewind_and_retake { shoot.ann.send(shoot.tap(4, rewinds_seen: 1)) }
-    frames_made = shoot.frames_in_all_shots()
+    if missed is :rewind_and_retake { day.shoot.ann.send(day.shoot.tap(4, rewinds_seen: 1)) }
+    frames_made = day.shoot.frames_in_all_shots()
     wait(1m)
     bo.show()
     wait(1500ms)
@@ -495,9 +495,9 @@ test "a phone that wakes to a rewind or a change of shot holds for two seconds, 
       :new_shot => "Frame 6 The director has changed shots"
     }
 
-    expect warning_for_tap(bo) is not none and shoot.frames_in_all_shots() == frames_made
+    expect warning_for_tap(bo) is not none and day.shoot.frames_in_all_shots() == frames_made
     wait(1s)
-    expect warning_for_tap(bo) is none and shoot.frames_in_all_shots() == frames_made + 1
+    expect warning_for_tap(bo) is none and day.shoot.frames_in_all_shots() == frames_made + 1
   })
 }
 
@@ -522,7 +522,7 @@ test "with a good signal a double tap is one tap, and taps a second apart catch 
   })
 }
 
-type Signal = good | slow_request | slow_reply | gone
+type Signal = Trouble where it is :nothing | :late_request | :late_reply | :offline
 type Beats = Int where 1 <= it <= 12
 
 // `after` is the time since the press before, in beats of 60 ms.
@@ -546,16 +546,7 @@ test "whatever the signal, a press makes a frame just when it's half a second si
       }
 
       wait(max(due - Clock.now(), 0s))
-      ann.set_network(
-        match touch.signal {
-          :good => :ok
-          :slow_request => :late_request(300ms)
-          :slow_reply => :late_reply(300ms)
-          :gone => :offline
-        },
-        optional: true,
-      )
-
+      ann.set_network(touch.signal.network(delay: 300ms), optional: true)
       is_new = counted.all(earlier => Clock.now() - earlier >= 500ms)
 
       // A tap that has lost its signal has the button until it's answered or kept.
@@ -564,7 +555,7 @@ test "whatever the signal, a press makes a frame just when it's half a second si
         due = Clock.now()
       }
 
-      was_cut = touch.signal is :gone or (was_cut and not is_new)
+      was_cut = touch.signal is :offline or (was_cut and not is_new)
       if is_new { counted.push(Clock.now()) }
       tap_button(ann)
     }

@@ -1,4 +1,4 @@
-import test_server { NetworkMode }
+import test_server
 import test_tabs { BrowserTab, becomes_true, css, open_blank_tab, wait }
 import time
 import server/scenarios { kill, move_clock, start }
@@ -6,8 +6,8 @@ import /src/account { sign_in_by_form }
 import /src/helpers { Beach, beach, heron }
 import /src/main { play }
 import ./page_helpers {
-  Day, WrongClock, ann_keeps_three, anns_three, button_text, five_frames, log_texts, signal_lost,
-  tap_button, told,
+  Day, Trouble, WrongClock, ann_keeps_three, anns_three, button_text, five_frames, log_texts,
+  signal_lost, tap_button, told,
 }
 
 with scenarios, test_tabs
@@ -468,30 +468,10 @@ test "the button doesn't go back when another tab is the first to get its taps t
 
 // ## A generated signal
 
-type Trouble =
-  | nothing
-  | offline
-  | lost_requests
-  | lost_replies
-  | late_request
-  | late_reply
-  | repeated_request
-  | crash
-
 // Each turn is ten seconds long, and begins with a tap.
 data Turn { trouble: Trouble, calls_break: Bool, reloads: Bool }
 
 type Turns = List<Turn> where it.size <= 4
-
-table network(trouble: Trouble) -> NetworkMode {
-  :nothing or :crash => :ok
-  :offline           => :offline
-  :lost_requests     => :lost_request(test_server.every_time)
-  :lost_replies      => :lost_reply(test_server.every_time)
-  :late_request      => :late_request(6s)
-  :late_reply        => :late_reply(6s)
-  :repeated_request  => :repeat(6s)
-}
 
 test "whatever the signal does, each tap makes one frame, and the pace is the one that they shot at" (
   turns: Turns,
@@ -505,7 +485,7 @@ test "whatever the signal does, each tap makes one frame, and the pace is the on
     var expected = List<Text>()
     for done, turn in turns {
       wait(max(began + 10s * done - Clock.now(), 0s))
-      ann.set_network(network(turn.trouble), optional: true)
+      ann.set_network(turn.trouble.network(), optional: true)
       if turn.trouble is :crash { kill() }
       expect button_text(ann).starts_with("Log frame {done + 1} ")
       tap_button(ann)

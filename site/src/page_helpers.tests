@@ -1,4 +1,5 @@
 // What the page's scenes share. src/helpers.tests sets up a crew, and calls the server for them.
+import test_server { NetworkMode }
 import test_tabs { BrowserTab, css, wait }
 import /src/helpers { Beach, beach, heron }
 import ./server_clock { PhoneClock }
@@ -92,4 +93,27 @@ pub data WrongClock { by: Duration }
 
 pub WrongClock is PhoneClock {
   fn now(self) -> Moment { Clock.now() + @by }
+}
+
+// A generated test that wants only some of these narrows the type with `where`.
+pub type Trouble =
+  | nothing
+  | offline
+  | lost_requests
+  | lost_replies
+  | late_request
+  | late_reply
+  | repeated_request
+  | crash  // The network is fine, and it's for the test to kill the server.
+
+pub fn Trouble.network(self, delay: Duration = 6s) -> NetworkMode {
+  match self {
+    :nothing | :crash => :ok
+    :offline => :offline
+    :lost_requests => :lost_request(test_server.every_time)
+    :lost_replies => :lost_reply(test_server.every_time)
+    :late_request => :late_request(delay)
+    :late_reply => :late_reply(delay)
+    :repeated_request => :repeat(delay)
+  }
 }

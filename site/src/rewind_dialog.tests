@@ -1,4 +1,3 @@
-import test_server
 import test_tabs { BrowserTab, css, wait }
 import server/scenarios { move_clock }
 import /share/press { Button }
@@ -6,7 +5,7 @@ import /src/helpers { beach, heron }
 import /src/main { play }
 import /src/plan { Plan }
 import ./page_helpers {
-  Day, button_text, figures, five_frames, log_texts, tap_button, told, verdict,
+  Day, Trouble, button_text, figures, five_frames, log_texts, tap_button, told, verdict,
 }
 
 with scenarios, test_tabs
@@ -203,7 +202,7 @@ test "a rewind that has waited has the usual rules, and one that was given up ca
   })
 }
 
-type Trouble = offline | lost_requests | lost_replies
+type NoAnswer = Trouble where it is :offline | :lost_requests | :lost_replies
 type Pressed = List<Button> where 1 <= it.size <= 3
 type Seconds = Int where 0 <= it <= 15
 
@@ -212,7 +211,7 @@ type Meanwhile = nothing | long_outage | phone_sleeps | cancel | escape | new_sh
 
 test "a rewind comes after all that its phone pressed before, or is given up and never made" (
   pressed: Pressed,
-  trouble: Trouble,
+  trouble: NoAnswer,
   is_another_tab: Bool,
   is_hurried: Bool,
   meanwhile: Meanwhile,
@@ -225,11 +224,7 @@ test "a rewind comes after all that its phone pressed before, or is given up and
     wait(5s)
     tab = shoot.director.open_tab("/")
     pressing = if is_another_tab { shoot.director.open_tab("/") } else { tab }
-    tab.set_network(match trouble {
-      :offline => :offline
-      :lost_requests => :lost_request(test_server.every_time)
-      :lost_replies => :lost_reply(test_server.every_time)
-    })
+    tab.set_network(trouble.network())
 
     var expected: List<Text> = ["abandoned 1 Ann"], count = 1
     for button in pressed {
