@@ -144,6 +144,24 @@ test "if the director changes shots while the question is open, whoever agrees i
   })
 }
 
+test "a frame that's abandoned while the question is open is still marked" {
+  set_time_limit(3m)
+  play(() => {
+    day = after_the_wait()
+    bo = day.shoot.bo.open_tab("/")
+    day.at(20m + 10s)
+    choose(bo, 6)
+    day.at(20m + 20s)
+    day.shoot.director.send(day.shoot.rewind_to(5))
+    day.at(20m + 30s)
+    agree(bo)
+    expect told(bo).is_empty() and marks(bo) == by_bo and has_pace(bo, "60 s")
+    expect bo.texts(css(".log del")) == ["Frame 6 Ann"]
+    expect figures(bo)[1..]
+      == ["Frames to go 19 of 24", "Likely finish 9:39 AM light until 9:45 AM"]
+  })
+}
+
 test "a break that has been called goes on through a mark" {
   set_time_limit(3m)
   play(() => {

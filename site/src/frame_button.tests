@@ -2,7 +2,9 @@ import test_tabs { BrowserTab, becomes_true, css, wait }
 import server/scenarios { kill, move_clock, start }
 import /src/helpers { Beach, beach }
 import /src/main { play }
-import ./page_helpers { Trouble, WrongClock, button_text, five_frames, log_texts, tap_button, told }
+import ./page_helpers {
+  Trouble, WrongClock, button_text, five_frames, log_texts, signal_lost, tap_button, told,
+}
 import ./server_clock { PhoneClock }
 
 with scenarios, test_tabs
@@ -519,6 +521,33 @@ test "with a good signal a double tap is one tap, and taps a second apart catch 
     for time in [6m, 6m + 1s, 6m + 2s] { day.tap_at(time) }
     expect day.news()[1..]
       == ["kept 7 Ann 9:06:00 60s", "kept 8 Ann 9:06:01 1s", "kept 9 Ann 9:06:02 1s"]
+  })
+}
+
+test "the half second runs from the last press that counted, and not from one that was dropped" {
+  set_time_limit(3m)
+  play(() => {
+    day = five_frames()
+    for time in [5m, 5m + 300ms, 5m + 600ms] { day.tap_at(time) }
+    wait(1s)
+    expect day.shoot.log()[5..] == ["kept 6 Ann", "kept 7 Ann"] and told(day.ann).is_empty()
+    expect button_text(day.ann) == "Log frame 8 Tap once it's taken"
+  })
+}
+
+test "a break that's called just after a tap isn't the second half of a double tap" {
+  set_time_limit(3m)
+  has_signal = each(true, false)
+  play(() => {
+    day = if has_signal { five_frames() } else { signal_lost() }
+    day.tap_at(5m)
+    day.at(5m + 300ms)
+    day.ann.click("Call a break")
+    day.signal_returns(5m + 30s)
+    late = if has_signal { "" } else { " late" }
+    expect day.news() == ["kept 6 Ann 9:05:00 60s{late}", "pause 6 Ann 9:05:00{late}"]
+    expect button_text(day.ann) == "Log frame 7 On a break until this frame"
+    expect told(day.ann).join(" ") == if has_signal { "" } else { "1 tap and 1 break were logged." }
   })
 }
 

@@ -162,6 +162,32 @@ test "a stalled break starts when it was called, and the frames behind it end it
   })
 }
 
+test "a stalled tap isn't logged after a rewind or a change of shot, and has one notice" {
+  set_time_limit(3m)
+  is_rewound = each(true, false)
+  play(() => {
+    day = five_frames()
+    day.stall(css(".shutter"), 5m, arrival: 6m)
+    day.at(5m + 30s)
+    if is_rewound {
+      day.shoot.director.send(day.shoot.rewind_to(3))
+    } else {
+      _ = day.shoot.next_shot()
+    }
+
+    day.signal_returns(6m + 10s)
+    if is_rewound {
+      expect day.news() == ["rewind 3 Director 9:05:30"]
+      expect button_text(day.ann).starts_with("Log frame 4 ")
+    } else {
+      expect day.news().is_empty() and day.shoot.frames_in_all_shots() == 5
+    }
+
+    why = if is_rewound { "the director rewound the shot" } else { "the shot is no longer on set" }
+    expect told(day.ann) == ["1 tap (frame 6) wasn't logged, because {why}."]
+  })
+}
+
 test "a prompt tap has the server's time and the five seconds, whatever the phone's clock says"
     with PhoneClock = WrongClock { by: each(-10m, 10m) } {
   set_time_limit(3m)
@@ -307,6 +333,21 @@ test "taps for a shot that has left the set are logged in neither shot" {
     expect told(day.ann)
       == ["3 taps (frames 6 to 8) weren't logged, because the shot is no longer on set."]
     expect button_text(day.ann) == "Log frame 1 Tap once it's taken"
+  })
+}
+
+test "a kept tap isn't logged once the server's clock has been set back" {
+  set_time_limit(3m)
+  play(() => {
+    day = signal_lost()
+    day.tap_at(5m)
+    day.at(5m + 10s)
+    move_clock(-10m)
+    day.ann.set_network(:ok)
+    wait(3s)
+    expect day.news().is_empty() and button_text(day.ann) == "Log frame 6 Tap once it's taken"
+    expect told(day.ann)
+      == ["1 tap (frame 6) wasn't logged, because the server's clock has been set back."]
   })
 }
 

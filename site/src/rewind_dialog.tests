@@ -178,6 +178,31 @@ test "Cancel works at once while a rewind waits, and the taps are still logged" 
   })
 }
 
+test "a reload drops a rewind that's waiting, and the taps are still logged" {
+  set_time_limit(3m)
+  play(() => {
+    day = five_frames()
+    director = day.shoot.director.open_tab("/")
+    day.at(4m + 10s)
+    director.set_network(:offline)
+    for time in [5m, 6m] {
+      day.at(time)
+      tap_button(director)
+    }
+
+    day.at(6m + 30s)
+    confirm_rewind(director, 3)
+    day.at(6m + 35s)
+    director.reload()  // With no signal, there's no page.
+    day.at(6m + 40s)
+    director.set_network(:ok)
+    director.visit("/")
+    wait(1m)
+    expect day.news() == ["kept 6 Director 9:05:00 60s late", "kept 7 Director 9:06:00 60s late"]
+    expect button_text(director) == "Log frame 8 Tap once it's taken"
+  })
+}
+
 test "a rewind that has waited has the usual rules, and one that was given up can be tried again" {
   set_time_limit(3m)
   play(() => {
