@@ -15,9 +15,8 @@ pub helper carrying_on(heard: Board) {
 
   pub live is_out_of_touch = connection.is_cut_off or @is_silent or not outbox.waiting.is_empty()
 
-  pub live waiting = outbox.waiting
-    .filter(item => item.press.shot_id == heard.id)
-    .map(item => item.as_kept(server_clock.offset))
+  pub live waiting =
+    outbox.waiting.filter(item => item.press.shot_id == heard.id).map(item => item.as_kept())
 
   pub live board = if @is_out_of_touch { foresee(heard, @waiting, @now) } else { heard }
 
@@ -36,7 +35,7 @@ pub helper carrying_on(heard: Board) {
     restart on outbox.waiting, tab.visible
 
     loop {
-      @now = server_clock.now()
+      @now = server_clock.likely_now()
       await sleep(1s)
     }
   }

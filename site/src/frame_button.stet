@@ -99,7 +99,7 @@ helper five_seconds(board: Board) {
 }
 
 fn time_left(frame: JustLogged) -> Duration {
-  now = server_clock.earliest() else return frame.time_left
+  now = server_clock.earliest_now() else return frame.time_left
   max(min(frame.ends_at - now, frame.time_left), 0s)
 }
 

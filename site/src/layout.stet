@@ -40,9 +40,7 @@ pub view Shell(children: view()) in Layout {
   task set_clock {
     restart on @on_set
 
-    some(some(shot)) = @on_set else return
-    server_clock.hear(shot.just_logged.map(it => it.ends_at - it.time_left) else shot.now)
-    await server_clock.check_against(shot.now)
+    if @on_set is some(some(shot)) { await server_clock.hear_board(shot) }
   }
 
   <div class="shell">

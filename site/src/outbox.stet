@@ -29,8 +29,8 @@ pub data Stored { press: Press, order: u32, pressed_at: Moment, stage: Stage }
 pub Stage is Json
 pub Stored is Json { is_saved = true }
 
-pub fn Stored.as_kept(self, offset: Duration) -> KeptPress {
-  KeptPress { press: @press, at: @pressed_at + offset }
+pub fn Stored.as_kept(self) -> KeptPress {
+  KeptPress { press: @press, at: server_clock.likely_at(@pressed_at) }
 }
 
 // ## Storage
@@ -182,11 +182,10 @@ pub view Sender() {
 }
 
 fn send_batch() {
-  await server_clock.measure()
+  await server_clock.ask_server()
   queue = @waiting
-  batch = Batch.of(
-    queue[..min(queue.size, batch_size)].map(item => item.as_kept(server_clock.offset))
-  ) else panic("that's no more than a batch")
+  batch = Batch.of(queue[..min(queue.size, batch_size)].map(item => item.as_kept()))
+    else panic("that's no more than a batch")
   if batch.is_empty() { return }
   fates = await call_within(30s, () => await Server.presses.send_kept(batch))
   read_again()
