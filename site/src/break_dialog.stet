@@ -2,7 +2,7 @@
 import widgets/dialog
 import widgets/toasts
 import ../../src/shooting
-import ./outbox { double_press_time }
+import ./pressing { double_press_time }
 import ./words
 
 // The frame that ended a wait, as it was when the question was opened.

@@ -6,7 +6,7 @@ import widgets/dialog
 import ../../src/board { Board }
 import ../../src/plan { FrameTarget }
 import ../../src/shots
-import ./outbox
+import ./pressing
 import ./stay_awake { StayAwakeSwitch }
 import ./summary { frames_to_cut }
 import ./words
@@ -17,7 +17,7 @@ pub view Controls(board: Board, on.rewind: Int) {
   <div class="tools">
     <button
       disabled={not board.is_rolling}
-      on.click={await outbox.press(:pause, board.id, board.next)}
+      on.click={await pressing.press(:pause, board.id, board.next)}
     >
       <Icon name={icons.coffee}/>"Call a break"
     </button>

@@ -4,6 +4,7 @@ import ../../src/board { Board, JustLogged }
 import ../../src/frame_log { Tap }
 import ../../src/log_lines { Line }
 import ./outbox
+import ./pressing
 import ./server_clock
 
 // A finger may already be on its way when the screen hears of someone else's frame, rewind or
@@ -18,7 +19,7 @@ pub data Aim { shot_id: Text, tap: Tap }
 // starts over with each shot.
 pub view FrameButton(board: Board, edit settled: Aim?) {
   // A phone's clock may be wrong, so it's only read to time a tap.
-  claim never uses Clock.now except [outbox.press]
+  claim never uses Clock.now except [pressing.press]
 
   live same_photo = five_seconds(board)
   live just_logged = @same_photo.frame
@@ -49,7 +50,7 @@ pub view FrameButton(board: Board, edit settled: Aim?) {
   <button
     class="plain shutter"
     class.held={@is_held}
-    on.click={await outbox.press(:frame, @aim.shot_id, @aim.tap)}
+    on.click={await pressing.press(:frame, @aim.shot_id, @aim.tap)}
   >
     <span class="verb">
       if @is_held { "Frame " } else { "Log frame " }

@@ -6,9 +6,10 @@ import widgets/dialog
 import widgets/toasts
 import ../../src/account
 import ../../src/board
-import ./outbox
+import ./sending
 import ./server_clock
 import ./sign_in { SignInAgain }
+import ./telling
 
 // Goes around every screen, including the sign-in form.
 pub view Layout(children: view()) {
@@ -67,8 +68,8 @@ pub view Shell(children: view()) in Layout {
     children()
     <dialog.ConfirmDialog/>
     <toasts.ToastList/>
-    <outbox.Sender/>
-    <outbox.Reports/>
+    <sending.Sender/>
+    <telling.Reports/>
   </div>
 }
 

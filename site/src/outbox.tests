@@ -2,6 +2,7 @@ import test_server
 import test_tabs { BrowserTab, becomes_true, css, open_blank_tab, wait }
 import time
 import server/scenarios { kill, move_clock, start }
+import /share/press { Button }
 import /src/account { sign_in_by_form }
 import /src/helpers { Beach, beach, heron }
 import /src/main { play }
@@ -9,6 +10,7 @@ import ./page_helpers {
   Day, Trouble, WrongClock, ann_keeps_three, anns_three, button_text, five_frames, log_texts,
   signal_lost, tap_button, told,
 }
+import ./server_clock { PhoneClock }
 
 with scenarios, test_tabs
 

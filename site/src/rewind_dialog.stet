@@ -6,6 +6,7 @@ import widgets/toasts
 import ../../src/board { Board }
 import ../../src/shooting
 import ./outbox
+import ./server_clock { PhoneClock }
 import ./words
 
 // A rewind waits this long for the presses that were made before it.
@@ -44,7 +45,7 @@ pub view RewindDialog(board: Board, suggested: Int, on.close) {
 
     loop {
       await until @is_waiting
-      is_answered = await outbox.wait_for_answers(longest_wait)
+      is_answered = await wait_for_answers()
       @stage = if is_answered { :choosing } else { :given_up }
       if is_answered and @question is some(question) { await question.request_submit() }
     }
@@ -54,7 +55,8 @@ pub view RewindDialog(board: Board, suggested: Int, on.close) {
     <form
       on.mount={@question = element}
       on.submit={
-        if outbox.has_unanswered() {
+        outbox.refresh()
+        if not outbox.is_all_answered {
           @stage = :waiting
           return
         }
@@ -115,6 +117,15 @@ pub view RewindDialog(board: Board, suggested: Int, on.close) {
       </footer>
     </form>
   </dialog.Dialog>
+}
+
+// Returns whether this phone's presses, from any tab, were all answered in time.
+fn wait_for_answers() -> Bool {
+  began = PhoneClock.now()
+  _ = await race(() => { await until outbox.is_all_answered }, () => await sleep(longest_wait))
+
+  // A sleeping phone's timers may stand still.
+  outbox.is_all_answered and PhoneClock.now() - began <= longest_wait
 }
 
 fn cost(last_good: Size, made: Size, frame_rate: Int) -> Text {
