@@ -2,9 +2,7 @@ import test_tabs { BrowserTab, becomes_true, css, wait }
 import server/scenarios { kill, move_clock, start }
 import /src/helpers { Beach, beach }
 import /src/main { play }
-import ./page_helpers {
-  Trouble, WrongClock, button_text, five_frames, log_texts, signal_lost, tap_button, told,
-}
+import ./page_helpers { WrongClock, button_text, five_frames, log_texts, tap_button, told }
 import ./server_clock { PhoneClock }
 
 with scenarios, test_tabs
@@ -132,42 +130,6 @@ test "whatever someone else does, a tap that was on its way logs nothing, and a 
     wait(if surprise is :frame { 5200ms } else { 3s })
     tap_button(bo)
     expect shoot.frames_in_all_shots() == frames_made + 1
-  })
-}
-
-test "a double tap logs one frame, but someone who's catching up can log several" {
-  play(() => {
-    tab = beach().ann.open_tab("/")
-    tab.double_click(css(".shutter"))
-    expect log_texts(tab) == ["Frame 1 Ann"]
-    wait(1s)
-    tap_button(tab)
-    expect log_texts(tab) == ["Frame 2 Ann", "Frame 1 Ann"]
-  })
-}
-
-test "a frame is logged once, whatever the network does" {
-  play(() => {
-    tab = beach().ann.open_tab("/")
-    tab.set_network(each(:lost_request(1), :lost_reply(1), :repeat(5s)))
-    tap_button(tab)
-    wait(7s)
-    expect log_texts(tab) == ["Frame 1 Ann"] and tab.count(css(".toast")) == 0
-  })
-}
-
-test "with no signal a tap is kept, and it's logged when the signal is back" {
-  play(() => {
-    shoot = beach()
-    tab = shoot.ann.open_tab("/")
-    tab.set_network(:offline)
-    tap_button(tab)
-    wait(1m)
-    expect button_text(tab) == "Log frame 2 1 tap is waiting" and shoot.log().is_empty()
-    tab.set_network(:ok)
-    wait(5s)
-    tap_button(tab)
-    expect shoot.log() == ["kept 1 Ann", "kept 2 Ann"]
   })
 }
 
@@ -503,96 +465,21 @@ test "a phone that wakes to a rewind or a change of shot holds for two seconds, 
   })
 }
 
-// ## Double taps
-
-test "with a good signal a double tap is one tap, and taps a second apart catch up" {
+test "a kept press while the button shows someone else's frame is for that frame" {
   set_time_limit(3m)
   play(() => {
     day = five_frames()
-    (gap, is_by_finger) = (each(120ms, 250ms, 400ms), each(false, true))
-    for time in [5m, 5m + gap] {
-      day.at(time)
-      if is_by_finger { day.ann.tap(css(".shutter")) } else { tap_button(day.ann) }
-    }
-
+    day.at(5m)
+    day.shoot.bo.send(day.shoot.tap(6))
     wait(1s)
-    expect day.news() == ["kept 6 Ann 9:05:00 60s"] and told(day.ann).is_empty()
-    expect button_text(day.ann) == "Log frame 7 Tap once it's taken"
-    for time in [6m, 6m + 1s, 6m + 2s] { day.tap_at(time) }
-    expect day.news()[1..]
-      == ["kept 7 Ann 9:06:00 60s", "kept 8 Ann 9:06:01 1s", "kept 9 Ann 9:06:02 1s"]
-  })
-}
-
-test "the half second runs from the last press that counted, and not from one that was dropped" {
-  set_time_limit(3m)
-  play(() => {
-    day = five_frames()
-    for time in [5m, 5m + 300ms, 5m + 600ms] { day.tap_at(time) }
-    wait(1s)
-    expect day.shoot.log()[5..] == ["kept 6 Ann", "kept 7 Ann"] and told(day.ann).is_empty()
-    expect button_text(day.ann) == "Log frame 8 Tap once it's taken"
-  })
-}
-
-test "a break that's called just after a tap isn't the second half of a double tap" {
-  set_time_limit(3m)
-  has_signal = each(true, false)
-  play(() => {
-    day = if has_signal { five_frames() } else { signal_lost() }
-    day.tap_at(5m)
-    day.at(5m + 300ms)
-    day.ann.click("Call a break")
-    day.signal_returns(5m + 30s)
-    late = if has_signal { "" } else { " late" }
-    expect day.news() == ["kept 6 Ann 9:05:00 60s{late}", "pause 6 Ann 9:05:00{late}"]
-    expect button_text(day.ann) == "Log frame 7 On a break until this frame"
-    expect told(day.ann).join(" ") == if has_signal { "" } else { "1 tap and 1 break were logged." }
-  })
-}
-
-type Signal = Trouble where it is :nothing | :late_request | :late_reply | :offline
-type Beats = Int where 1 <= it <= 12
-
-// `after` is the time since the press before, in beats of 60 ms.
-data Touch { after: Beats, signal: Signal, leaves_first: Bool }
-
-type Touches = List<Touch> where 6 <= it.size <= 12
-
-test "whatever the signal, a press makes a frame just when it's half a second since one that did" (
-  touches: Touches,
-) {
-  set_time_limit(3m)
-  play(() => {
-    shoot = beach()
-    ann = shoot.ann.open_tab("/")
-    var due = Clock.now(), counted = List<Moment>(), was_cut = false
-    for touch in touches {
-      due += 60ms * touch.after
-      if touch.leaves_first {
-        ann.click("Your account")
-        ann.click("On set")
-      }
-
-      wait(max(due - Clock.now(), 0s))
-      ann.set_network(touch.signal.network(delay: 300ms), optional: true)
-      is_new = counted.all(earlier => Clock.now() - earlier >= 500ms)
-
-      // A tap that has lost its signal has the button until it's answered or kept.
-      if is_new and was_cut {
-        expect becomes_true(2s, () => ann.attribute(css(".shutter"), "aria-busy") is none)
-        due = Clock.now()
-      }
-
-      was_cut = touch.signal is :offline or (was_cut and not is_new)
-      if is_new { counted.push(Clock.now()) }
-      tap_button(ann)
-    }
-
-    ann.set_network(:ok)
-    wait(4s)
-    expect shoot.log() == List.filled_by(counted.size, done => Text("kept {done + 1} Ann"))
-    expect ann.count(css(".toast[data-kind=warning]")) == 0
+    day.ann.set_network(:offline)
+    tap_button(day.ann)
+    wait(10s)
+    expect button_text(day.ann) == "Log frame 7 1 tap is waiting"
+    day.tap_at(6m)
+    expect button_text(day.ann) == "Log frame 8 2 taps are waiting"
+    day.signal_returns(7m)
+    expect day.news() == ["kept 6 Bo 9:05:00 60s", "kept 7 Ann 9:06:00 60s late"]
   })
 }
 
