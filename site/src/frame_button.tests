@@ -97,12 +97,12 @@ test "a tap just after the director changes shots isn't taken for the new shot's
 }
 
 // Everything that someone else can do to change which frame is next.
-type Surprise = frame | rewind | new_shot | sample | earlier_shot
+type Deed = frame | rewind | new_shot | sample | earlier_shot
 
 type Tenths = Int where 0 <= it <= 18
 
 test "whatever someone else does, a tap that was on its way logs nothing, and a later one works" (
-  surprise: Surprise,
+  deed: Deed,
   delay: Tenths,
 ) {
   set_time_limit(2m)
@@ -113,7 +113,7 @@ test "whatever someone else does, a tap that was on its way logs nothing, and a 
     shoot.take_frames(2)
     wait(5s)
     bo = shoot.bo.open_tab("/")
-    match surprise {
+    match deed {
       :frame => shoot.ann.send(shoot.tap(3))
       :rewind => shoot.director.send(shoot.rewind_to(1))
       :new_shot => _ = shoot.next_shot()
@@ -127,7 +127,7 @@ test "whatever someone else does, a tap that was on its way logs nothing, and a 
     expect shoot.frames_in_all_shots() == frames_made
     expect bo.count(css(".toast")) == 1
 
-    wait(if surprise is :frame { 5200ms } else { 3s })
+    wait(if deed is :frame { 5200ms } else { 3s })
     tap_button(bo)
     expect shoot.frames_in_all_shots() == frames_made + 1
   })

@@ -7,11 +7,12 @@ import ./break_dialog { BreakDialog, LongWait }
 import ./carrying_on { carrying_on }
 import ./controls { Controls, OffSet }
 import ./day_chart { DayChart }
-import ./frame_button { Aim, FrameButton }
+import ./frame_button { FrameButton }
 import ./layout { Shell }
 import ./recent_log { RecentLog }
 import ./rewind_dialog { RewindDialog }
 import ./summary { Summary }
+import ./surprise { Aim }
 
 // This follows the director from one shot to the next.
 view OnSetScreen() at "/" in Shell {
