@@ -1,6 +1,6 @@
 // What the page's scenes share. src/helpers.tests sets up a crew, and calls the server for them.
 import test_server { NetworkMode }
-import test_tabs { BrowserTab, css, wait }
+import test_tabs { BrowserTab, becomes_true, css, wait }
 import /src/helpers { Beach, beach, heron }
 import ./server_clock { PhoneClock }
 
@@ -8,9 +8,20 @@ import ./server_clock { PhoneClock }
 
 pub fn tap_button(tab: BrowserTab) { tab.click(css(".shutter")) }
 
+// Taps, and returns the warning that the tap is given, if any.
+pub fn warning_for_tap(tab: BrowserTab) -> Text? {
+  for _ in 0..tab.count(css(".toast")) { tab.click(css(".toast:last-child button")) }
+  tap_button(tab)
+  Text(try tab.texts(css(".toast")).first()?.strip_suffix(" ×"))
+}
+
 pub fn button_text(tab: BrowserTab) -> Text { tab.texts(css(".shutter"))[0] }
 
 pub fn log_texts(tab: BrowserTab) -> List<Text> { tab.texts(css(".log .what")) }
+
+pub fn wait_for_log(tab: BrowserTab, lines: Int) {
+  expect becomes_true(1s, () => log_texts(tab).size == lines)
+}
 
 pub fn verdict(tab: BrowserTab) -> List<Text> { tab.texts(css(".verdict h2, .verdict p")) }
 
@@ -86,6 +97,18 @@ pub const anns_three: List<Text> = [
   "kept 7 Ann 9:06:00 60s late",
   "kept 8 Ann 9:07:00 60s late",
 ]
+
+// Ann logs frames 6, 7 and 8, a minute apart, while Bo's phone is in his pocket.
+pub fn pocketed_phone(shoot: Beach) -> BrowserTab {
+  bo = shoot.bo.open_tab("/")
+  bo.hide()
+  for number in 6..=8 {
+    wait(1m)
+    shoot.ann.send(shoot.tap(number))
+  }
+
+  bo
+}
 
 // ## What can be wrong with a phone
 
