@@ -60,6 +60,19 @@ test "a break doesn't end the five seconds, and a tap in them doesn't end the br
   })
 }
 
+test "the five seconds come before a rewind's hold, and the button says both" {
+  play(() => {
+    shoot = beach()
+    bo = shoot.bo.open_tab("/")
+    shoot.take_frames(1)
+    shoot.director.send(shoot.rewind_to(0))
+    wait(1s)
+    expect button_text(bo) == "Frame 1 Ann has logged frame 1, and it's been rewound"
+    wait(4200ms)
+    expect button_text(bo) == "Log frame 1 Rewound to the start"
+  })
+}
+
 test "a kept press while the button shows someone else's frame is for that frame" {
   set_time_limit(3m)
   play(() => {

@@ -17,7 +17,14 @@ header a { flex: none; margin-inline-start: auto }
 .log-half, .chart { margin-block-start: .5rem }
 
 /* On a phone the big button gives up any room that the summary needs, so that its bottom edge never
-   moves onto "Call a break". Nor may the browser scroll to keep its top edge still. */
+   moves onto "Call a break". Nor may the browser scroll to keep its top edge still.
+
+   The min-height is what the two share:
+   - 14rem is about a usual summary and the gap under it, and 33svh leaves the button a third of the
+     screen.
+   - 27.75rem is for a short phone. At 360 wide it holds a summary that says it's out of touch and
+     a button of 170 pixels, and still ends above the bottom bar when the screen is 600 high.
+   - 33rem stops the button growing at about 18rem, on the tallest phones. */
 @media (max-width: 30rem) {
   .top.with-button {
     grid-template-rows: auto minmax(4rem, 1fr);

@@ -18,23 +18,25 @@ import ./surprise { Aim }
 view OnSetScreen() at "/" in Shell {
   live on_set = await Server.board.show(none)
   live is_director = await Server.account.is_director()
-  var settled: Aim? = none
-  var marking: LongWait? = none
 
-  if @on_set is some(board) {
-    <ShotBoard heard={board} settled={edit @settled} on.mark={@marking = value} key={board.id}/>
-  } else {
-    <EmptySet is_director={@is_director}/>
-  }
-  if @marking is some(wait) { <BreakDialog wait={wait} on.close={@marking = none}/> }
+  if @on_set is none { <EmptySet is_director={@is_director}/> }
+  <AnyShot shown={@on_set}/>
 }
 
+// This stays with one shot, on set or not.
 view ShotScreen(id: Text) at "/shots/{id}" in Shell {
   live found = await Server.board.show(id)
+
+  <AnyShot shown={@found}/>
+}
+
+// The board starts over with each shot. The button's aim and the question about a wait have to
+// outlast that, so they're kept here.
+view AnyShot(shown: Board?) {
   var settled: Aim? = none
   var marking: LongWait? = none
 
-  if @found is some(board) {
+  if shown is some(board) {
     <ShotBoard heard={board} settled={edit @settled} on.mark={@marking = value} key={board.id}/>
   }
   if @marking is some(wait) { <BreakDialog wait={wait} on.close={@marking = none}/> }
