@@ -13,6 +13,8 @@ import ./reset
 import ./shooting
 import ./shots
 
+// These tests stand for anyone who can reach the server, so they use older pages' routes too.
+
 // The whole crew works on the same shots, so this tests the roles. It finds each export by itself.
 test "each route refuses the roles that may not use it" with scenarios {
   set_time_limit(5m)

@@ -85,7 +85,7 @@ test "nobody joins without the code that was mailed to their address" with scena
 test "the director gives their own name, and the log shows it" with scenarios, test_tabs {
   play(() => {
     shoot = beach()
-    shoot.director.send(shoot.tap(1))
+    shoot.tap(:director, 1)
     tab = shoot.director.open_tab("/account")
     tab.type("Your name in the log", "Maren")
     tab.click("Save name")

@@ -1,18 +1,14 @@
 // Plays generated days on the real server and on a paper log, which is written from NOTES.md and
 // shares no code with it.
 import calls { Seen }
-import server/scenarios { TestClient, kill, start, wait }
-import ./helpers { Beach, beach }
+import server/scenarios { kill, start, wait }
+import ../share/press { Button }
+import ./frame_log { Tap }
+import ./helpers { Beach, Who, beach }
 import ./log_lines { Status }
 import ./main { play }
 import ./shooting
 import ./shots
-
-table Who  | label: Str {
-  ann      | "Ann"
-  bo       | "Bo"
-  director | "Director"
-}
 
 type Few = Int where 0 <= it <= 3
 
@@ -41,6 +37,7 @@ data PaperLine {
 }
 
 data Paper {
+  has_older_pages: Bool,
   lines: List<PaperLine> = [],
   target: Int = 24,
   is_on_set: Bool = true,
@@ -62,14 +59,19 @@ fn Paper.start_break(edit self, who: Who) {
   }
 }
 
-fn client(shoot: Beach, who: Who) -> TestClient {
-  [copy shoot.ann, copy shoot.bo, copy shoot.director][Int(who)]
-}
-
-fn accepts(shoot: Beach, who: Who, call: calls.ExportCall<()>) -> Bool {
-  status = client(shoot, who).post_call(call).status()
+fn accepts<T: Owned>(shoot: Beach, who: Who, call: calls.ExportCall<T>) -> Bool {
+  status = shoot.client(who).post_call(call).status()
   expect status is 200 | 400 | 403
   status == 200
+}
+
+// An older page calls the rules directly, and today's sends a first try.
+fn Paper.accepts_press(self, shoot: Beach, who: Who, button: Button, tap: Tap) -> Bool {
+  match button {
+    :frame if @has_older_pages => accepts(shoot, who, Server.shooting.log_frame(shoot.id, tap))
+    :pause if @has_older_pages => accepts(shoot, who, Server.shooting.call_break(shoot.id))
+    else => accepts(shoot, who, shoot.first_try(button, tap.number, tap.rewinds_seen))
+  }
 }
 
 // Takes the action on both, and expects them to agree on whether it's allowed.
@@ -87,8 +89,8 @@ fn Paper.act(edit self, shoot: Beach, action: Action) {
     }
     :tap(who, behind, is_stale) => {
       is_allowed = @is_on_set and behind == 0 and not is_stale and @got_there_before(who) is none
-      expect accepts(shoot, who, shoot.tap(made + 1 - behind, rewinds - Int(is_stale)))
-        == is_allowed
+      tap = Tap { number: made + 1 - behind, rewinds_seen: rewinds - Int(is_stale) }
+      expect @accepts_press(shoot, who, :frame, tap) == is_allowed
       if not is_allowed { return }
       @lines.push(PaperLine { status: :kept, number: made + 1, who, seconds: @stopwatch })
       @stopwatch = 0
@@ -107,7 +109,8 @@ fn Paper.act(edit self, shoot: Beach, action: Action) {
       @lines.push(PaperLine { status: :rewind, number: made - back, who })
     }
     :call_break(who) => {
-      expect accepts(shoot, who, Server.shooting.call_break(shoot.id)) == @is_on_set
+      next = Tap { number: made + 1, rewinds_seen: rewinds }
+      expect @accepts_press(shoot, who, :pause, next) == @is_on_set
       if @is_on_set { @start_break(who) }
     }
     :forget_a_break(who, seconds) => {
@@ -145,10 +148,10 @@ fn Paper.act(edit self, shoot: Beach, action: Action) {
 }
 
 fn Paper.compare(self, shoot: Beach, viewer: Who) {
-  board = client(shoot, viewer).send(Server.board.show(shoot.id)) else never
+  board = shoot.client(viewer).send(Server.board.show(shoot.id)) else never
   made = @count(:kept)
   expect board.forecast.made == made and board.forecast.needed == max(@target - made, 0)
-  expect client(shoot, viewer).send(Server.shots.one(shoot.id)).made == made
+  expect shoot.client(viewer).send(Server.shots.one(shoot.id)).made == made
   posing_for = if @is_on_set { @stopwatch } else { none }
   expect board.is_on_set == @is_on_set and board.is_rolling == (posing_for is not none)
   expect board.may_direct == (viewer is :director)
@@ -190,14 +193,23 @@ fn is_about(measured: Duration?, on_paper: Duration?) -> Bool {
   measured is some(time) and least - 1ms <= time < least + 1s
 }
 
-test "the board agrees with a paper log" (day: Day) with scenarios {
-  set_time_limit(2m)
+fn play_beside_paper(day: Day, has_older_pages: Bool) {
   play(() => {
     shoot = beach().next_shot()
-    var paper = Paper {}
+    var paper = Paper { has_older_pages }
     for step, action in day {
       paper.act(shoot, action)
       paper.compare(shoot, Who.all[step % 3])
     }
   })
+}
+
+test "the board agrees with a paper log" (day: Day) with scenarios {
+  set_time_limit(2m)
+  play_beside_paper(day, has_older_pages: false)
+}
+
+test "the board agrees with a paper log if the crew have older pages" (day: Day) with scenarios {
+  set_time_limit(2m)
+  play_beside_paper(day, has_older_pages: true)
 }

@@ -1,9 +1,10 @@
 // What the scenes share.
 import calls { Edit, ExportCall }
+import uuid
 import server/scenarios { TestClient, wait }
-import ../share/press { Button, KeptPress, Press }
+import ../share/press { Button, Fate, KeptPress, Press, PressId }
 import ./account { UserName, signed_in }
-import ./frame_log { Tap }
+import ./board
 import ./log_lines { Line }
 import ./people { crew_member }
 import ./plan { Plan }
@@ -26,10 +27,40 @@ pub fn beach(plan: Plan? = none) -> Beach {
   Beach { director, ann, bo, id }
 }
 
-pub fn Beach.tap(self, number: Int, rewinds_seen: Int = 0) -> ExportCall<()> {
-  Server.shooting.log_frame(@id, Tap { number, rewinds_seen })
+pub table Who | label: Str {
+  ann         | "Ann"
+  bo          | "Bo"
+  director    | "Director"
 }
 
+pub fn Beach.client(self, who: Who) -> TestClient {
+  [copy @ann, copy @bo, copy @director][Int(who)]
+}
+
+// What the page sends for a new press, made just now. older_pages.tests has what it used to send.
+pub fn Beach.first_try(
+  self,
+  button: Button,
+  number: Int,
+  rewinds_seen: Int = 0,
+) -> ExportCall<Fate> {
+  id = PressId.of("{uuid.v4(Random.bytes(16))}") else never
+  Server.presses.send(Press { id, shot_id: @id, button, number, rewinds_seen }, Clock.now())
+}
+
+// Fails if the tap is refused.
+pub fn Beach.tap(self, who: Who, number: Int, rewinds_seen: Int = 0) {
+  fate = @client(who).send(@first_try(:frame, number, rewinds_seen))
+  expect fate == :logged
+}
+
+// The break names the frame that their screen would be offering.
+pub fn Beach.call_break(self, who: Who) {
+  next = @client(who).send(Server.board.show(@id))?.next else never
+  expect @client(who).send(@first_try(:pause, next.number, next.rewinds_seen)) == :logged
+}
+
+// This has the same id each time, for a scene that sends one press again.
 pub fn Beach.press(self, button: Button, number: Int) -> Press {
   Press { id: "{button.name}-{number}", shot_id: @id, button, number, rewinds_seen: 0 }
 }
@@ -52,6 +83,7 @@ pub fn Beach.mark(self, position: Int) -> ExportCall<()> {
 // The oldest line comes first.
 pub fn Beach.lines(self) -> List<Line> { @director.send(Server.log_lines.all(@id)).reversed() }
 
+// Here "kept" is the status of a frame that's in the film, and not a press that had to wait.
 pub fn Beach.log(self) -> List<Text> {
   @lines().map(line => "{line.status.name} {line.number} {line.author}")
 }
@@ -60,7 +92,7 @@ pub fn Beach.log(self) -> List<Text> {
 pub fn Beach.take_frames(self, count: Int) {
   for number in 1..=count {
     if number > 1 { wait(1m) }
-    @ann.send(@tap(number))
+    @tap(:ann, number)
   }
 }
 
@@ -69,7 +101,7 @@ pub fn forgotten_break() -> Beach {
   shoot = beach(heron(light: 45m))
   shoot.take_frames(5)
   wait(16m)
-  shoot.ann.send(shoot.tap(6))
+  shoot.tap(:ann, 6)
   shoot
 }
 
@@ -80,8 +112,6 @@ pub fn Beach.next_shot(self) -> Beach {
 pub fn Beach.rename_ann(self, name: UserName) {
   _ = @ann.send(Server.account.rename(Edit.of("Ann", name)))
 }
-
-pub fn Beach.call_break(self) { @director.send(Server.shooting.call_break(@id)) }
 
 pub fn Beach.load_sample(self) { @director.send(Server.sample.load()) }
 

@@ -33,7 +33,7 @@ test "kept taps are logged in order, as late, and with the times that they took"
 test "a kept tap whose number is in the film says whose it is, and the later ones carry on" {
   play(() => {
     shoot = two_frames_in()
-    shoot.bo.send(shoot.tap(3))
+    shoot.tap(:bo, 3)
     batch = [shoot.kept(:frame, 2, 3m)] + shoot.two_taps()
     expect shoot.ann.send(Server.presses.send_kept(batch)) == [:already_mine, :taken("Bo"), :logged]
     expect shoot.log()[2..] == ["kept 3 Bo", "kept 4 Ann"]
@@ -46,7 +46,7 @@ test "a press that has arrived counts as logged, whatever has happened when it's
   play(() => {
     shoot = two_frames_in()
     (first, batch) = (shoot.kept(:pause, 3, 1s), shoot.two_taps())
-    expect shoot.ann.send(Server.presses.send(first.press)) == :logged
+    expect shoot.ann.send(Server.presses.send(first.press, first.at)) == :logged
     _ = shoot.ann.send(Server.presses.send_kept(batch))
     match each(Since.nothing, Since.restart, Since.rewind, Since.new_shot, Since.two_days) {
       :nothing => {}
@@ -61,7 +61,10 @@ test "a press that has arrived counts as logged, whatever has happened when it's
 
     before = shoot.log()
     expect shoot.ann.send(Server.presses.send_kept([first] + batch)) == [:logged, :logged, :logged]
-    expect shoot.ann.send(Server.presses.send(batch[0].press)) == :logged
+    for at in [some(batch[0].at), none] {  // An older page gives no time.
+      expect shoot.ann.send(Server.presses.send(batch[0].press, at)) == :logged
+    }
+
     expect shoot.log() == before
   })
 }
@@ -73,6 +76,9 @@ test "a press that was turned down stays so, even if its shot comes back" {
     expect shoot.ann.send(Server.presses.send_kept(batch)) == [:off_set, :off_set]
     shoot.put_back_on_set()
     expect shoot.ann.send(Server.presses.send_kept(batch)) == [:off_set, :off_set]
+    expect shoot.ann.send(Server.presses.send(batch[0].press, batch[0].at)) == :off_set
+
+    // An older page gives no time, so its first try is taken to be prompt.
     expect shoot.ann.send(Server.presses.send(batch[0].press)) fails e and e.kind is :invalid
     expect shoot.frames_in_all_shots() == 2 and next.log().is_empty()
   })
@@ -81,8 +87,8 @@ test "a press that was turned down stays so, even if its shot comes back" {
 test "a first try has the five seconds, and if it's refused it can still be kept" {
   play(() => {
     shoot = beach()
-    expect shoot.ann.send(Server.presses.send(shoot.press(:frame, 1))) == :logged
-    expect shoot.bo.send(Server.presses.send(shoot.press(:frame, 2))) fails e
+    shoot.tap(:ann, 1)
+    expect shoot.bo.send(Server.presses.send(shoot.press(:frame, 2), Clock.now())) fails e
       and e.message == "Ann got there first, so frame 1 is logged once."
     expect shoot.bo.send(Server.presses.send_kept([shoot.kept(:frame, 2, 0s)])) == [:logged]
   })
@@ -105,7 +111,7 @@ test "a held-up first try is matched by number alone, and if it's turned down it
   play(() => {
     shoot = two_frames_in()
     [three, four] = shoot.two_taps()[..] else never
-    shoot.bo.send(shoot.tap(3))
+    shoot.tap(:bo, 3)
     expect shoot.ann.send(Server.presses.send(three.press, three.at)) == :taken("Bo")
     expect shoot.ann.send(Server.presses.send(four.press, four.at)) == :logged
     shoot.director.send(shoot.rewind_to(2))
@@ -142,9 +148,9 @@ test "kept taps are saved once, even if the server crashes or its disk fails" {
 test "a break that late frames haven't ended isn't called a second time" {
   play(() => {
     shoot = two_frames_in()
-    shoot.call_break()
+    shoot.call_break(:director)
     _ = shoot.ann.send(Server.presses.send_kept(shoot.two_taps()))
-    shoot.call_break()
+    shoot.call_break(:director)
     _ = shoot.next_shot()
     shoot.put_back_on_set()
     expect shoot.log()[2..] == ["kept 3 Ann", "kept 4 Ann", "pause 4 Director"]

@@ -14,19 +14,17 @@ with scenarios
 test "the second person to log a frame is told who got there first" {
   play(() => {
     shoot = beach()
-    shoot.ann.send(shoot.tap(1))
+    shoot.tap(:ann, 1)
     wait(5s)
-    shoot.director.send(shoot.tap(2))
+    shoot.tap(:director, 2)
     wait(5s)
     advice = "This tap wasn't logged, and frame 3 is next."
-    expect shoot.bo.send(shoot.tap(1)) fails e
+    expect shoot.tap(:bo, 1) fails e
       and e.message == "Ann got there first, so frame 1 is logged once. {advice}"
-    expect shoot.ann.send(shoot.tap(1)) fails e
-      and e.message == "You've already logged frame 1. {advice}"
-    expect shoot.ann.send(shoot.tap(2)) fails e
+    expect shoot.tap(:ann, 1) fails e and e.message == "You've already logged frame 1. {advice}"
+    expect shoot.tap(:ann, 2) fails e
       and e.message == "Director got there first, so frame 2 is logged once."
-    expect shoot.director.send(shoot.tap(2)) fails e
-      and e.message == "You've already logged frame 2."
+    expect shoot.tap(:director, 2) fails e and e.message == "You've already logged frame 2."
     expect shoot.log() == ["kept 1 Ann", "kept 2 Director"]
   })
 }
@@ -36,7 +34,7 @@ test "a tap for an old number is told that it wasn't logged, and which frame is 
     shoot = beach()
     shoot.take_frames(8)
     wait(1m)
-    expect shoot.bo.send(shoot.tap(6)) fails e
+    expect shoot.tap(:bo, 6) fails e
       and e.message
         == "Ann got there first, so frame 6 is logged once. This tap wasn't logged, and frame 9 is next."
     expect shoot.log().size == 8
@@ -46,10 +44,10 @@ test "a tap for an old number is told that it wasn't logged, and which frame is 
 test "a tap for an old number, just after a frame, is told whose both are" {
   play(() => {
     shoot = beach()
-    shoot.director.send(shoot.tap(1))
+    shoot.tap(:director, 1)
     wait(1m)
-    shoot.ann.send(shoot.tap(2))
-    expect shoot.bo.send(shoot.tap(1)) fails e
+    shoot.tap(:ann, 2)
+    expect shoot.tap(:bo, 1) fails e
       and e.message
         == "Director got there first, so frame 1 is logged once. "
           + "This tap wasn't logged, and frame 3 is next. Just now, Ann got there first with frame 2."
@@ -60,7 +58,10 @@ test "three people tap at once and make one frame, and two are told whose it is"
   play(() => {
     shoot = beach()
     crew = [copy shoot.ann, copy shoot.bo, copy shoot.director]
-    replies = simulate(only: [], () => tasks.map_index(3, i => crew[i].post_call(shoot.tap(1))))
+    replies = simulate(
+      only: [],
+      () => tasks.map_index(3, i => crew[i].post_call(shoot.first_try(:frame, 1))),
+    )
     winner = ["Ann", "Bo", "Director"][replies.find_where(it => it.status() == 200) else never]
     expect shoot.log() == ["kept 1 {winner}"]
     expect replies.count(reply => reply.contains("{winner} got there first")) == 2
@@ -70,14 +71,14 @@ test "three people tap at once and make one frame, and two are told whose it is"
 test "for five seconds after a frame, anyone else is told whose it is, whichever number they send" {
   play(() => {
     shoot = beach()
-    shoot.ann.send(shoot.tap(1))
+    shoot.tap(:ann, 1)
     wait(4900ms)
     for number in [1, 2, 3] {
-      expect shoot.bo.send(shoot.tap(number)) fails e and e.message.contains("Ann got there first")
+      expect shoot.tap(:bo, number) fails e and e.message.contains("Ann got there first")
     }
 
     wait(100ms)
-    shoot.bo.send(shoot.tap(2))
+    shoot.tap(:bo, 2)
     expect shoot.log() == ["kept 1 Ann", "kept 2 Bo"]
   })
 }
@@ -86,7 +87,10 @@ test "two people tap at once for different numbers, and make one frame" {
   play(() => {
     shoot = beach()
     crew = [copy shoot.ann, copy shoot.bo]
-    _ = simulate(only: [], () => tasks.map_index(2, i => crew[i].post_call(shoot.tap(i + 1))))
+    _ = simulate(
+      only: [],
+      () => tasks.map_index(2, i => crew[i].post_call(shoot.first_try(:frame, i + 1))),
+    )
     expect shoot.log() == ["kept 1 Ann"]
   })
 }
@@ -94,9 +98,9 @@ test "two people tap at once for different numbers, and make one frame" {
 test "a server's clock that's set back doesn't lock the others out" {
   play(() => {
     shoot = beach()
-    shoot.ann.send(shoot.tap(1))
+    shoot.tap(:ann, 1)
     move_clock(-10m)
-    shoot.bo.send(shoot.tap(2))
+    shoot.tap(:bo, 2)
     expect shoot.log() == ["kept 1 Ann", "kept 2 Bo"]
   })
 }
@@ -105,7 +109,7 @@ test "a frame can't be logged out of turn" {
   play(() => {
     shoot = beach()
     for number in [Int.min_value(), 0, 2, Int.max_value()] {
-      expect shoot.ann.send(shoot.tap(number)) fails e and e.message.contains("isn't the next one")
+      expect shoot.tap(:ann, number) fails e and e.message.contains("isn't the next one")
     }
 
     expect shoot.log().is_empty()
@@ -115,19 +119,19 @@ test "a frame can't be logged out of turn" {
 test "a stranger can't log a frame or read the log" {
   play(() => {
     (shoot, stranger) = (beach(), joined("mal"))
-    expect stranger.send(shoot.tap(1)) fails e and e.kind is :forbidden
+    expect stranger.send(shoot.first_try(:frame, 1)) fails e and e.kind is :forbidden
     expect stranger.send(Server.log_lines.all(shoot.id)) fails e and e.kind is :forbidden
-    expect anonymous().send(shoot.tap(1)) fails e and e.kind is :signed_out
+    expect anonymous().send(shoot.first_try(:frame, 1)) fails e and e.kind is :signed_out
   })
 }
 
 test "a shot that's no longer on set takes no frames, and the next one starts from 1" {
   play(() => {
     shoot = beach()
-    shoot.ann.send(shoot.tap(1))
+    shoot.tap(:ann, 1)
     next = shoot.next_shot()
-    expect shoot.ann.send(shoot.tap(2)) fails e and e.message.contains("is no longer on set")
-    next.bo.send(next.tap(1))
+    expect shoot.tap(:ann, 2) fails e and e.message.contains("is no longer on set")
+    next.tap(:bo, 1)
     expect shoot.log() == ["kept 1 Ann"] and next.log() == ["kept 1 Bo"]
   })
 }
@@ -136,7 +140,7 @@ test "the crew may shoot on past the target and the cutoff" {
   play(() => {
     shoot = beach(heron(target: 1))
     wait(2h)
-    for number in 1..=2 { shoot.ann.send(shoot.tap(number)) }
+    for number in 1..=2 { shoot.tap(:ann, number) }
     expect shoot.log() == ["kept 1 Ann", "kept 2 Ann"]
   })
 }
@@ -144,9 +148,9 @@ test "the crew may shoot on past the target and the cutoff" {
 test "a frame is saved once, even if the server crashes or its disk fails" {
   play(() => {
     shoot = beach()
-    same_call = shoot.ann.with_header("idempotency-key", "first-frame")
-    _ = simulate(() => same_call.post_call(shoot.tap(1)))
-    same_call.send(shoot.tap(1))
+    call = shoot.first_try(:frame, 1)
+    _ = simulate(() => shoot.ann.post_call(call))
+    expect shoot.ann.send(call) == :logged
     kill()
     start([])
     expect shoot.log() == ["kept 1 Ann"]
@@ -158,13 +162,13 @@ test "a frame is saved once, even if the server crashes or its disk fails" {
 test "a rewind returns the count to the last good frame, and keeps the rest in the log" {
   play(() => {
     shoot = beach()
-    for number in 1..=3 { shoot.ann.send(shoot.tap(number)) }
+    for number in 1..=3 { shoot.tap(:ann, number) }
     shoot.director.send(shoot.rewind_to(1))
     wait(5s)
-    shoot.bo.send(shoot.tap(2, rewinds_seen: 1))
+    shoot.tap(:bo, 2, rewinds_seen: 1)
     expect shoot.log()
       == ["kept 1 Ann", "abandoned 2 Ann", "abandoned 3 Ann", "rewind 1 Director", "kept 2 Bo"]
-    expect shoot.ann.send(shoot.tap(2, rewinds_seen: 1)) fails e
+    expect shoot.tap(:ann, 2, rewinds_seen: 1) fails e
       and e.message.starts_with("Bo got there first")
   })
 }
@@ -174,7 +178,7 @@ test "only the director rewinds, and only to an earlier frame" {
     shoot = beach()
     expect shoot.director.send(shoot.rewind_to(0)) fails e
       and e.message == "There are no frames to rewind."
-    for number in 1..=2 { shoot.ann.send(shoot.tap(number)) }
+    for number in 1..=2 { shoot.tap(:ann, number) }
     expect shoot.ann.send(shoot.rewind_to(1)) fails e
       and e.message == "Only the director can rewind."
     for last_good in [-1, 2, 3] {
@@ -189,9 +193,9 @@ test "only the director rewinds, and only to an earlier frame" {
 test "a tap from before a rewind doesn't bring the spoiled frame back" {
   play(() => {
     shoot = beach()
-    shoot.ann.send(shoot.tap(1))
+    shoot.tap(:ann, 1)
     shoot.director.send(shoot.rewind_to(0))
-    expect shoot.bo.send(shoot.tap(1)) fails e and e.message.contains("the director rewound")
+    expect shoot.tap(:bo, 1) fails e and e.message.contains("the director rewound")
     expect shoot.log() == ["abandoned 1 Ann", "rewind 0 Director"]
   })
 }
@@ -199,10 +203,10 @@ test "a tap from before a rewind doesn't bring the spoiled frame back" {
 test "a rewind from a screen that's behind doesn't abandon the frames that were shot again" {
   play(() => {
     shoot = beach()
-    shoot.ann.send(shoot.tap(1))
+    shoot.tap(:ann, 1)
     shoot.director.send(shoot.rewind_to(0))
     wait(5s)
-    shoot.bo.send(shoot.tap(1, rewinds_seen: 1))
+    shoot.tap(:bo, 1, rewinds_seen: 1)
     expect shoot.director.send(shoot.rewind_to(0)) fails e
       and e.message.contains("has been rewound")
     expect shoot.log() == ["abandoned 1 Ann", "rewind 0 Director", "kept 1 Bo"]
@@ -212,10 +216,13 @@ test "a rewind from a screen that's behind doesn't abandon the frames that were 
 test "if a tap and a rewind race, the film ends at the last good frame either way" {
   play(() => {
     shoot = beach()
-    for number in 1..=2 { shoot.ann.send(shoot.tap(number)) }
+    for number in 1..=2 { shoot.tap(:ann, number) }
     wait(5s)
-    racers = [(copy shoot.bo, shoot.tap(3)), (copy shoot.director, shoot.rewind_to(1))]
-    _ = simulate(only: [], () => tasks.map_index(2, i => racers[i].0.post_call(racers[i].1)))
+    _ = simulate(only: [], () => tasks.map_index(2, i => match i {
+      0 => shoot.bo.post_call(shoot.first_try(:frame, 3))
+      else => shoot.director.post_call(shoot.rewind_to(1))
+    }))
+
     expect shoot.log().filter(line => line.starts_with("kept")) == ["kept 1 Ann"]
   })
 }
@@ -223,10 +230,10 @@ test "if a tap and a rewind race, the film ends at the last good frame either wa
 test "two people who call a break make one, and there's none before the first frame" {
   play(() => {
     shoot = beach()
-    shoot.bo.send(Server.shooting.call_break(shoot.id))
-    shoot.ann.send(shoot.tap(1))
-    shoot.bo.send(Server.shooting.call_break(shoot.id))
-    shoot.ann.send(Server.shooting.call_break(shoot.id))
+    shoot.call_break(:bo)
+    shoot.tap(:ann, 1)
+    shoot.call_break(:bo)
+    shoot.call_break(:ann)
     expect shoot.log() == ["kept 1 Ann", "pause 1 Bo"]
   })
 }
@@ -234,7 +241,7 @@ test "two people who call a break make one, and there's none before the first fr
 test "two directors rewind at once, and the second is told to check the log" {
   play(() => {
     shoot = beach()
-    for number in 1..=3 { shoot.ann.send(shoot.tap(number)) }
+    for number in 1..=3 { shoot.tap(:ann, number) }
     directors = [copy shoot.director, invited("Cy", :director).0]
     replies = simulate(
       only: [],
@@ -250,10 +257,10 @@ test "someone who is demoted loses their rights at once, and their frames keep t
   play(() => {
     (shoot, (cy, id)) = (beach(), invited("Cy", :director))
     shoot.director.send(Server.people.set_role(id, :crew))
-    cy.send(shoot.tap(1))
+    expect cy.send(shoot.first_try(:frame, 1)) == :logged
     expect cy.send(shoot.rewind_to(0)) fails e and e.kind is :forbidden
     shoot.director.send(Server.people.set_role(id, :waiting))
-    expect cy.send(shoot.tap(2)) fails e and e.code == "waiting"
+    expect cy.send(shoot.first_try(:frame, 2)) fails e and e.code == "waiting"
     expect cy.send(Server.log_lines.all(shoot.id)) fails e and e.code == "waiting"
     expect shoot.log() == ["kept 1 Cy"]
   })
@@ -274,10 +281,10 @@ test "a frame that took under two minutes or never had a time isn't marked, and 
   play(() => {
     shoot = forgotten_break()
     wait(118s)
-    shoot.ann.send(shoot.tap(7))
-    shoot.call_break()
+    shoot.tap(:ann, 7)
+    shoot.call_break(:director)
     wait(10m)
-    shoot.ann.send(shoot.tap(8))
+    shoot.tap(:ann, 8)
     expect shoot.bo.send(shoot.mark(6)) fails e
       and e.message == "Nothing was marked, because frame 7 took less than two minutes."
     for (position, number) in [(0, 1), (8, 8)] {
@@ -334,7 +341,7 @@ test "an abandoned frame's wait is marked, and not that of the frame which took 
     shoot = forgotten_break()
     shoot.director.send(shoot.rewind_to(5))
     wait(3m)
-    shoot.ann.send(shoot.tap(6, rewinds_seen: 1))
+    shoot.tap(:ann, 6, rewinds_seen: 1)
     shoot.bo.send(shoot.mark(5))
     expect marks_in(shoot) == ["abandoned 6 Bo"] and pace_in_seconds(shoot) == 84
   })
@@ -345,7 +352,7 @@ test "a mark stays on its frame when late frames are put before a break" {
     shoot = beach()
     shoot.take_frames(1)
     wait(10m)
-    shoot.call_break()
+    shoot.call_break(:director)
     shoot.ann_sends(shoot.kept(:frame, 2, 5m))
     shoot.bo.send(shoot.mark(1))
     shoot.ann_sends(shoot.kept(:frame, 3, 4m))
@@ -358,12 +365,12 @@ test "two people mark one wait as a third taps, and there's one mark, one frame 
   play(() => {
     shoot = forgotten_break()
     wait(1m)
-    racers = [
-      (copy shoot.bo, shoot.mark(5)),
-      (copy shoot.director, shoot.mark(5)),
-      (copy shoot.ann, shoot.tap(7)),
-    ]
-    replies = simulate(only: [], () => tasks.map_index(3, i => racers[i].0.post_call(racers[i].1)))
+    replies = simulate(only: [], () => tasks.map_index(3, i => match i {
+      0 => shoot.bo.post_call(shoot.mark(5))
+      1 => shoot.director.post_call(shoot.mark(5))
+      else => shoot.ann.post_call(shoot.first_try(:frame, 7))
+    }))
+
     expect replies.all(reply => reply.status() == 200)
     expect marks_in(shoot) is ["kept 6 Bo"] | ["kept 6 Director"]
     expect shoot.log()[5..] == ["kept 6 Ann", "kept 7 Ann"]

@@ -49,7 +49,13 @@ with server() as director:
     plan = {"title": "The whole tide", "target": FRAMES, "cutoff": "2999-01-01T00:00:00Z"}
     shot = director.call("shots/start", plan=plan)
     for number in range(1, FRAMES + 1):
-        director.call("shooting/log_frame", id=shot, tap={"number": number, "rewinds_seen": 0})
+        tap = {"number": number, "rewinds_seen": 0}
+        if number % 2:  # Every other frame is from a page of an older release.
+            director.call("shooting/log_frame", id=shot, tap=tap)
+        else:
+            press = {"id": f"first-{number}", "shot_id": shot, "button": "frame", **tap}
+            now = datetime.datetime.now(datetime.timezone.utc)
+            assert director.call("presses/send", press=press, at=now.isoformat()) == "logged"
     director.call("shooting/rewind", id=shot, last_good=FRAMES - 500, rewinds_seen=0)
 
 with server() as director:

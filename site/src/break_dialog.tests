@@ -167,7 +167,7 @@ test "a break that has been called goes on through a mark" {
   play(() => {
     day = after_the_wait()
     day.at(20m + 20s)
-    day.shoot.call_break()
+    day.shoot.call_break(:director)
     day.at(21m)
     mark(day.shoot.bo.open_tab("/"), 6)
     expect verdict(day.ann)[1].contains("Starting now, at 60 s a frame")
@@ -211,7 +211,7 @@ test "an older frame takes the place of a marked one among the last 20" {
     shoot = beach(heron(target: 100))
     for index, pause in [0s, 80s] + List.filled(19, 60s) + [10m] {
       wait(pause)
-      shoot.ann.send(shoot.tap(index + 1))
+      shoot.tap(:ann, index + 1)
     }
 
     bo = shoot.bo.open_tab("/")

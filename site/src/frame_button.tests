@@ -41,7 +41,7 @@ test "an open phone carries on after a restart, and follows the director to the 
     tab = shoot.bo.open_tab("/")
     kill()
     start([])
-    shoot.ann.send(shoot.tap(1))
+    shoot.tap(:ann, 1)
     expect becomes_true(30s, () => log_texts(tab) == ["Frame 1 Ann"])
     _ = shoot.next_shot()
     expect becomes_true(3s, () => button_text(tab) == "Log frame 1 Tap once it's taken")

@@ -21,9 +21,9 @@ test "the longest name and title fit a small phone, wherever they're shown" {
     tab = shoot.director.open_tab("/")
     tab.resize(360, 660)
 
-    shoot.ann.send(shoot.tap(1))
+    shoot.tap(:ann, 1)
     wait(2m)
-    shoot.ann.send(shoot.tap(2))
+    shoot.tap(:ann, 2)
     shoot.ann.send(shoot.mark(1))
     wait(1s)
     tap_button(tab)
@@ -125,9 +125,9 @@ test "on a phone, whatever happens, the big button never comes to where “Call 
   play(() => {
     shoot = beach(heron(if daylight is :far_too_slow { 9999 } else { 24 }, daylight.light))
     shoot.rename_ann("Annemarie Lindqvist of Driftwood Animation")
-    shoot.ann.send(shoot.tap(1))
+    shoot.tap(:ann, 1)
     wait(daylight.pace)
-    shoot.ann.send(shoot.tap(2))
+    shoot.tap(:ann, 2)
     wait(6s)
     tab = (if is_director { shoot.director } else { shoot.bo }).open_tab("/")
     tab.resize(width, height)
@@ -145,7 +145,10 @@ test "on a phone, whatever happens, the big button never comes to where “Call 
         :signal_goes => tab.set_network(:offline)
         :signal_returns => tab.set_network(:ok)
         :storage_fills => tab.set_storage_full(true)
-        :anns_frame => _ = shoot.ann.post_call(shoot.tap((shoot.lines().last()?.number else 0) + 1))
+        :anns_frame => {
+          next = (shoot.lines().last()?.number else 0) + 1
+          _ = shoot.ann.post_call(shoot.first_try(:frame, next))
+        }
       }
 
       for pause in [500ms, 3500ms] {

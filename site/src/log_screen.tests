@@ -11,7 +11,7 @@ test "the whole log and the frame sheet have every photo, and say which were aba
     shoot.take_frames(2)
     shoot.director.send(shoot.rewind_to(1))
     wait(7s)
-    shoot.bo.send(shoot.tap(2, rewinds_seen: 1))
+    shoot.tap(:bo, 2, rewinds_seen: 1)
     tab = shoot.bo.open_tab("/")
     tab.click("Whole log")
     expect tab.texts(css("tbody tr")) == [
@@ -31,7 +31,7 @@ test "the whole log and the frame sheet have every photo, and say which were aba
 test "the shot's screen has the last 20 lines, and the whole log has the rest" {
   play(() => {
     shoot = beach()
-    for number in 1..=22 { shoot.ann.send(shoot.tap(number)) }
+    for number in 1..=22 { shoot.tap(:ann, number) }
     tab = shoot.bo.open_tab("/")
     expect tab.texts(css(".log b")) == List.filled_by(20, back => Text("Frame {22 - back}"))
     tab.click("Whole log")

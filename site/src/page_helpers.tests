@@ -44,7 +44,13 @@ pub fn Day.new(shoot: Beach, nine: Moment) -> Day {
   Day { ann: shoot.ann.open_tab("/"), shoot, nine }
 }
 
-pub fn Day.at(self, time: Duration) { wait(max(@nine + time - Clock.now(), 0s)) }
+pub fn Day.at(self, time: Duration) {
+  due = @nine + time
+
+  // A wait of over ten minutes goes in jumps, and may end a few seconds late.
+  if due - Clock.now() > 10m { wait(due - 1m - Clock.now()) }
+  wait(max(due - Clock.now(), 0s))
+}
 
 pub fn Day.tap_at(self, time: Duration) {
   @at(time)
@@ -104,7 +110,7 @@ pub fn pocketed_phone(shoot: Beach) -> BrowserTab {
   bo.hide()
   for number in 6..=8 {
     wait(1m)
-    shoot.ann.send(shoot.tap(number))
+    shoot.tap(:ann, number)
   }
 
   bo

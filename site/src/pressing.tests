@@ -150,7 +150,7 @@ test "a prompt tap has the server's time and the five seconds, whatever the phon
     day = five_frames()
     is_second = each(false, true)
     day.at(4m + 59s)
-    if is_second { day.shoot.bo.send(day.shoot.tap(6)) }
+    if is_second { day.shoot.tap(:bo, 6) }
     day.tap_at(5m)
     wait(3s)
     if is_second {
@@ -185,7 +185,7 @@ test "a phone that slept while its tap was held up is told if that made no frame
     day.ann.set_network(:late_request(1s))
     day.tap_at(5m)
     move_clock(1m)  // Its timers stand still, so it hasn't kept the tap.
-    day.shoot.bo.send(day.shoot.tap(6))
+    day.shoot.tap(:bo, 6)
     wait(3s)
     expect told(day.ann) == ["1 tap (frame 6) wasn't logged, because Bo got there first."]
   })

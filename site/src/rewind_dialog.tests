@@ -69,7 +69,7 @@ test "an open dialog takes in new frames, but is refused after another rewind" {
     tab = shoot.director.open_tab("/")
     tab.click("Rewind")
     wait(5s)
-    shoot.bo.send(shoot.tap(3))
+    shoot.tap(:bo, 3)
     wait(1s)
     expect tab.has_text(css("output"), "Frames 2 to 3")
     shoot.director.send(shoot.rewind_to(2))

@@ -15,7 +15,7 @@ test "for five seconds after someone else's frame, a tap is for that frame" {
     day = five_frames()
     day.at(5m)
     bo = day.shoot.bo.open_tab("/")
-    day.shoot.ann.send(day.shoot.tap(6))
+    day.shoot.tap(:ann, 6)
     for pause in [3s, 1500ms] {
       wait(pause)
       expect button_text(bo) == "Frame 6 Ann has logged frame 6"
@@ -48,10 +48,10 @@ test "a break doesn't end the five seconds, and a tap in them doesn't end the br
   play(() => {
     day = five_frames()
     day.at(5m)
-    day.shoot.ann.send(day.shoot.tap(6))
+    day.shoot.tap(:ann, 6)
     bo = day.shoot.bo.open_tab("/")
     wait(1s)
-    day.shoot.call_break()
+    day.shoot.call_break(:director)
     wait(1s)
     expect warning_for_tap(bo) == "Ann got there first, so frame 6 is logged once."
     expect day.shoot.log()[5..] == ["kept 6 Ann", "pause 6 Director"]
@@ -78,7 +78,7 @@ test "a kept press while the button shows someone else's frame is for that frame
   play(() => {
     day = five_frames()
     day.at(5m)
-    day.shoot.bo.send(day.shoot.tap(6))
+    day.shoot.tap(:bo, 6)
     wait(1s)
     day.ann.set_network(:offline)
     tap_button(day.ann)
@@ -98,7 +98,7 @@ test "on a small phone, who got there first can be read even if their name is on
     shoot.rename_ann("annemarie.lindqvist@driftwoodanimation.example")
     bo = shoot.bo.open_tab("/")
     bo.resize(360, 660)
-    shoot.ann.send(shoot.tap(1))
+    shoot.tap(:ann, 1)
     wait(1s)
     tap_button(bo)
     expect bo.has_text(css(".toast"), "got there first")
@@ -112,7 +112,7 @@ test "a screen that has just been opened has the same five seconds" {
   play(() => {
     day = five_frames()
     day.at(5m)
-    day.shoot.ann.send(day.shoot.tap(6))
+    day.shoot.tap(:ann, 6)
     wait(1s)
     bo = day.shoot.bo.open_tab("/")
     expect button_text(bo) == "Frame 6 Ann has logged frame 6"
@@ -141,7 +141,7 @@ test "a phone that slept through a frame's five seconds doesn't finish them when
     day = five_frames()
     day.at(5m)
     bo = day.shoot.bo.open_tab("/")
-    day.shoot.ann.send(day.shoot.tap(6))
+    day.shoot.tap(:ann, 6)
     wait(1s)
     bo.hide()
     move_clock(1m)  // A sleeping phone's timers may stand still.
@@ -159,7 +159,7 @@ test "a phone that's put away and woken within the five seconds has the rest of 
     day = five_frames()
     day.at(5m)
     bo = day.shoot.bo.open_tab("/")
-    day.shoot.ann.send(day.shoot.tap(6))
+    day.shoot.tap(:ann, 6)
     wait(1s)
     bo.hide()
     wait(each(0s, 2s))
@@ -182,11 +182,11 @@ test "on any screen, the five seconds after a frame are that frame's, and then t
     shoot = beach()
     var bo = shoot.bo.open_tab("/")
     if screen is :woken { bo.hide() }
-    shoot.ann.send(shoot.tap(1))
+    shoot.tap(:ann, 1)
     logged_at = Clock.now()
     match meanwhile {
       :nothing => {}
-      :break_called => shoot.call_break()
+      :break_called => shoot.call_break(:director)
       :rewound => shoot.director.send(shoot.rewind_to(0))
     }
 
@@ -221,7 +221,7 @@ test "with no signal, coming back to the screen doesn't start a frame's five sec
   play(() => {
     day = five_frames()
     day.at(5m)
-    day.shoot.bo.send(day.shoot.tap(6))
+    day.shoot.tap(:bo, 6)
     day.at(5m + 1s)
     day.ann.set_network(:offline)
     day.ann.click("Your account")
@@ -270,7 +270,7 @@ test "with no signal, the button holds until the frame is five seconds old, howe
       wait(400ms)
     }
 
-    shoot.bo.send(shoot.tap(1))
+    shoot.tap(:bo, 1)
     logged_at = Clock.now()
     if hearing is :just_opened {
       ann.set_network(:lost_request(1), only: "/_calls/presses/server_time")

@@ -74,7 +74,7 @@ test "a kept tap is never earlier than the frame before it" {
   play(() => {
     day = ann_keeps_three()
     day.at(7m + 30s)
-    day.shoot.bo.send(day.shoot.tap(6))
+    day.shoot.tap(:bo, 6)
     day.signal_returns(8m)
     expect day.news()
       == ["kept 6 Bo 9:07:30 210s", "kept 7 Ann 9:07:30 0s late", "kept 8 Ann 9:07:30 0s late"]
@@ -87,7 +87,7 @@ test "a break goes on through taps from before it, whoever called it" {
     day = ann_keeps_three()
     day.at(7m + 30s)
     is_anns = each(false, true)
-    if is_anns { day.ann.click("Call a break") } else { day.shoot.call_break() }
+    if is_anns { day.ann.click("Call a break") } else { day.shoot.call_break(:director) }
     expect day.ann.is_disabled("Call a break") == is_anns
     day.signal_returns(15m)
     pause = if is_anns { "pause 8 Ann 9:07:30 late" } else { "pause 8 Director 9:07:30" }

@@ -64,7 +64,7 @@ test "abandoned frames add nothing to the film, but their time stays in the pace
     shoot = beach()
     shoot.take_frames(3)
     wait(150s)
-    shoot.bo.send(shoot.tap(4))
+    shoot.tap(:bo, 4)
     shoot.director.send(shoot.rewind_to(3))
     tab = shoot.bo.open_tab("/")
     expect verdict(tab)[1].starts_with("At 90 s a frame")
@@ -81,7 +81,7 @@ test "a crew that catches up on its taps after an outage is still told that it's
     shoot = beach(heron(target: 100))
     shoot.take_frames(5)
     wait(25m)  // They take 25 more frames, with no signal.
-    for number in 6..=30 { shoot.ann.send(shoot.tap(number)) }
+    for number in 6..=30 { shoot.tap(:ann, number) }
     expect verdict(shoot.bo.open_tab("/")) == [
       "Make the action 3.33 s shorter",
       "That's 40 frames. At 60 s a frame, you'd finish 39 min after the light goes.",

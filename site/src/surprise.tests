@@ -13,7 +13,7 @@ test "a screen that hears late of a frame keeps its old number for two seconds f
     shoot = beach()
     bo = shoot.bo.open_tab("/")
     bo.set_network(:offline)
-    shoot.ann.send(shoot.tap(1))
+    shoot.tap(:ann, 1)
     wait(each(4s, 1m))
     bo.set_network(:ok)
     wait(1900ms)
@@ -26,7 +26,7 @@ test "a screen that hears late of a frame keeps its old number for two seconds f
 test "a tap just after a rewind isn't taken for the first frame to be shot again" {
   play(() => {
     shoot = beach()
-    for number in 1..=3 { shoot.ann.send(shoot.tap(number)) }
+    for number in 1..=3 { shoot.tap(:ann, number) }
     wait(5s)
     bo = shoot.bo.open_tab("/")
     shoot.director.send(shoot.rewind_to(1))
@@ -71,7 +71,7 @@ test "whatever someone else does, a tap that was on its way logs nothing, and a 
     wait(5s)
     bo = shoot.bo.open_tab("/")
     match deed {
-      :frame => shoot.ann.send(shoot.tap(3))
+      :frame => shoot.tap(:ann, 3)
       :rewind => shoot.director.send(shoot.rewind_to(1))
       :new_shot => _ = shoot.next_shot()
       :sample => shoot.load_sample()
@@ -115,7 +115,7 @@ test "once it has the log, a woken phone holds for a frame that it hears of late
     bo.show()
     wait(1s)
     bo.set_network(:offline)
-    shoot.ann.send(shoot.tap(1))
+    shoot.tap(:ann, 1)
     wait(20s)
     bo.set_network(:ok)
     wait_for_log(bo, 1)
@@ -141,7 +141,7 @@ test "a phone that wakes to a rewind or a change of shot holds for two seconds, 
       day.shoot.director.send(day.shoot.rewind_to(3))
     }
 
-    if missed is :rewind_and_retake { day.shoot.ann.send(day.shoot.tap(4, rewinds_seen: 1)) }
+    if missed is :rewind_and_retake { day.shoot.tap(:ann, 4, rewinds_seen: 1) }
     frames_made = day.shoot.frames_in_all_shots()
     wait(1m)
     bo.show()
@@ -172,7 +172,7 @@ test "however a phone comes back, no frame that's five seconds old holds its but
     shoot = beach()
     bo = shoot.bo.open_tab("/")
     if comeback is :by_link | :by_back { bo.click("Your account") } else { bo.hide() }
-    for number in 1..=missed { shoot.ann.send(shoot.tap(number)) }
+    for number in 1..=missed { shoot.tap(:ann, number) }
     wait(if is_long_ago { 1m } else { 5s })
     match comeback {
       :woken => bo.show()

@@ -14,7 +14,7 @@ test "whoever got there first is named, in a notice that stays until it's dismis
     for minute in 5..=7 {
       day.tap_at(1m * minute)
       wait(2s)
-      if minute < 7 { day.shoot.bo.send(day.shoot.tap(minute + 1)) }
+      if minute < 7 { day.shoot.tap(:bo, minute + 1) }
     }
 
     day.signal_returns(8m)
@@ -96,7 +96,7 @@ test "a notice that hasn't been dismissed waits through a sign-out, and later ta
   play(() => {
     day = signal_lost()
     day.tap_at(4m + 20s)
-    day.shoot.bo.send(day.shoot.tap(6))
+    day.shoot.tap(:bo, 6)
     day.signal_returns(4m + 30s)
     notice = "1 tap (frame 6) wasn't logged, because Bo got there first."
     day.ann.set_network(:offline)
@@ -122,7 +122,7 @@ test "on a small phone, a long notice doesn't cover the button" {
     tap_button(bo)
     wait(3s)
     bo.click("Call a break")
-    shoot.ann.send(shoot.tap(1))
+    shoot.tap(:ann, 1)
     bo.set_network(:ok)
     wait(3s)
     expect not bo.bounding_box(css(".toast")).overlaps(bo.bounding_box(css(".shutter")))
