@@ -1,6 +1,6 @@
-// Presses from a phone whose signal may go. Each gets a receipt, so it can be sent again safely.
-// They're saved through `After`, so that the page leaves a lost reply to the phone's outbox, and
-// doesn't warn of it.
+// The page sends every tap and break here. A phone's signal may go, so each gets a receipt, and can
+// be sent again safely. They're saved through `After`, so that the page leaves a lost reply to the
+// phone's outbox, and doesn't warn of it.
 import calls
 import server/backend
 import server/backend { After, Tx, User }
@@ -48,6 +48,7 @@ Kept is backend.Change {
   }
 }
 
+// A first try is judged as prompt, unless it was held up on its way.
 pub fn take_first_try(edit db: State, edit tx: Tx, press: Press, at: Moment?) -> Fate {
   claim if succeeds { db.receipt_of(tx.user_id, press.id) == result }
   claim if (old db).receipt_of((old tx).user_id, press.id) is not none { identical(db, old db) }
@@ -72,15 +73,15 @@ pub fn take_first_try(edit db: State, edit tx: Tx, press: Press, at: Moment?) ->
   }
 
   if at is some(pressed) and tx.now - pressed > longest_delay {
-    return take_kept(edit db, as_crew(tx), KeptPress { press, at: pressed }, tx.now)
+    return judge_as_kept(edit db, as_crew(tx), KeptPress { press, at: pressed }, tx.now)
   }
 
-  take_fresh(edit db, edit tx, press)
+  judge_as_prompt(edit db, edit tx, press)
   :logged
 }
 
-// This is judged like any other tap or break.
-fn take_fresh(edit db: State, edit tx: Tx, press: Press) {
+// This has the server's time and the five seconds, and fails with the reason if it's refused.
+fn judge_as_prompt(edit db: State, edit tx: Tx, press: Press) {
   spec earlier = (old db).receipt_of((old tx).user_id, press.id)
   claim if succeeds { db.receipt_of(tx.user_id, press.id) == :logged }
   claim if earlier is not none { identical(db, old db) }
@@ -124,13 +125,14 @@ pub fn take_batch(edit db: State, edit tx: Tx, batch: [KeptPress]) -> List<Fate>
   for kept in batch {
     invariant if (old db).is_valid() { db.is_valid() }
 
-    fates.push(take_kept(edit db, crew, kept, tx.now))
+    fates.push(judge_as_kept(edit db, crew, kept, tx.now))
   }
 
   fates
 }
 
-fn take_kept(edit db: State, crew: Crew, kept: KeptPress, now: Moment) -> Fate {
+// This has its own time and is matched by number alone. If it's refused, its receipt says why.
+fn judge_as_kept(edit db: State, crew: Crew, kept: KeptPress, now: Moment) -> Fate {
   spec press = kept.press
   spec earlier = (old db).receipt_of(crew.id, press.id)
 

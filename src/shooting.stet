@@ -1,4 +1,7 @@
 // What the crew do on set.
+//
+// `log_frame` and `call_break` are the rules for a prompt press, and today's page reaches them
+// through presses.stet. They're exported only for a page that's still open from an older release.
 import calls
 import server/backend { Tx }
 import ../share/timings { long_wait }
@@ -10,7 +13,7 @@ import ./state { Crew, State, as_crew, as_director }
 import ./timeline
 
 // A tap names its frame, so that two people who log the same one can't make two. But just after
-// someone else's frame it's for that one, whichever it names.
+// someone else's frame it's for that one, whichever it names. Only an older page calls this route.
 export mutation log_frame(edit db: State, edit tx: Tx, id: Text, tap: Tap) {
   spec may_log = roles.is_crew((old tx).role) and (old db).is_on_set(id)
   claim every saved: List<Entry> {
@@ -172,7 +175,8 @@ export mutation rewind(edit db: State, edit tx: Tx, id: Text, last_good: Int, re
   db.add_rewind(director, id, last_good, tx.now)
 }
 
-// A break lasts until the next frame. If two people call one, there's still just one.
+// A break lasts until the next frame. If two people call one, there's still just one. Only an
+// older page calls this route.
 export mutation call_break(edit db: State, edit tx: Tx, id: Text) {
   claim succeeds == (roles.is_crew(tx.role) and (old db).is_on_set(id))
   claim every saved: List<Entry> {
