@@ -17,7 +17,8 @@ pub const batch_size = 50
 
 pub type Batch = List<KeptPress> where it.size <= batch_size
 
-pub const longest_wait = 24h
+// A kept press that's older than this isn't logged.
+pub const max_press_age = 24h
 
 // What became of a press. Every case but the first says why it wasn't logged.
 pub type Fate =

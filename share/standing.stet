@@ -1,6 +1,6 @@
 // Where a shot's log has got to, for one of the crew. It's enough for their phone to work out what
 // the server will make of the presses that it has kept.
-import ./press { KeptPress, longest_wait }
+import ./press { KeptPress, max_press_age }
 import ./timings { Timings }
 
 pub data Standing {
@@ -22,7 +22,7 @@ pub fn Standing.add(edit self, kept: KeptPress, now: Moment) -> Moment? {
   press = kept.press
   pressed = min(kept.at, now)
   at = max(pressed, @newest_frame else pressed)
-  if press.rewinds_seen != @rewinds or now - kept.at > longest_wait or at > now { return none }
+  if press.rewinds_seen != @rewinds or now - kept.at > max_press_age or at > now { return none }
 
   is_on_a_break = @breaks.any(called => called <= at)
   match press.button {

@@ -10,7 +10,7 @@ const recent_frames = 20
 const quickest_pose = 5s
 
 // A frame that took this long may be marked as coming after a break.
-pub const long_wait = 2m
+pub const shortest_markable_wait = 2m
 
 pub type Pace = Duration where it > 0s
 

@@ -3,7 +3,7 @@ import time
 import ../share/outlook
 import ../share/outlook { Outlook, latest_micros }
 import ./frame_log
-import ./frame_log { Entry, is_in_order, is_kept, rolling_since }
+import ./frame_log { Entry, is_in_order, is_in_film, rolling_since }
 import ./pace
 import ./plan { Plan }
 
@@ -60,7 +60,7 @@ pub spec fn Forecast.has_true_outlook(
   last_due = @due(@needed, began, now)
   match @outlook {
     :finished(at) => any position, entry in log {
-      is_kept(log, position) and entry.count == plan.target and entry.at == at
+      is_in_film(log, position) and entry.count == plan.target and entry.at == at
     }
     :out_of_light => @needed > 0 and now >= plan.cutoff
     :no_pace_yet => is_shooting and @pace is none

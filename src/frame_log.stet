@@ -8,8 +8,8 @@ pub type Kind = frame | rewind | pause
 pub type Author = member(id: Text) | made_up(name: Text)
 
 // `count` is how many frames the film has once this entry is made. For a frame that's its number,
-// and for a rewind it's the number of the last good frame. A late entry was kept on a phone that
-// had no signal, and is dated when it was tapped.
+// and for a rewind it's the number of the last good frame. A late entry was kept on its phone, or
+// its request stalled for over five seconds on the way. Either way it's dated when it was pressed.
 pub data Entry { kind: Kind, count: Size, author: Author, at: Moment, is_late: Bool = false }
 
 // Whether this entry may come next, when the film has `count` frames.
@@ -23,7 +23,7 @@ pub fn Entry.follows(self, count: Size) -> Bool {
 
 pub fn frame_count(log: [Entry]) -> Size { log.last()?.count else 0 }
 
-// Whether that frame was kept or not.
+// That frame may have been abandoned since.
 pub fn newest_frame_time(log: [Entry]) -> Moment? {
   claim (result is none) == log.all(entry => entry.kind is not :frame)
   claim every position, entry in log {
@@ -43,7 +43,7 @@ pub fn is_rolling(log: [Entry]) -> Bool {
   log.last_where(entry => entry.kind is not :rewind)?.kind == :frame
 }
 
-// When the latest frame was taken, kept or not, unless there's been a break since.
+// When the latest frame was taken, abandoned or not, unless there's been a break since.
 pub spec fn rolling_since(log: [Entry]) -> Moment? {
   latest = try log.last()
   match latest.kind {
@@ -60,8 +60,8 @@ pub spec fn is_in_order(log: [Entry]) -> Bool {
   }
 }
 
-// A frame is kept unless a later rewind went back to before it.
-pub spec fn is_kept(log: [Entry], at: Int) -> Bool {
+// A frame is in the film unless a later rewind went back to before it.
+pub spec fn is_in_film(log: [Entry], at: Int) -> Bool {
   0 <= at < log.size and log[at].kind is :frame and every later in at + 1..log.size {
     if log[later].kind is :rewind { log[later].count >= log[at].count }
   }
@@ -69,16 +69,16 @@ pub spec fn is_kept(log: [Entry], at: Int) -> Bool {
 
 // Returns where each of the film's frames is in the log, starting with frame 1.
 pub fn film(log: [Entry]) -> List<Size> {
-  // There's a kept frame for each number up to the count.
+  // The film has a frame for each number up to the count.
   claim if is_in_order(log) { result.size == frame_count(log) }
   claim if is_in_order(log) {
-    every n in 0..result.size { is_kept(log, result[n]) and log[result[n]].count == n + 1 }
+    every n in 0..result.size { is_in_film(log, result[n]) and log[result[n]].count == n + 1 }
   }
 
-  // No kept frame is left out, so no two of them share a number.
+  // No frame of the film is left out, so no two of them share a number.
   claim if is_in_order(log) {
     every at in 0..log.size {
-      if is_kept(log, at) { result.get(log[at].count - 1) == at }
+      if is_in_film(log, at) { result.get(log[at].count - 1) == at }
     }
   }
 
@@ -117,7 +117,7 @@ pub fn clash(log: [Entry], tap: Tap) -> Clash? {
 
   // Whoever is second is pointed to the film's frame of that number, and never an abandoned one.
   claim if is_in_order(log) and 1 <= tap.number <= frame_count(log) {
-    result is some(:taken(first)) and is_kept(log, first) and log[first].count == tap.number
+    result is some(:taken(first)) and is_in_film(log, first) and log[first].count == tap.number
   }
 
   if tap.number >= 1 and film(log).get(tap.number - 1) is some(position) { return :taken(position) }

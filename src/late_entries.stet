@@ -1,5 +1,5 @@
 // What a kept tap or break adds to the log when it arrives.
-import ../share/press { Fate, KeptPress, longest_wait }
+import ../share/press { Fate, KeptPress, max_press_age }
 import ../share/standing { Standing }
 import ./frame_log
 import ./frame_log { Author, Entry, frame_count, is_in_order }
@@ -42,13 +42,13 @@ pub fn rule_on(log: [Entry], kept: KeptPress, who: Author, now: Moment) -> Rulin
       and is_current
       and 1 <= kept.press.number <= frame_count(log) {
     result is :taken(first)
-      and frame_log.is_kept(log, first)
+      and frame_log.is_in_film(log, first)
       and log[first].count == kept.press.number
   }
 
   press = kept.press
   if press.rewinds_seen != frame_log.rewind_count(log) { return :refuse(:rewound) }
-  if now - kept.at > longest_wait { return :refuse(:too_old) }
+  if now - kept.at > max_press_age { return :refuse(:too_old) }
 
   pressed = min(kept.at, now)
   newest = frame_log.newest_frame_time(log)

@@ -8,6 +8,8 @@ import ./pace
 import ./roles
 import ./state { Crew, State, as_viewer }
 
+// A `kept` frame is one that's in the film. Open pages know it by that name, though everywhere else
+// the word is for a press that's waiting on its phone.
 pub type Status = kept | abandoned | rewind | pause
 
 // `number` is a frame's own, or else that of the film's last frame once this line was added.

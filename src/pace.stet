@@ -1,4 +1,4 @@
-// How long frames are taking. Nothing here asks whether a frame was kept, so the time that an
+// How long frames are taking. Nothing here asks whether a frame is in the film, so the time that an
 // abandoned one took counts like any other.
 import ../share/timings { Pace, Timings }
 import ./frame_log { Entry, rolling_since }

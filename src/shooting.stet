@@ -4,7 +4,7 @@
 // through presses.stet. They're exported only for a page that's still open from an older release.
 import calls
 import server/backend { Tx }
-import ../share/timings { long_wait }
+import ../share/timings { shortest_markable_wait }
 import ./frame_log
 import ./frame_log { Clash, Entry, Kind, Tap, frame_count, rewind_count, rolling_since }
 import ./pace
@@ -229,7 +229,7 @@ export mutation mark_break(edit db: State, edit tx: Tx, id: Text, position: Int)
   number = log[position].count
   took = pace.time_taken(log, position)
     else fail calls.invalid("Nothing was marked, because frame {number} never had a time.")
-  if took < long_wait {
+  if took < shortest_markable_wait {
     fail calls.invalid("Nothing was marked, because frame {number} took less than two minutes.")
   }
 

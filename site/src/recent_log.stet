@@ -3,7 +3,7 @@ import avatar { Avatar }
 import icons { Icon }
 import locale
 import ../../share/press { KeptPress }
-import ../../share/timings { long_wait }
+import ../../share/timings { shortest_markable_wait }
 import ../../src/board { Board }
 import ../../src/log_lines { Line }
 import ../../src/shooting
@@ -58,7 +58,7 @@ pub view RecentLog(board: Board, waiting: [KeptPress], on.rewind: Int, on.mark: 
 
 fn wait_to_offer(board: Board, line: Line) -> LongWait? {
   took = try line.took
-  if not board.is_on_set or took < long_wait { return none }
+  if not board.is_on_set or took < shortest_markable_wait { return none }
   LongWait { shot_id: board.id, position: line.position, number: line.number, took }
 }
 

@@ -10,7 +10,7 @@ import ./server_clock { PhoneClock }
 import ./words
 
 // A rewind waits this long for the presses that were made before it.
-const longest_wait = 30s
+const time_for_presses = 30s
 
 type Stage = choosing | waiting | given_up
 
@@ -122,10 +122,10 @@ pub view RewindDialog(board: Board, suggested: Int, on.close) {
 // Returns whether this phone's presses, from any tab, were all answered in time.
 fn wait_for_answers() -> Bool {
   began = PhoneClock.now()
-  _ = await race(() => { await until outbox.is_all_answered }, () => await sleep(longest_wait))
+  _ = await race(() => { await until outbox.is_all_answered }, () => await sleep(time_for_presses))
 
   // A sleeping phone's timers may stand still.
-  outbox.is_all_answered and PhoneClock.now() - began <= longest_wait
+  outbox.is_all_answered and PhoneClock.now() - began <= time_for_presses
 }
 
 fn cost(last_good: Size, made: Size, frame_rate: Int) -> Text {
