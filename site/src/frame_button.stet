@@ -20,7 +20,7 @@ pub view FrameButton(board: Board, edit settled: Aim?) {
   live face = match (@same_photo_hold.frame, @surprise_hold.found) {
     (some(frame), _) => held_for_photo(board, frame)
     (none, some(found)) => held_by_surprise(board, found)
-    (none, none) => ready(board, @taps_waiting)
+    (none, none) => ready(board, @taps_waiting > 0)
   }
 
   <button
@@ -57,12 +57,12 @@ fn held_by_surprise(board: Board, found: Surprise) -> Face {
   Face { aim: found.seen, is_held: true, hint }
 }
 
-fn ready(board: Board, taps_waiting: Size) -> Face {
+fn ready(board: Board, has_taps_waiting: Bool) -> Face {
   hint: Text? = if after_rewind(board) is some(advice) {
     advice
   } else if board.forecast.made > 0 and not board.is_rolling {
     "On a break until this frame"
-  } else if taps_waiting == 0 {
+  } else if not has_taps_waiting {
     "Tap once it's taken"
   } else {
     none
