@@ -31,11 +31,23 @@ Carry on tapping. A tap or a break that can't be sent, or has no answer after tw
 
 A director's rewind waits for the taps and breaks on their own phone, so that those frames are in the log to be struck through. If they aren't through in 30 seconds, the rewind isn't made, and the question says so. Cancel ends the wait at once. Either way the taps stay kept.
 
-It has these limits:
-- **With no signal, one person should do the tapping.** Kept taps are matched by number alone, so two phones that give different photos one number make one frame.
-- **A phone's clock that's changed while taps wait can shift their times.** One that's just wrong doesn't.
-- Nothing is logged that missed a rewind, is for a shot that has left the set, or is over 24 hours old.
-- What's kept survives a reload, a closed tab or a sign-out, but the page doesn't open without a signal, so leave it open. It's only sent while the page is open in that browser, under the account that tapped it. Clearing the browser's data loses it.
+What's kept survives a reload, a closed tab or a sign-out. It's sent only while the page is open in that browser, under the account that tapped it. Nothing is logged that missed a rewind, is for a shot that has left the set, or is over 24 hours old.
+
+## Limits
+1. **A stray tap is a frame.** That includes a second tap for one photo that's five seconds late, and a press meant for "Shorten it" just as that question closes by itself. The director can rewind it.
+2. **The page doesn't open without a signal,** and clearing the browser's data loses what's kept. So leave it open.
+3. **Kept taps are matched by number alone.** If two phones give different photos one number, they make one frame, and the second is told only who got there first. With no signal, have one person do the tapping.
+4. **With no signal, a phone may offer an old number,** at first with no warning, after waking or after going Back to a shot's own address. Use "On set", and check the number with the crew.
+5. **Changing a phone's clock while taps wait shifts their times,** which can make the forecast too hopeful. Leave it until they're sent. A clock that's just wrong does no harm.
+6. **On a slow signal, quick presses can be lost.** The button ignores taps for up to two seconds while one is unanswered, and a break that's called in that time may be dropped, with a notice. Wait for each new number, and call the break again.
+7. **Kept taps can make a break count as a slow frame.** If they arrive during an earlier break, they end it. That loses a later kept break that "was logged", or the break that a shot starts on when it's put back on set. Mark that wait as a break.
+8. **A long wait is offered for marking only in the newest 20 lines,** so it may leave them while it still counts. Mark it soon.
+9. **Kept taps are lost if the director changes shots first,** even after their phone has said "That's a wrap". Putting the shot back doesn't recover them, so first check that no phone has taps waiting.
+10. **The frame sheet's photo numbers go wrong after taps that missed a rewind,** since the camera has those photos and the log doesn't. Tell the editor how many the notice gave.
+11. **A rewind that has been sent can't be cancelled.** With no signal, its dialog covers the button for 30 seconds, and if the request only stalled, the rewind is made even after Cancel. Rewind with a good signal, or check the log afterwards.
+12. **With no signal, other screens get in the way.** If the connection dies with no sign, following a link and coming back can each take half a minute, and no frame can be tapped meanwhile. So stay on the shot's screen. On the error page a notice covers "On set" and "Shots", but "Back to the set" works.
+13. **SMTP=log doesn't work on a local network,** so nobody can join or be invited there without a mail relay. Make the accounts beforehand, with the server on one machine.
+14. **A page that's still open from an older release** can log, but lacks the later fixes. Reload it.
 
 ## What's proved, and what's tested
 **Proved of every change,** including any mutation that's added later (src/state.stet):
@@ -90,7 +102,7 @@ It has these limits:
 - The sample's entries are made up and in order, each time it's loaded.
 - The logs that another release saved are in order. If one isn't, the server doesn't start, and says why.
 
-**Only tested,** by `stet test --thorough --scripts`. REVIEWS.md has four bugs that these tests miss and that are still open, numbered 3, 4, 6 and 9.
+**Only tested,** by `stet test --thorough --scripts`.
 - Accounts, roles and invitations, that a visitor sees no shot, and that the crew see no email addresses.
 - That a director's plan is accepted and saved as given, the list of shots, the chart, and the break that a shot starts on when it's put back on set.
 - That a steady crew's pace survives tapping several frames in at once.
