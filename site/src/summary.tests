@@ -4,7 +4,7 @@ import /src/account { sign_in_by_form, signed_in }
 import /src/helpers { beach, heron }
 import /src/main { play }
 import /src/people { crew_member }
-import ./page_helpers { figures, verdict }
+import ./page_helpers { button_text, figures, log_texts, tap_button, verdict }
 
 with scenarios, test_tabs
 
@@ -15,6 +15,20 @@ test "the crew wait for a shot, and it appears when the director loads the sampl
     signed_in("director").open_tab("/").click("Load the sample shoot")
     wait(3s)
     expect figures(tab)[..2] == ["Film made 12.5 s of 20 s", "Frames to go 90 of 240"]
+  })
+}
+
+test "the example in README.md goes as it says" {
+  play(() => {
+    tab = signed_in("director").open_tab("/")
+    tab.click("Load the sample shoot")
+    wait(3s)
+    expect button_text(tab).starts_with("Log frame 151 ")
+    tap_button(tab)
+    expect log_texts(tab)[0] == "Frame 151 Director"
+    expect button_text(tab).starts_with("Log frame 152 ")
+    expect figures(tab)[..2] == ["Film made 12.58 s of 20 s", "Frames to go 89 of 240"]
+    expect verdict(tab)[0].starts_with("Make the action ")
   })
 }
 
