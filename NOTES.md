@@ -21,8 +21,6 @@ The log:
 - Two people who log the same frame number make one frame, and the second is told who was first. So
   do two who tap for one photo within five seconds, whichever numbers their phones send, unless a
   tap was kept or stalled (limit 3).
-- Nothing is logged that missed a rewind, is for a shot that has left the set, or is over 24 hours
-  old.
 
 The big button:
 - A double tap is one tap, whatever the signal.
@@ -39,6 +37,7 @@ Kept and stalled presses:
   the future or before the frame before it, whatever a phone sends.
 - Every kept tap makes exactly one frame, or whoever tapped is told that it made none, however often
   it's resent or the page is reloaded (but see limit 2).
+- None is logged that missed a rewind, is for a shot that has left the set, or is over 24 hours old.
 - They're sent in order, and only under the account that tapped them. A rewind never overtakes a
   press that was made before it on that phone.
 - Once they've arrived, and if nobody else did anything meanwhile, the count and the pace are what
@@ -78,6 +77,7 @@ Holds and refusals:
 - A screen keeps its old number for two seconds after it hears of someone else's rewind or a change
   of shot, however late. If it has stayed in view, it does so for someone else's frame too.
   Otherwise one that's opened or woken offers the next number as soon as it has the log.
+- A tap from a screen that missed a rewind is refused.
 - A tap for an older number than the newest frame is told whose that frame is, that the tap wasn't
   logged, and which frame is next. One for the newest is told only who got there first.
 

@@ -17,7 +17,7 @@ You need Stet, and Node 22.15 or later for the tests and for `stet run --watch`.
 Ctrl-C stops the server, and what you logged stays in data/.
 
 ## Shooting with a crew
-The director starts a shot by giving its length in frames and the time that the light goes. The others create accounts and are let in on the People screen, or are invited from there. One server is for one crew. It may have several directors, and any of them can demote or disable another.
+The director starts a shot by giving its length in frames and the time that the light goes. The others create accounts and are let in on the People screen, or are invited from there. Everyone can set their own name under their account. One server is for one crew. It may have several directors, and any of them can demote or disable another.
 
 Joining, invitations and password resets need mail. With no mail settings, `stet run` prints each code and link that it would send. A built server refuses those with "This site can't send email yet." Give it a relay, as under "Putting it online", or set SMTP=log to have it print them on your own machine.
 
@@ -38,7 +38,7 @@ What's kept survives a reload, a closed tab or a sign-out. It's sent only while 
 6. **On a slow signal, quick presses can be lost.** The button ignores taps for up to two seconds while one is unanswered, and a break that's called in that time may be dropped, with a notice. Wait for each new number, and call the break again.
 7. **Kept taps can make a break count as a slow frame.** If they arrive during an earlier break, they end it. That loses a later kept break that "was logged", or the break that a shot starts on when it's put back on set. Mark that wait as a break.
 8. **A long wait is offered for marking only in the newest 20 lines,** so it may leave them while it still counts. Mark it soon.
-9. **Kept taps are lost if the director changes shots first,** even after their phone has said "That's a wrap". Putting the shot back doesn't recover them, so first check that no phone has taps waiting.
+9. **Kept taps are refused if the director rewinds or changes shots first,** or if they're over 24 hours old, even after their phone has said "That's a wrap". Putting the shot back doesn't recover them. So the director should first check that no phone has taps waiting.
 10. **The frame sheet's photo numbers go wrong after taps that missed a rewind,** since the camera has those photos and the log doesn't. Tell the editor how many the notice gave.
 11. **A rewind that has been sent can't be cancelled.** With no signal, its dialog covers the button for 30 seconds, and if the request only stalled, the rewind is made even after Cancel. Rewind with a good signal, or check the log afterwards.
 12. **With no signal, other screens get in the way.** If the connection dies with no sign, following a link and coming back can each take half a minute, and no frame can be tapped meanwhile. So stay on the shot's screen. On the error page a notice covers "On set" and "Shots", but "Back to the set" works.
@@ -48,13 +48,13 @@ What's kept survives a reload, a closed tab or a sign-out. It's sent only while 
 ## What's proved, and what's tested
 `stet prove --thorough` checks the proofs, and `stet test --thorough --scripts` runs the tests. The proofs trust Stet's store and its sign-in. They don't rule out a panic on the server, which saves nothing, and they cap times at many thousands of years.
 
-These are proved, and each file has the exact claims:
+These are the main things that are proved. Each file has the exact claims.
 - **The log can be trusted, whatever mutation is added later** (src/state.stet). Nothing in it is changed or removed, and each frame takes the next number. Only the crew add to it, under their own accounts and for the shot on set, apart from a sample's made-up past. Only a director rewinds, or plans or changes a shot.
-- **A prompt tap makes one frame** (src/shooting.stet), just when it's for the next frame of the shot on set, its phone has seen every rewind, and the newest frame isn't someone else's from the last five seconds. Whoever is second is told who got there first.
+- **A prompt tap by one of the crew makes one frame** (src/shooting.stet), just when it's for the next frame of the shot on set, its phone has seen every rewind, and the newest frame isn't someone else's from the last five seconds. Whoever is second is told who got there first.
 - **A rewind saves the count that was chosen.** It's accepted just when it goes back, in the shot on set, from a director's screen that has seen every rewind.
 - **Sending a press again changes nothing** once it has been logged, or turned down as a kept one (src/presses.stet).
 - **A kept tap makes one frame** (src/late_entries.stet), just when it's for the next frame of the shot on set, has seen every rewind and is at most 24 hours old, unless the server's clock is behind the newest frame. It has the time that its phone gave, but is never in the future or before the frame before it.
-- **A first try that's logged is marked "sent late"** just when it arrives over five seconds after the time that its phone gave.
+- **A line that a press adds at its first try is marked "sent late"** just when that try arrives over five seconds after the time that its phone gave.
 - **Marking a wait takes away that frame's time,** and changes no other time, count or break (src/marks.stet). It needs a wait of two minutes, in the shot on set.
 - **The server's log and forecast are true to what's saved** (src/board.stet, src/pace.stet, src/forecast.stet). A frame is shown as abandoned just when a later rewind went back to before it. The pace follows the rule in NOTES.md, and the likely finish follows from the pace. The cut is enough at that moment, and one frame less wouldn't be.
 - **Someone who is waiting to be let in gets the same refusal** from every call about shots, whatever is saved (src/privacy.stet). Those calls are listed by hand, and timing isn't covered.
@@ -62,10 +62,10 @@ These are proved, and each file has the exact claims:
 
 The server checks three rules as it runs: that only a director sets someone else's name, that the sample's entries are made up and in order, and that the logs that another release saved are in order. If a saved log isn't, the server doesn't start, and says why.
 
-Everything else is only tested, with scenes that run the real page against the real server:
+The following are only tested, mostly by scenes that run the real page against the real server:
 - **The proofs lean on jobs that are only tested.** Those are passing each press to its rule and the answer back, giving the right person's name, and placing the breaks in a log that has late entries, which affects the pace.
-- **All that the page does is only tested.** It drops a double tap, holds the button, times, keeps and sends presses, has a rewind wait for them, and carries the summary on with no signal. Those are tried over generated presses, signals and clocks, and the button's position over generated phones in Chromium.
-- **So is the rest of the server.** That covers accounts, hiding shots from visitors and email addresses from the crew, saving a plan, when a kept break is logged, and the reasons for most refusals.
+- **What the page does and shows is only tested.** It drops a double tap, holds the button, times, keeps and sends presses, has a rewind wait for them, and carries the summary on with no signal. Those are tried over generated presses, signals and clocks, and the button's position over generated phones in Chromium.
+- **So are some of the server's rules.** Those cover accounts, hiding shots from visitors and email addresses from the crew, saving a plan, when a kept break is logged, and the reasons for most refusals.
 - **Whole days are tested too,** against a paper log, and with people acting at once, lost replies and crashes. A script takes the built server through shots of 10,000 frames.
 
 No test reads the page's colors. Losing the signal, waking a phone and keeping its screen on haven't been tried on a real one, and the last needs https.
