@@ -31,10 +31,10 @@ The big button:
   edge stays still.
 
 Kept and stalled presses:
-- A press that arrives promptly has the server's time, whatever the phone's clock says. One that's
-  kept, or whose request stalls for over five seconds, is judged as kept, whichever try arrives
-  first. It's marked as sent late and dated when it was pressed (but see limit 5), though never in
-  the future or before the frame before it, whatever a phone sends.
+- A press that's answered promptly has the server's time, whatever the phone's clock says. One
+  that's held up for over five seconds is judged as a kept one, whichever try arrives first. A kept
+  press is marked as sent late and dated when it was pressed (but see limit 5), though never in the
+  future or before the frame before it, whatever a phone sends.
 - Every kept tap makes exactly one frame, or whoever tapped is told that it made none, however often
   it's resent or the page is reloaded (but see limit 2).
 - None is logged that missed a rewind, is for a shot that has left the set, or is over 24 hours old.
